@@ -1,0 +1,170 @@
+// Finds what could go wrong during a wave.
+//
+// A wave is given as the placements `before` and `after` it. Its moves don't wait for each other,
+// so the checks take the worst case: a workload that moves is on both of its machines, and if it
+// stops first, it isn't running.
+import ./cluster { Cluster, MachineId, Resource, ServiceId, WorkloadId }
+
+pub type Breach =
+  | over_capacity(machine: MachineId, resource: Resource, excess: Int)
+  | below_strength(service: ServiceId, running: Int)
+  | too_close(workload: WorkloadId, other: WorkloadId)
+
+// Returns the most of a resource that a machine can have in use during a wave.
+pub fn peak_use(
+  cluster: Cluster,
+  before: [MachineId],
+  after: [MachineId],
+  machine: MachineId,
+  resource: Resource,
+) -> Int {
+  var total = 0
+  for id in 0..cluster.workloads.size {
+    if before[id] == machine or after[id] == machine {
+      total += cluster.workloads[id].needs.of(resource)
+    }
+  }
+
+  total
+}
+
+// Returns the fewest of a service's workloads that can be running during a wave.
+pub fn fewest_running(
+  cluster: Cluster,
+  before: [MachineId],
+  after: [MachineId],
+  service: ServiceId,
+) -> Int {
+  stops_first = cluster.services[service].handover is :stop_first
+  var running = 0
+  for id in 0..cluster.workloads.size {
+    if cluster.workloads[id].service != service { continue }
+    if before[id] == after[id] or not stops_first { running += 1 }
+  }
+
+  running
+}
+
+// Returns a rule that `workload` helps to break during a wave. If the wave is safe with this
+// workload going somewhere else, nothing more needs to be checked.
+pub fn breach_by(
+  cluster: Cluster,
+  before: [MachineId],
+  after: [MachineId],
+  workload: WorkloadId,
+) -> Breach? {
+  shortfall(cluster, before, after, cluster.workloads[workload].service)
+    else clash(cluster, before, after, workload)
+    else overload(cluster, before, after, after[workload])
+    else overload(cluster, before, after, before[workload])
+}
+
+fn shortfall(
+  cluster: Cluster,
+  before: [MachineId],
+  after: [MachineId],
+  service: ServiceId,
+) -> Breach? {
+  running = fewest_running(cluster, before, after, service)
+  if running < cluster.services[service].required { return :below_strength(service, running) }
+  none
+}
+
+fn clash(
+  cluster: Cluster,
+  before: [MachineId],
+  after: [MachineId],
+  workload: WorkloadId,
+) -> Breach? {
+  service = cluster.workloads[workload].service
+  for other in 0..cluster.workloads.size {
+    if other == workload or cluster.workloads[other].service != service { continue }
+    if are_too_close(cluster, service, before[workload], before[other])
+        or are_too_close(cluster, service, before[workload], after[other])
+        or are_too_close(cluster, service, after[workload], before[other])
+        or are_too_close(cluster, service, after[workload], after[other]) {
+      return :too_close(workload, other)
+    }
+  }
+
+  none
+}
+
+fn are_too_close(cluster: Cluster, service: ServiceId, one: MachineId, other: MachineId) -> Bool {
+  match cluster.services[service].apart {
+    none => false
+    some(:machine) => one == other
+    some(:zone) => cluster.machines[one].zone == cluster.machines[other].zone
+  }
+}
+
+fn overload(
+  cluster: Cluster,
+  before: [MachineId],
+  after: [MachineId],
+  machine: MachineId,
+) -> Breach? {
+  capacity = cluster.machines[machine].capacity
+  memory = peak_use(cluster, before, after, machine, :memory) - capacity.memory_mib
+  if memory > 0 { return :over_capacity(machine, :memory, memory) }
+
+  cpu = peak_use(cluster, before, after, machine, :cpu) - capacity.cpu_millis
+  if cpu > 0 { return :over_capacity(machine, :cpu, cpu) }
+  none
+}
+
+// Returns a rule that the cluster breaks before anything has moved. Calling `breach_by` for each
+// workload would take quadratic time.
+pub fn breach_at_rest(cluster: Cluster) -> Breach? {
+  overload_at_rest(cluster, :memory)
+    else overload_at_rest(cluster, :cpu)
+    else shortfall_at_rest(cluster)
+    else clash_at_rest(cluster)
+}
+
+fn overload_at_rest(cluster: Cluster, resource: Resource) -> Breach? {
+  var used = List.filled(cluster.machines.size, 0)
+  for id in 0..cluster.workloads.size {
+    used[cluster.workloads[id].home] += cluster.workloads[id].needs.of(resource)
+  }
+
+  for id, machine in cluster.machines {
+    excess = used[id] - machine.capacity.of(resource)
+    if excess > 0 { return :over_capacity(id, resource, excess) }
+  }
+
+  none
+}
+
+fn shortfall_at_rest(cluster: Cluster) -> Breach? {
+  var running = List.filled(cluster.services.size, 0)
+  for id in 0..cluster.workloads.size { running[cluster.workloads[id].service] += 1 }
+
+  for id, service in cluster.services {
+    if running[id] < service.required { return :below_strength(id, running[id]) }
+  }
+
+  none
+}
+
+// A place that only one of a service's workloads may be in.
+type Spot = machine(ServiceId, MachineId) | zone(ServiceId, Text?)
+
+fn home_spot(cluster: Cluster, id: WorkloadId) -> Spot? {
+  workload = cluster.workloads[id]
+  match try cluster.services[workload.service].apart {
+    :machine => :machine(workload.service, workload.home)
+    :zone => :zone(workload.service, cluster.machines[workload.home].zone)
+  }
+}
+
+fn clash_at_rest(cluster: Cluster) -> Breach? {
+  var holders = Map<Spot, WorkloadId>()
+  for id in 0..cluster.workloads.size {
+    spot = home_spot(cluster, id) else continue
+    if holders.get(spot) is some(other) { return :too_close(id, other) }
+    holders[spot] = id
+  }
+
+  none
+}

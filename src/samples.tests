@@ -1,0 +1,32 @@
+// Small clusters for tests.
+import ./cluster { Amounts, Apart, Cluster, Handover, Machine, MachineId, Service, Workload }
+
+// Makes machines m0, m1 and so on, each with this much memory and processor. The first two are in
+// one zone, the next two in another, and so on.
+pub fn machines(count: Size, room: u32) -> List<Machine> {
+  List.filled_by(count, id => Machine {
+    name: "m{id}",
+    zone: "z{id / 2}",
+    capacity: Amounts { memory_mib: room, cpu_millis: room },
+  })
+}
+
+// A cluster of four machines with room for 10, and one service with a workload in each of `homes`.
+pub fn one_service(
+  homes: [MachineId],
+  handover: Handover = :start_first,
+  required: Size = 0,
+  apart: Apart? = none,
+  needs: Amounts = Amounts { memory_mib: 1, cpu_millis: 1 },
+) -> Cluster {
+  Cluster {
+    machines: machines(4, 10),
+    services: [Service { name: "s", required, handover, apart }],
+    workloads: List.filled_by(homes.size, id => Workload {
+      name: "w{id}",
+      service: 0,
+      home: homes[id],
+      needs,
+    }),
+  }
+}
