@@ -1,0 +1,127 @@
+// Compares plans with a slow model, which plays a wave's starts and stops in every order. It calls
+// none of the code that it checks.
+import random
+import ./cluster { Amounts, Apart, Cluster, Handover, Service, Workload }
+import ./plan { Move, Plan }
+import ./samples
+
+// A copy of a workload on a machine.
+data Instance { workload: Size, machine: Size }
+
+fn keeps_rules(cluster: Cluster, instances: [Instance]) -> Bool {
+  for id, machine in cluster.machines {
+    needs = instances.filter(i => i.machine == id).map(i => cluster.workloads[i.workload].needs)
+    if needs.sum(need => need.memory_mib) > machine.capacity.memory_mib { return false }
+    if needs.sum(need => need.cpu_millis) > machine.capacity.cpu_millis { return false }
+  }
+
+  for id, service in cluster.services {
+    own = instances.filter(i => cluster.workloads[i.workload].service == id)
+    if Set.of(own.map(i => i.workload)).size < service.required { return false }
+    for a in own {
+      for b in own.filter(i => i.workload != a.workload) {
+        shares_zone = cluster.machines[a.machine].zone == cluster.machines[b.machine].zone
+        if service.apart == :machine and a.machine == b.machine { return false }
+        if service.apart == :zone and shares_zone { return false }
+      }
+    }
+  }
+
+  true
+}
+
+// A move has two steps, so n moves can be in 3^n states.
+fn is_safe_wave(cluster: Cluster, places: [Size], moves: [Move]) -> Bool {
+  if Set.of(moves.map(move => move.workload)).size < moves.size { return false }
+  if moves.any(move => places[move.workload] != move.from) { return false }
+
+  for state in 0..3.pow(moves.size) {
+    var instances =
+      List.filled_by(places.size, id => Instance { workload: id, machine: places[id] })
+    for at, move in moves {
+      steps = state / 3.pow(at) % 3
+      service = cluster.services[cluster.workloads[move.workload].service]
+      (start_step, stop_step) = if service.handover == :start_first { (1, 2) } else { (2, 1) }
+      if steps >= stop_step { instances.retain(i => i.workload != move.workload) }
+      if steps >= start_step {
+        instances.push(Instance { workload: move.workload, machine: move.to })
+      }
+    }
+
+    if not keeps_rules(cluster, instances) { return false }
+  }
+
+  true
+}
+
+fn is_safe_plan(cluster: Cluster, moves: [Move]) -> Bool {
+  var places = cluster.workloads.map(workload => workload.home)
+  for wave in 0..=(moves.map(move => move.wave).max() else 0) {
+    together = moves.filter(move => move.wave == wave)
+    if not is_safe_wave(cluster, places, together) { return false }
+    for move in together { places[move.workload] = move.to }
+  }
+
+  true
+}
+
+// Four machines that are rather full, and which may break a rule already.
+fn crowded_cluster(edit rng: random.Rng) -> Cluster {
+  aparts: List<Apart?> = [none, none, :machine, :zone]
+  services = List.filled_by(3, id => Service {
+    name: "s{id}",
+    required: rng.below(3),
+    handover: Handover.all[rng.below(2)],
+    apart: aparts[rng.below(4)],
+  })
+
+  workloads = List.filled_by(6, id => Workload {
+    name: "w{id}",
+    service: rng.below(3),
+    home: rng.below(4),
+    needs: Amounts { memory_mib: u32(rng.below(7)), cpu_millis: u32(rng.below(7)) },
+  })
+
+  Cluster { machines: samples.machines(4, 10), services, workloads }
+}
+
+test "each move joins the first wave that the model allows, or is refused if there's none" {
+  var rng = random.new(1), packed = 0, delayed = 0, refused = 0
+  for _ in 0..1500 {
+    cluster = crowded_cluster(edit rng)
+    var plan = Plan.new(cluster) catch _ {
+      expect not is_safe_plan(cluster, [])
+      continue
+    }
+
+    expect is_safe_plan(cluster, [])
+    var moves = List<Move>()
+    for _ in 0..16 {
+      if rng.below(8) == 0 { expect plan.undo() == moves.pop() }
+
+      (workload, to) = (rng.below(6), rng.below(4))
+      from = moves.last_where(move => move.workload == workload)?.to
+        else cluster.workloads[workload].home
+      if from == to { continue }
+
+      // A workload's own moves stay in the order that they were made.
+      first = moves.filter(move => move.workload == workload).map(move => move.wave + 1).max()
+      waves = moves.map(move => move.wave + 1).max() else 0
+      choices =
+        List.filled_by(waves + 1, wave => Move { workload, from, to, wave })[(first else 0)..]
+      if choices.first_where(move => is_safe_plan(cluster, moves + [move])) is some(move) {
+        expect plan.add(workload, to) == move
+        moves.push(move)
+        if move.wave < waves { packed += 1 }
+        if move.wave > (first else 0) { delayed += 1 }
+      } else {
+        expect plan.add(workload, to) fails _
+        refused += 1
+      }
+
+      expect plan.moves == moves
+    }
+  }
+
+  expect packed > 200 and delayed > 200 and refused > 200
+}

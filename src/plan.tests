@@ -1,0 +1,56 @@
+import ./cluster { Amounts }
+import ./samples { one_service }
+
+const large = Amounts { memory_mib: 6, cpu_millis: 1 }
+
+// Makes each move, given as a workload and a machine, and returns the waves that they joined.
+fn waves_of(take cluster: Cluster, moves: [(WorkloadId, MachineId)]) -> List<Size> {
+  var plan = Plan.new(cluster)
+  for (workload, to) in moves { _ = plan.add(workload, to) }
+  plan.moves.map(move => move.wave)
+}
+
+test "moves that don't affect each other share a wave" {
+  expect waves_of(one_service([0, 0, 0], required: 3), [(0, 1), (1, 1), (2, 2)]) == [0, 0, 0]
+}
+
+test "a move waits for the room that it needs, and later moves don't wait for it" {
+  expect waves_of(one_service([0, 1], needs: large), [(1, 2), (0, 1)]) == [0, 1]
+
+  small = Amounts { memory_mib: 4, cpu_millis: 1 }
+  expect waves_of(one_service([0, 0, 1, 1], needs: small), [(2, 2), (0, 1), (1, 3)]) == [0, 1, 0]
+}
+
+test "no more workloads stop at once than the service can spare" {
+  cluster = one_service([0, 0, 0, 0], :stop_first, required: 2)
+  expect waves_of(cluster, [(0, 1), (1, 1), (2, 1), (3, 1)]) == [0, 0, 1, 1]
+}
+
+test "a swap goes through a spare machine, one wave at a time" {
+  expect waves_of(one_service([0, 1], needs: large), [(0, 2), (1, 0), (0, 1)]) == [0, 1, 2]
+}
+
+test "a move doesn't take room that a later wave passes through" {
+  // w0 goes by way of m3, which is empty in wave 0 but has to stay free until it has left.
+  moves: List<(WorkloadId, MachineId)> = [(0, 2), (0, 3), (0, 2), (1, 3)]
+  expect waves_of(one_service([0, 1], needs: large), moves) == [0, 1, 2, 3]
+}
+
+test "a refused move changes nothing, and neither does one that's undone" {
+  var plan = Plan.new(one_service([0, 1], needs: large))
+  expect plan.add(0, 1) fails :over_capacity(1, :memory, 2)
+  expect plan.moves.is_empty()
+
+  move = plan.add(0, 2)
+  expect plan.final_placement() == [2, 1] and plan.undo() == move
+  expect plan.final_placement() == [0, 1] and plan.wave_count() == 0 and plan.undo() is none
+}
+
+test "a workload that stops first can't move if its service has none to spare" {
+  var plan = Plan.new(one_service([0], :stop_first, required: 1))
+  expect plan.add(0, 1) fails :below_strength(0, 0)
+}
+
+test "there's no plan for a cluster that breaks a rule already" {
+  expect Plan.new(one_service([0, 0], needs: large)) fails :over_capacity(0, :memory, 2)
+}
