@@ -4,6 +4,10 @@
 // so the checks take the worst case: a workload that moves is on both of its machines, and if it
 // stops first, it isn't running.
 import ./cluster { Cluster, MachineId, Resource, ServiceId, WorkloadId }
+import ./safety { homes, is_placement }
+import ./worst_case {
+  has_room, has_strength, is_harmless, is_safe_at_worst, least_running, may_meet, most_used,
+}
 
 pub type Breach =
   | over_capacity(machine: MachineId, resource: Resource, excess: Int)
@@ -18,6 +22,8 @@ pub fn peak_use(
   machine: MachineId,
   resource: Resource,
 ) -> Int {
+  claim result == most_used(cluster, before, after, machine, resource, cluster.workloads.size)
+
   var total = 0
   for id in 0..cluster.workloads.size {
     if before[id] == machine or after[id] == machine {
@@ -35,6 +41,8 @@ pub fn fewest_running(
   after: [MachineId],
   service: ServiceId,
 ) -> Int {
+  claim result == least_running(cluster, before, after, service, cluster.workloads.size)
+
   stops_first = cluster.services[service].handover is :stop_first
   var running = 0
   for id in 0..cluster.workloads.size {
@@ -53,6 +61,9 @@ pub fn breach_by(
   after: [MachineId],
   workload: WorkloadId,
 ) -> Breach? {
+  proved require is_placement(cluster, before) and is_placement(cluster, after)
+  claim (result is none) == is_harmless(cluster, before, after, workload)
+
   shortfall(cluster, before, after, cluster.workloads[workload].service)
     else clash(cluster, before, after, workload)
     else overload(cluster, before, after, after[workload])
@@ -65,6 +76,8 @@ fn shortfall(
   after: [MachineId],
   service: ServiceId,
 ) -> Breach? {
+  claim (result is none) == has_strength(cluster, before, after, service)
+
   running = fewest_running(cluster, before, after, service)
   if running < cluster.services[service].required { return :below_strength(service, running) }
   none
@@ -76,6 +89,11 @@ fn clash(
   after: [MachineId],
   workload: WorkloadId,
 ) -> Breach? {
+  proved require is_placement(cluster, before) and is_placement(cluster, after)
+  claim (result is none) == every other in 0..cluster.workloads.size {
+    not may_meet(cluster, before, after, workload, other)
+  }
+
   service = cluster.workloads[workload].service
   for other in 0..cluster.workloads.size {
     if other == workload or cluster.workloads[other].service != service { continue }
@@ -104,6 +122,8 @@ fn overload(
   after: [MachineId],
   machine: MachineId,
 ) -> Breach? {
+  claim (result is none) == has_room(cluster, before, after, machine)
+
   capacity = cluster.machines[machine].capacity
   memory = peak_use(cluster, before, after, machine, :memory) - capacity.memory_mib
   if memory > 0 { return :over_capacity(machine, :memory, memory) }
@@ -116,6 +136,8 @@ fn overload(
 // Returns a rule that the cluster breaks before anything has moved. Calling `breach_by` for each
 // workload would take quadratic time.
 pub fn breach_at_rest(cluster: Cluster) -> Breach? {
+  claim (result is none) == is_safe_at_worst(cluster, homes(cluster), homes(cluster))
+
   overload_at_rest(cluster, :memory)
     else overload_at_rest(cluster, :cpu)
     else shortfall_at_rest(cluster)
@@ -123,8 +145,17 @@ pub fn breach_at_rest(cluster: Cluster) -> Breach? {
 }
 
 fn overload_at_rest(cluster: Cluster, resource: Resource) -> Breach? {
+  claim (result is none) == every id, machine in cluster.machines {
+    most_used(cluster, homes(cluster), homes(cluster), id, resource, cluster.workloads.size)
+      <= machine.capacity.of(resource)
+  }
+
   var used = List.filled(cluster.machines.size, 0)
   for id in 0..cluster.workloads.size {
+    invariant every machine in 0..used.size {
+      used[machine] == most_used(cluster, homes(cluster), homes(cluster), machine, resource, id)
+    }
+
     used[cluster.workloads[id].home] += cluster.workloads[id].needs.of(resource)
   }
 
@@ -137,8 +168,18 @@ fn overload_at_rest(cluster: Cluster, resource: Resource) -> Breach? {
 }
 
 fn shortfall_at_rest(cluster: Cluster) -> Breach? {
+  claim (result is none) == every id in 0..cluster.services.size {
+    has_strength(cluster, homes(cluster), homes(cluster), id)
+  }
+
   var running = List.filled(cluster.services.size, 0)
-  for id in 0..cluster.workloads.size { running[cluster.workloads[id].service] += 1 }
+  for id in 0..cluster.workloads.size {
+    invariant every service in 0..running.size {
+      running[service] == least_running(cluster, homes(cluster), homes(cluster), service, id)
+    }
+
+    running[cluster.workloads[id].service] += 1
+  }
 
   for id, service in cluster.services {
     if running[id] < service.required { return :below_strength(id, running[id]) }
@@ -159,8 +200,19 @@ fn home_spot(cluster: Cluster, id: WorkloadId) -> Spot? {
 }
 
 fn clash_at_rest(cluster: Cluster) -> Breach? {
+  claim (result is none) == every a in 0..cluster.workloads.size {
+    every b in 0..cluster.workloads.size {
+      not may_meet(cluster, homes(cluster), homes(cluster), a, b)
+    }
+  }
+
   var holders = Map<Spot, WorkloadId>()
   for id in 0..cluster.workloads.size {
+    invariant every held, holder in holders { holder < id and home_spot(cluster, holder) == held }
+    invariant every earlier in 0..id {
+      if home_spot(cluster, earlier) is some(held) { holders.get(held) == earlier }
+    }
+
     spot = home_spot(cluster, id) else continue
     if holders.get(spot) is some(other) { return :too_close(id, other) }
     holders[spot] = id
