@@ -1,8 +1,12 @@
 // The operator's moves, packed into waves.
 //
 // Waves count from 0. *Stage* n is the quiet time just before wave n, so stage 0 is the snapshot.
+part plan_proof
+
 import ./checks { Breach }
 import ./cluster { Cluster, MachineId, WorkloadId }
+import ./safety { homes, is_placement, is_safe_in_any_order }
+import ./worst_case { is_harmless, is_safe_at_worst }
 
 pub data Move { workload: WorkloadId, from: MachineId, to: MachineId, wave: Size }
 
@@ -11,31 +15,118 @@ pub type Plan {
   // In the order that they were made, which isn't the order of their waves.
   pub readonly moves: List<Move>,
 }
+  claim is_sound(@cluster.value, @moves)
+
+  // Undoing moves keeps it sound.
+  claim every count in 0..@moves.size { is_sound(@cluster.value, @moves[..count]) }
+
+// Where the workloads are once all of the waves before `stage` have run.
+pub spec fn places_at(cluster: Cluster, moves: [Move], stage: Int) -> [MachineId] {
+  claim result.size == cluster.workloads.size
+
+  last = moves.last() else return homes(cluster)
+  earlier = places_at(cluster, moves[..moves.size - 1], stage)
+  if last.wave < stage and last.workload < earlier.size {
+    earlier.with_item_at(last.workload, last.to)
+  } else {
+    earlier
+  }
+}
+
+spec fn is_sound(cluster: Cluster, moves: [Move]) -> Bool {
+  opaque
+  (every wave: Size {
+    is_safe_at_worst(cluster, places_at(cluster, moves, wave), places_at(cluster, moves, wave + 1))
+  })
+    and (every move in moves { is_carried_out(cluster, moves, move) })
+    and (every j in 0..moves.size {
+      every i in 0..j {
+        if moves[i].workload == moves[j].workload { moves[i].wave < moves[j].wave }
+      }
+    })
+}
+
+// The move says what really happens to its workload in its wave.
+spec fn is_carried_out(cluster: Cluster, moves: [Move], move: Move) -> Bool {
+  move.workload < cluster.workloads.size
+    and move.from != move.to
+    and places_at(cluster, moves, move.wave)[move.workload] == move.from
+    and places_at(cluster, moves, move.wave + 1)[move.workload] == move.to
+}
+
+// Whatever moves were made and undone, every wave is safe in any order.
+pub proof fn every_wave_is_safe(plan: Plan, wave: Size) {
+  claim is_safe_in_any_order(
+    plan.cluster.value,
+    places_at(plan.cluster.value, plan.moves, wave),
+    places_at(plan.cluster.value, plan.moves, wave + 1),
+  )
+
+  worst_case.worst_case_decides(
+    plan.cluster.value,
+    places_at(plan.cluster.value, plan.moves, wave),
+    places_at(plan.cluster.value, plan.moves, wave + 1),
+  )
+}
+
+spec fn Plan.at(self, stage: Int) -> [MachineId] { places_at(@cluster.value, @moves, stage) }
+
+// The wave would be safe if `workload` went from one machine to another in it.
+spec fn Plan.allows(self, wave: Int, workload: Int, from: MachineId, to: MachineId) -> Bool {
+  opaque
+  is_safe_at_worst(
+    @cluster.value,
+    @at(wave).with_item_at(workload, from),
+    @at(wave + 1).with_item_at(workload, to),
+  )
+}
 
 // Fails if the cluster breaks a rule already.
 pub fn Plan.new(take cluster: Cluster) -> Plan {
+  claim fails == not is_safe_in_any_order(old cluster, homes(old cluster), homes(old cluster))
+  claim if succeeds {
+    result.cluster.value == old cluster and result.moves.is_empty()
+  }
+
+  proof worst_case.worst_case_decides(cluster, homes(cluster), homes(cluster))
+
   if checks.breach_at_rest(cluster) is some(breach) { fail breach }
   Plan { cluster: Frozen.of(cluster), moves: [] }
 }
 
-pub fn Plan.wave_count(self) -> Size { first_wave_after(@moves, _ => true) }
+pub fn Plan.wave_count(self) -> Size {
+  claim every move in @moves { move.wave < result }
+
+  first_wave_after(@moves, _ => true)
+}
 
 pub fn Plan.moves_in(self, wave: Size) -> List<Move> { @moves.filter(move => move.wave == wave) }
 
 // Returns the machine that each workload is on at a stage.
 pub fn Plan.placement(self, stage: Size) -> List<MachineId> {
+  claim result == @at(stage)
+
   var places = @cluster.homes()
-  for move in @moves {
+  for at, move in @moves {
+    invariant places == places_at(@cluster.value, @moves[..at], stage)
+
     if move.wave < stage { places[move.workload] = move.to }
   }
 
   places
 }
 
-pub fn Plan.final_placement(self) -> List<MachineId> { @placement(@wave_count()) }
+pub fn Plan.final_placement(self) -> List<MachineId> {
+  claim result == @at(@wave_count())
+
+  @placement(@wave_count())
+}
 
 // Returns the rule that would be broken by moving a workload once every wave is over.
 pub fn Plan.refusal(self, workload: WorkloadId, to: MachineId) -> Breach? {
+  require workload < @cluster.workloads.size and to < @cluster.machines.size
+  claim (result is none) == @allows(@wave_count(), workload, @at(@wave_count())[workload], to)
+
   @breach_if(@wave_count(), workload, @final_placement()[workload], to)
 }
 
@@ -43,10 +134,25 @@ pub fn Plan.refusal(self, workload: WorkloadId, to: MachineId) -> Breach? {
 // move has to be safe in that wave, and its workload has to be safe on its new machine in every
 // later one. The other moves keep their waves.
 pub fn Plan.wave_for(self, workload: WorkloadId, to: MachineId) -> Size {
+  proved require workload < @cluster.workloads.size and to < @cluster.machines.size
+  proved require @allows(@wave_count(), workload, @at(@wave_count())[workload], to)
+  claim result <= @wave_count()
+  claim every move in @moves {
+    if move.workload == workload { move.wave < result }
+  }
+
+  claim @allows(result, workload, @at(@wave_count())[workload], to)
+  claim every later in result + 1..@wave_count() { @allows(later, workload, to, to) }
+
   from = @final_placement()[workload]
   settled = first_wave_after(@moves, move => move.workload == workload)
   var earliest = @wave_count()
   for wave in reverse settled..@wave_count() {
+    invariant settled <= earliest <= @wave_count() and @allows(earliest, workload, from, to)
+    invariant every later in wave..@wave_count() { @allows(later, workload, to, to) }
+    invariant wave <= earliest
+
+    proof staying_is_safer(self, wave, workload, from, to)
     if @breach_if(wave, workload, from, to) is none {
       earliest = wave
     } else if @breach_if(wave, workload, to, to) is not none {
@@ -61,15 +167,31 @@ pub fn Plan.wave_for(self, workload: WorkloadId, to: MachineId) -> Size {
 pub fn Plan.add(edit self, workload: WorkloadId, to: MachineId) -> Move {
   require workload < @cluster.workloads.size and to < @cluster.machines.size
   require to != @final_placement()[workload]
+  claim fails == not is_safe_in_any_order(
+    (old self).cluster.value,
+    (old self).final_placement(),
+    (old self).final_placement().with_item_at(workload, to),
+  )
+  claim if fails { identical(self, old self) }
+  claim if succeeds {
+    result.workload == workload and result.to == to and @moves == old @moves + [result]
+  }
 
+  proof last_wave_is_alone(self, workload, to, @wave_count())
   if @refusal(workload, to) is some(breach) { fail breach }
   move = Move { workload, from: @final_placement()[workload], to, wave: @wave_for(workload, to) }
+  proof adding_keeps_it_sound(self, move, @wave_count())
   @moves.push(move)
   move
 }
 
 // Takes back the move that was made last.
-pub fn Plan.undo(edit self) -> Move? { @moves.pop() }
+pub fn Plan.undo(edit self) -> Move? {
+  claim result == (old @moves).last()
+  claim @moves == (old @moves)[..max((old @moves).size - 1, 0)]
+
+  @moves.pop()
+}
 
 // Checks a wave as it would be if `workload` went from one machine to another in it, or stayed
 // still if they're the same.
@@ -80,6 +202,12 @@ fn Plan.breach_if(
   from: MachineId,
   to: MachineId,
 ) -> Breach? {
+  proved require workload < @cluster.workloads.size
+  proved require from < @cluster.machines.size and to < @cluster.machines.size
+  claim (result is none) == @allows(wave, workload, from, to)
+
+  proof worst_case.one_change_decides(@cluster.value, @at(wave), @at(wave + 1), workload, from, to)
+
   var before = @placement(wave), after = @placement(wave + 1)
   before[workload] = from
   after[workload] = to
@@ -88,6 +216,12 @@ fn Plan.breach_if(
 
 // Returns the first wave that's later than all of the moves that match.
 fn first_wave_after(moves: [Move], matches: fn(Move) -> Bool) -> Size {
+  claim every move in moves {
+    if matches(move) { move.wave < result }
+  }
+
+  claim result == 0 or any move in moves { move.wave + 1 == result }
+
   var first = 0
   for move in moves {
     if matches(move) { first = max(first, move.wave + 1) }

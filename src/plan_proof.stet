@@ -1,0 +1,115 @@
+// Why a plan stays sound when a move joins one of its waves.
+part of plan
+
+// A workload stays where it is between two stages, unless it has a move between them.
+proof fn stays_put(cluster: Cluster, moves: [Move], workload: Int, first: Int, last: Int) {
+  require 0 <= workload < cluster.workloads.size
+  require every move in moves {
+    if move.workload == workload { (move.wave < first) == (move.wave < last) }
+  }
+
+  claim places_at(cluster, moves, first)[workload] == places_at(cluster, moves, last)[workload]
+}
+
+// Nothing happens after the last wave.
+proof fn all_stay_put(cluster: Cluster, moves: [Move], first: Int, last: Int) {
+  require every move in moves { move.wave < first and move.wave < last }
+  claim places_at(cluster, moves, first) == places_at(cluster, moves, last)
+}
+
+// If a wave is safe, so is the quiet time after it.
+proof fn ends_safely(cluster: Cluster, before: [MachineId], after: [MachineId]) {
+  require is_safe_at_worst(cluster, before, after)
+  claim is_safe_at_worst(cluster, after, after)
+}
+
+proof fn wave_stays_safe(plan: Plan, move: Move, end: Size, wave: Size) {
+  require can_join(plan, move, end)
+  claim is_safe_at_worst(
+    plan.cluster.value,
+    places_at(plan.cluster.value, plan.moves + [move], wave),
+    places_at(plan.cluster.value, plan.moves + [move], wave + 1),
+  )
+
+  cluster = plan.cluster.value
+  moves = plan.moves + [move]
+  prove moves[..moves.size - 1] == plan.moves
+  if wave < move.wave {
+    prove places_at(cluster, moves, wave) == plan.at(wave)
+      and places_at(cluster, moves, wave + 1) == plan.at(wave + 1)
+  } else if wave == move.wave {
+    stays_put(cluster, plan.moves, move.workload, wave, end)
+    prove places_at(cluster, moves, wave) == plan.at(wave).with_item_at(move.workload, move.from)
+  } else if wave < end {
+    prove plan.allows(wave, move.workload, move.to, move.to)
+  } else {
+    all_stay_put(cluster, plan.moves, wave, end)
+    all_stay_put(cluster, plan.moves, wave + 1, end)
+    all_stay_put(cluster, plan.moves, end + 1, end)
+    ends_safely(
+      cluster,
+      plan.at(end).with_item_at(move.workload, move.from),
+      plan.at(end + 1).with_item_at(move.workload, move.to),
+    )
+  }
+}
+
+// What `add` knows about a move. No wave from `end` on has any moves yet.
+spec fn can_join(plan: Plan, move: Move, end: Size) -> Bool {
+  move.workload < plan.cluster.workloads.size
+    and move.from != move.to
+    and move.wave <= end
+    and move.from == plan.at(end)[move.workload]
+    and (every earlier in plan.moves {
+      earlier.wave < end and if earlier.workload == move.workload { earlier.wave < move.wave }
+    })
+    and plan.allows(end, move.workload, move.from, move.to)
+    and plan.allows(move.wave, move.workload, move.from, move.to)
+    and every later in move.wave + 1..end { plan.allows(later, move.workload, move.to, move.to) }
+}
+
+proof fn adding_keeps_it_sound(plan: Plan, move: Move, end: Size) {
+  require can_join(plan, move, end)
+  claim is_sound(plan.cluster.value, plan.moves + [move])
+
+  cluster = plan.cluster.value
+  moves = plan.moves + [move]
+  prove moves[..moves.size - 1] == plan.moves
+  prove every wave: Size {
+    is_safe_at_worst(cluster, places_at(cluster, moves, wave), places_at(cluster, moves, wave + 1))
+  } by {
+    wave_stays_safe(plan, move, end, wave)
+  }
+
+  stays_put(cluster, plan.moves, move.workload, move.wave, end)
+  prove is_carried_out(cluster, moves, move)
+  prove every earlier in plan.moves { is_carried_out(cluster, moves, earlier) }
+}
+
+// If a workload can move to a machine during a wave, it could have been there all along.
+proof fn staying_is_safer(plan: Plan, wave: Int, workload: Int, from: MachineId, to: MachineId) {
+  require 0 <= workload < plan.cluster.workloads.size
+  claim if plan.allows(wave, workload, from, to) { plan.allows(wave, workload, to, to) }
+
+  unfold plan.allows(wave, workload, from, to)
+  unfold plan.allows(wave, workload, to, to)
+}
+
+// A move that comes after the last wave has a wave to itself.
+proof fn last_wave_is_alone(plan: Plan, workload: Int, to: MachineId, end: Size) {
+  require 0 <= workload < plan.cluster.workloads.size, to < plan.cluster.machines.size
+  require every move in plan.moves { move.wave < end }
+  claim plan.allows(end, workload, plan.at(end)[workload], to) == is_safe_in_any_order(
+    plan.cluster.value,
+    plan.at(end),
+    plan.at(end).with_item_at(workload, to),
+  )
+
+  all_stay_put(plan.cluster.value, plan.moves, end, end + 1)
+  prove plan.at(end).with_item_at(workload, plan.at(end)[workload]) == plan.at(end)
+  worst_case.worst_case_decides(
+    plan.cluster.value,
+    plan.at(end),
+    plan.at(end).with_item_at(workload, to),
+  )
+}
