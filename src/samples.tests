@@ -1,5 +1,6 @@
 // Small clusters for tests.
 import ./cluster { Amounts, Apart, Cluster, Handover, Machine, MachineId, Service, Workload }
+import ./snapshot { Snapshot }
 
 // Makes machines m0, m1 and so on, each with this much memory and processor. The first two are in
 // one zone, the next two in another, and so on.
@@ -30,3 +31,8 @@ pub fn one_service(
     }),
   }
 }
+
+pub const example_json: [u8] = embed "../examples/cluster.json"
+
+// The snapshot that README.md walks through.
+pub fn example() -> Snapshot { snapshot.parse(example_json) }

@@ -1,0 +1,91 @@
+// Reads a snapshot, which README.md describes.
+import json { Json }
+import ./cluster { Amounts, Apart, Cluster, Handover, Machine, MachineId, Service, Workload }
+import ./plan { Plan }
+import ./wording
+
+// `plan` has no moves yet. `draining` has the machines that the operator has to empty.
+pub data Snapshot { plan: Plan, draining: Set<MachineId> }
+
+pub data Invalid { reason: Text }
+
+// A line break in a name could pass for a step of the runbook.
+type Name = Text where not it.is_blank() and is_printable(it), "must be printable, and not blank"
+
+fn is_printable(text: Str) -> Bool { not text.char_list().any(char => char.is_unsafe_to_print()) }
+
+data Document is Json {
+  machines: List<MachineEntry>,
+  services: List<ServiceEntry>,
+  workloads: List<WorkloadEntry>,
+}
+
+data MachineEntry { name: Name, zone: Name?, memory_mib: u32, cpu_millis: u32, drain: Bool = false }
+data ServiceEntry { name: Name, required: Size, handover: Handover, apart: Apart? }
+data WorkloadEntry { name: Name, service: Name, machine: Name, memory_mib: u32, cpu_millis: u32 }
+
+pub fn parse(source: [u8]) -> Snapshot {
+  // Reading is strict, so that a misspelled rule isn't silently dropped.
+  document = json.decode_strict<Document>(source) catch e { fail Invalid { reason: "{e}" } }
+  loaded = to_cluster(document)
+  start = Plan.new(loaded) catch breach {
+    fail Invalid { reason: "it already has {wording.breach(loaded, breach)}" }
+  }
+
+  var draining = Set<MachineId>()
+  for id, machine in document.machines {
+    if machine.drain { draining.add(id) }
+  }
+
+  Snapshot { plan: start, draining }
+}
+
+fn to_cluster(document: Document) -> Cluster {
+  if document.machines.is_empty() { fail Invalid { reason: "it has no machines" } }
+  check_zones(document)
+  machine_ids = ids_by_name("machines", document.machines.map(entry => entry.name))
+  service_ids = ids_by_name("services", document.services.map(entry => entry.name))
+  _ = ids_by_name("workloads", document.workloads.map(entry => entry.name))
+
+  Cluster {
+    machines: document.machines.map(entry => Machine {
+      name: entry.name,
+      zone: entry.zone,
+      capacity: Amounts { memory_mib: entry.memory_mib, cpu_millis: entry.cpu_millis },
+    }),
+    services: document.services.map(entry => Service {
+      name: entry.name,
+      required: entry.required,
+      handover: entry.handover,
+      apart: entry.apart,
+    }),
+    workloads: document.workloads.map(entry => Workload {
+      name: entry.name,
+      service: service_ids.get(entry.service)
+        else fail unknown(entry.name, "service", entry.service),
+      home: machine_ids.get(entry.machine) else fail unknown(entry.name, "machine", entry.machine),
+      needs: Amounts { memory_mib: entry.memory_mib, cpu_millis: entry.cpu_millis },
+    }),
+  }
+}
+
+// A machine with no zone might be in any of them.
+fn check_zones(document: Document) {
+  service = document.services.first_where(entry => entry.apart == :zone) else return
+  machine = document.machines.first_where(entry => entry.zone is none) else return
+  fail Invalid { reason: "{service.name} is kept apart by zone, but {machine.name} has no zone" }
+}
+
+fn ids_by_name(kind: Str, names: [Name]) -> Map<Text, Size> {
+  var ids = Map<Text, Size>()
+  for id, name in names {
+    if ids.has(name) { fail Invalid { reason: "two {kind} are named {name}" } }
+    ids[name] = id
+  }
+
+  ids
+}
+
+fn unknown(workload: Str, kind: Str, name: Str) -> Invalid {
+  Invalid { reason: "{workload} names the {kind} {name}, which isn't listed" }
+}

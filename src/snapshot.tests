@@ -1,0 +1,95 @@
+import ./samples
+
+const small = `
+  {
+    "machines": [
+      {"name": "ash", "zone": "east", "memory_mib": 2048, "cpu_millis": 1000},
+      {"name": "elm", "zone": "west", "memory_mib": 1024, "cpu_millis": 500, "drain": true}
+    ],
+    "services": [{"name": "db", "required": 1, "handover": "stop_first", "apart": "zone"}],
+    "workloads": [
+      {"name": "db-1", "service": "db", "machine": "elm", "memory_mib": 600, "cpu_millis": 200},
+      {"name": "db-2", "service": "db", "machine": "ash", "memory_mib": 700, "cpu_millis": 300}
+    ]
+  }
+  `
+
+// Returns why the small snapshot is refused after one edit.
+fn reason_after(from: Str, to: Str) -> Text {
+  _ = parse(small.replace(from, to)) catch invalid { return invalid.reason }
+  "accepted"
+}
+
+test "every field reaches the cluster" {
+  loaded = parse(small)
+  expect loaded.draining.keys() == [1]
+  expect loaded.plan.cluster.value == Cluster {
+    machines: [
+      Machine {
+        name: "ash",
+        zone: "east",
+        capacity: Amounts { memory_mib: 2048, cpu_millis: 1000 },
+      },
+      Machine {
+        name: "elm",
+        zone: "west",
+        capacity: Amounts { memory_mib: 1024, cpu_millis: 500 },
+      },
+    ],
+    services: [Service { name: "db", required: 1, handover: :stop_first, apart: :zone }],
+    workloads: [
+      Workload {
+        name: "db-1",
+        service: 0,
+        home: 1,
+        needs: Amounts { memory_mib: 600, cpu_millis: 200 },
+      },
+      Workload {
+        name: "db-2",
+        service: 0,
+        home: 0,
+        needs: Amounts { memory_mib: 700, cpu_millis: 300 },
+      },
+    ],
+  }
+}
+
+test "the example loads" { expect samples.example().draining.keys() == [0, 2] }
+
+test "a snapshot that already breaks a rule is refused" {
+  expect reason_after("600", "1025") == "it already has elm over capacity by 1Mi of memory"
+  expect reason_after("300", "1250") == "it already has ash over capacity by 0.25 CPU"
+  expect reason_after("west", "east") == "it already has db-2 and db-1 in one zone"
+  expect reason_after(`"required": 1`, `"required": 3`)
+    == "it already has db below strength, with 2 running and 3 required"
+}
+
+test "names have to be unique, and to refer to something" {
+  expect reason_after("elm", "ash") == "two machines are named ash"
+  expect reason_after("db-2", "db-1") == "two workloads are named db-1"
+  expect reason_after(`"zone"}`, `"zone"}, {"name": "db", "required": 0, "handover": "stop_first"}`)
+    == "two services are named db"
+  expect reason_after(`"machine": "elm"`, `"machine": "oak"`)
+    == "db-1 names the machine oak, which isn't listed"
+  expect reason_after(`"name": "db"`, `"name": "sql"`)
+    == "db-1 names the service db, which isn't listed"
+}
+
+test "a rule that's misspelled, repeated or incomplete isn't dropped" {
+  expect reason_after(`"apart"`, `"appart"`).contains("appart")
+  expect reason_after(`"apart": "zone"`, `"apart": "rack"`).contains("services[0].apart")
+  expect reason_after(`"required": 1`, `"required": 1, "required": 0`).contains("required")
+  expect reason_after(`"handover": "stop_first", `, "").contains("handover")
+  expect reason_after(`"zone": "west", `, "") == "db is kept apart by zone, but elm has no zone"
+}
+
+test "numbers and names are checked as they come in" {
+  expect reason_after("600", each("-1", "1.5", "4294967296")).contains("workloads[0].memory_mib")
+  expect reason_after("db-1", each("", " ", `a\nb`, `\u001b[2J`)).contains("must be printable")
+}
+
+test "there has to be a machine" {
+  expect parse(`{"machines": [], "services": [], "workloads": []}`) fails Invalid {
+    reason: "it has no machines",
+  }
+}

@@ -1,0 +1,49 @@
+// Words for amounts and broken rules. Amounts are exact, since a rounded one could look as if it
+// fits when it doesn't.
+import ./checks { Breach }
+import ./cluster { Cluster, Resource }
+
+// Writes memory as in "1.5Gi" or "300Mi", and processor time in cores, as in "0.25".
+pub fn amount(resource: Resource, units: Int) -> Text {
+  match resource {
+    :memory if units >= 1024 and units % 256 == 0 => "{thousandths(units / 256 * 250)}Gi"
+    :memory => "{units}Mi"
+    :cpu => thousandths(units)
+  }
+}
+
+fn thousandths(count: Int) -> Text {
+  sign = if count < 0 { "-" } else { "" }
+  var text = "{sign}{count.abs() / 1000}.{(count.abs() % 1000).zero_pad(3)}"
+  while text.ends_with("0") { _ = text.pop() }
+  text.trim_suffix(".")
+}
+
+// Returns a phrase such as "ash over capacity by 2Gi of memory", to follow "has" or "would leave".
+pub fn breach(cluster: Cluster, broken: Breach) -> Text {
+  match broken {
+    :over_capacity(machine, resource, excess) => {
+      unit = if resource is :memory { "of memory" } else { "CPU" }
+      "{cluster.machines[machine].name} over capacity by {amount(resource, excess)} {unit}"
+    }
+    :below_strength(id, running) => {
+      service = cluster.services[id]
+      "{service.name} below strength, with {running} running and {service.required} required"
+    }
+    :too_close(workload, other) => {
+      place = if cluster.service_of(workload).apart == :zone {
+        "in one zone"
+      } else {
+        "on one machine"
+      }
+
+      "{cluster.workloads[workload].name} and {cluster.workloads[other].name} {place}"
+    }
+  }
+}
+
+expect amount(:memory, 0) == "0Mi" and amount(:memory, 768) == "768Mi"
+expect amount(:memory, 1024) == "1Gi" and amount(:memory, 1280) == "1.25Gi"
+expect amount(:memory, 1025) == "1025Mi" and amount(:memory, 102_400) == "100Gi"
+expect amount(:cpu, 0) == "0" and amount(:cpu, 5) == "0.005" and amount(:cpu, 10_000) == "10"
+expect amount(:cpu, -1500) == "-1.5"
