@@ -1,7 +1,7 @@
-// Words for amounts and broken rules. Amounts are exact, since a rounded one could look as if it
-// fits when it doesn't.
+// Words for amounts, workloads and broken rules. Amounts are exact, since a rounded one could look
+// as if it fits when it doesn't.
 import ./checks { Breach }
-import ./cluster { Cluster, Resource }
+import ./cluster { Cluster, Resource, WorkloadId }
 
 // Writes memory as in "1.5Gi" or "300Mi", and processor time in cores, as in "0.25".
 pub fn amount(resource: Resource, units: Int) -> Text {
@@ -17,6 +17,15 @@ fn thousandths(count: Int) -> Text {
   var text = "{sign}{count.abs() / 1000}.{(count.abs() % 1000).zero_pad(3)}"
   while text.ends_with("0") { _ = text.pop() }
   text.trim_suffix(".")
+}
+
+// Sums up the rules that a workload moves by.
+pub fn workload(cluster: Cluster, id: WorkloadId) -> Text {
+  service = cluster.service_of(id)
+  copies = cluster.workloads.count(each => each.service == cluster.workloads[id].service)
+  handover = if service.handover is :stop_first { "* stops first" } else { " starts first" }
+  apart = if service.apart is some(scope) { " · one per {scope.name}" } else { "" }
+  "{cluster.workloads[id].name}{handover} · {service.name} needs {service.required} of {copies} running{apart}"
 }
 
 // Returns a phrase such as "ash over capacity by 2Gi of memory", to follow "has" or "would leave".

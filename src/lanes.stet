@@ -1,0 +1,103 @@
+// Draws the machines side by side, each with its gauges and its workloads.
+import extra/term_ui as ui
+import extra/tui { Color, Run, Style }
+import ./app { App, Scene }
+import ./checks
+import ./cluster { Cluster, MachineId, Resource, WorkloadId }
+import ./wording
+
+// The columns that a lane needs beside a workload's name, and the most that a name is given.
+const columns_beside_name = 18
+const name_columns = (6, 30)
+
+const service_colors: [Color; 6] = [:cyan, :magenta, :blue, :green, :yellow, :usual]
+const muted = Style { dim: true }
+
+pub fn show(state: App) {
+  scene = state.scene()
+  longest = state.plan.cluster.workloads.map(workload => workload.name.size).max() else 0
+  lane_columns = columns_beside_name + longest.clamp(name_columns.0, name_columns.1)
+  ui.with_size((columns, _) => {
+    (first, end) = window(state.lane_count(), state.lane, max(columns / lane_columns, 1))
+    ui.row(height: :fill, () => for machine in first..end { lane(state, scene, machine) })
+    if end - first < state.lane_count() { hidden_lanes(first, state.lane_count() - end) }
+  })
+}
+
+// Returns the part of a list that fits in `room`, with `cursor` as near its middle as can be.
+fn window(count: Size, cursor: Size, room: Size) -> (Size, Size) {
+  first = (cursor - room / 2).clamp(0, max(count - room, 0))
+  (first, min(first + room, count))
+}
+
+fn hidden_lanes(left: Size, right: Size) {
+  ui.row(() => {
+    if left > 0 { ui.label(" ‹ {left} more", style: muted) }
+    ui.spacer()
+    if right > 0 { ui.label("{right} more › ", style: muted) }
+  })
+}
+
+fn lane(state: App, scene: Scene, id: MachineId) {
+  machine = state.plan.cluster.machines[id]
+  title = if machine.zone is some(zone) { "{machine.name} · {zone}" } else { machine.name }
+  border = if id == state.lane { ui.theme().focus } else { muted }
+  residents = scene.workloads_on(id)
+  ui.panel(title, width: :fill, height: :fill, border_style: border, () => {
+    ui.styled_text([drain_badge(state, id, residents.size)], wraps: false)
+    for resource in Resource.all { gauge(state.plan.cluster.value, scene, id, resource) }
+    workload_list(state, id, residents)
+  })
+}
+
+fn drain_badge(state: App, machine: MachineId, residents: Size) -> Run {
+  if not state.draining.has(machine) { return Run { text: " " } }
+  if residents == 0 { return badge("DRAIN: empty", :green) }
+  badge("DRAIN: {residents} left", :yellow)
+}
+
+fn badge(text: Str, color: Color) -> Run {
+  Run { text: " {text} ", style: Style { color, bold: true, reverse: true } }
+}
+
+fn gauge(cluster: Cluster, scene: Scene, machine: MachineId, resource: Resource) {
+  capacity = cluster.machines[machine].capacity.of(resource)
+  used = checks.peak_use(cluster, scene.before, scene.after, machine, resource)
+  color: Color = if used * 10 >= Int(capacity) * 9 { :yellow } else { :green }
+  ui.row(gap: 1, () => {
+    ui.label(if resource is :memory { "mem" } else { "cpu" }, style: muted)
+    ui.progress_bar(used, capacity, style: Style { color })
+    ui.label("{wording.amount(resource, capacity - used)} free".pad_start(11))
+  })
+}
+
+fn workload_list(state: App, machine: MachineId, residents: [WorkloadId]) {
+  cursor = if machine == state.lane { state.row } else { 0 }
+  ui.with_size((_, rows) => {
+    (first, end) = window(residents.size, cursor, max(rows - 1, 1))
+    heading = if end - first < residents.size { "{first + 1}-{end}/{residents.size}" } else { "" }
+    list_row(" {heading}", "mem", "cpu", muted)
+    for at in first..end {
+      workload_row(state, residents[at], is_selected: machine == state.lane and at == cursor)
+    }
+  })
+}
+
+fn workload_row(state: App, id: WorkloadId, is_selected: Bool) {
+  workload = state.plan.cluster.workloads[id]
+  marker = if is_selected { "›" } else { " " }
+  stops_first = if state.plan.cluster.service_of(id).handover is :stop_first { "*" } else { "" }
+  list_row(
+    "{marker}{workload.name}{stops_first}",
+    wording.amount(:memory, workload.needs.memory_mib),
+    wording.amount(:cpu, workload.needs.cpu_millis),
+    Style { color: service_colors[workload.service % service_colors.size], reverse: is_selected },
+  )
+}
+
+fn list_row(name: Str, memory: Str, cpu: Str, style: Style) {
+  ui.row(style: style, () => {
+    ui.label(name, style: style, width: :fill)
+    ui.label(" {memory.pad_start(6)} {cpu.pad_start(4)}", style: style)
+  })
+}
