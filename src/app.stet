@@ -1,7 +1,14 @@
 // The state of the interface, and what the operator can do to it. It knows nothing of the screen.
 import ./cluster { MachineId, WorkloadId }
-import ./plan { Plan }
+import ./plan { Move, Plan }
 import ./snapshot { Snapshot }
+import ./wording
+
+// A workload that's being carried hovers over the cursor's lane, and isn't in the plan yet.
+pub type Mode = browsing | carrying(WorkloadId)
+
+// How the last key turned out.
+pub type Notice = done(Text) | refused(Text)
 
 pub data App {
   plan: Plan,
@@ -10,6 +17,10 @@ pub data App {
   // The cursor. `row` counts the lane's workloads, and is 0 in an empty lane.
   lane: MachineId,
   row: Size = 0,
+  mode: Mode = :browsing,
+  notice: Notice? = none,
+  // The moves that can be redone, with the next one last.
+  undone: List<Move> = [],
 }
 
 // What the lanes show: where each workload is coming from, and where it's going.
@@ -32,18 +43,110 @@ pub fn App.lane_count(self) -> Size { @plan.cluster.machines.size }
 
 pub fn App.scene(self) -> Scene {
   places = @plan.final_placement()
-  Scene { before: places, after: places }
+  var scene = Scene { before: places, after: places }
+  if @mode is :carrying(workload) { scene.after[workload] = @lane }
+  scene
 }
 
 pub fn App.selected(self) -> WorkloadId? { @scene().workloads_on(@lane).get(@row) }
 
 // The cursor stops at the edges.
 pub fn App.move_cursor(edit self, lanes: Int, rows: Int) {
+  @notice = none
   @lane = (@lane + lanes).clamp(0, @lane_count() - 1)
+  if @mode is :carrying(workload) { return @point_at(workload) }
   @row = (@row + rows).clamp(0, max(@scene().workloads_on(@lane).size - 1, 0))
 }
 
+fn App.point_at(edit self, workload: WorkloadId) {
+  scene = @scene()
+  @lane = scene.after[workload]
+  @row = scene.workloads_on(@lane).find(workload) else panic("a workload is in its own lane")
+}
+
+// Goes to the next lane that has work left, or that can take the workload that's being carried.
+pub fn App.jump(edit self) {
+  (found, otherwise) = if @mode is :carrying(workload) {
+    from = @plan.final_placement()[workload]
+    (
+      @next_lane(
+        to => to != from and not @draining.has(to) and @plan.refusal(workload, to) is none
+      ),
+      "No unmarked machine can take {@plan.cluster.workloads[workload].name} as things stand.",
+    )
+  } else {
+    unfinished = @unfinished()
+    (@next_lane(machine => unfinished.has(machine)), "No marked machine has anything left on it.")
+  }
+
+  if found is some(lane) {
+    @move_cursor(lane - @lane, -@row)
+  } else {
+    @notice = :refused(otherwise)
+  }
+}
+
+// Searches to the right, wraps around, and tries the cursor's own lane last.
+fn App.next_lane(self, matches: fn(MachineId) -> Bool) -> MachineId? {
+  for step in 1..=@lane_count() {
+    lane = (@lane + step) % @lane_count()
+    if matches(lane) { return lane }
+  }
+
+  none
+}
+
+pub fn App.pick_up(edit self) {
+  @notice = none
+  if @selected() is some(workload) { @mode = :carrying(workload) }
+}
+
+pub fn App.put_back(edit self, workload: WorkloadId) {
+  (@mode, @notice) = (:browsing, none)
+  @point_at(workload)
+}
+
+// If the move is refused, the workload stays in hand, so that another lane can be tried.
+pub fn App.drop(edit self, workload: WorkloadId) {
+  if @plan.final_placement()[workload] == @lane { return @put_back(workload) }
+
+  move = @plan.add(workload, @lane) catch breach {
+    @notice = :refused("Refused: that would leave {wording.breach(@plan.cluster.value, breach)}.")
+    return
+  }
+
+  @undone.clear()
+  @mode = :browsing
+  @announce("Moved", move)
+}
+
+pub fn App.undo(edit self) {
+  move = @plan.undo() else {
+    @notice = :refused("There's nothing to undo.")
+    return
+  }
+
+  @undone.push(move)
+  @announce("Undid", move)
+}
+
+pub fn App.redo(edit self) {
+  undone = @undone.pop() else {
+    @notice = :refused("There's nothing to redo.")
+    return
+  }
+
+  move = @plan.add(undone.workload, undone.to) catch _ { panic("this plan took that move before") }
+  @announce("Redid", move)
+}
+
+fn App.announce(edit self, verb: Str, move: Move) {
+  @point_at(move.workload)
+  @notice = :done("{verb} {wording.move(@plan.cluster.value, move)}, in wave {move.wave + 1}.")
+}
+
 pub fn App.toggle_drain(edit self) {
+  @notice = none
   if @draining.has(@lane) { _ = @draining.swap_remove(@lane) } else { @draining.add(@lane) }
 }
 

@@ -42,18 +42,30 @@ fn lane(state: App, scene: Scene, id: MachineId) {
   machine = state.plan.cluster.machines[id]
   title = if machine.zone is some(zone) { "{machine.name} · {zone}" } else { machine.name }
   border = if id == state.lane { ui.theme().focus } else { muted }
-  residents = scene.workloads_on(id)
   ui.panel(title, width: :fill, height: :fill, border_style: border, () => {
-    ui.styled_text([drain_badge(state, id, residents.size)], wraps: false)
+    badges = [drain_badge(state, scene, id), landing_badge(state, scene, id)].filter_map(run => run)
+    ui.styled_text(badges + [Run { text: " " }], wraps: false)
     for resource in Resource.all { gauge(state.plan.cluster.value, scene, id, resource) }
-    workload_list(state, id, residents)
+    workload_list(state, scene, id)
   })
 }
 
-fn drain_badge(state: App, machine: MachineId, residents: Size) -> Run {
-  if not state.draining.has(machine) { return Run { text: " " } }
-  if residents == 0 { return badge("DRAIN: empty", :green) }
-  badge("DRAIN: {residents} left", :yellow)
+fn drain_badge(state: App, scene: Scene, machine: MachineId) -> Run? {
+  if not state.draining.has(machine) { return none }
+  left = scene.after.count(place => place == machine)
+  if left == 0 { badge("DRAIN: empty", :green) } else { badge("DRAIN: {left} left", :yellow) }
+}
+
+// Says whether the workload that's being carried could be dropped here.
+fn landing_badge(state: App, scene: Scene, machine: MachineId) -> Run? {
+  :carrying(workload) = state.mode else return none
+  if scene.before[workload] == machine { return none }
+  match state.plan.refusal(workload, machine) {
+    none => badge("fits", :green)
+    some(:over_capacity(_, _, _)) => badge("full", :red)
+    some(:below_strength(_, _)) => badge("needed", :red)
+    some(:too_close(_, _)) => badge("clash", :red)
+  }
 }
 
 fn badge(text: Str, color: Color) -> Run {
@@ -63,35 +75,55 @@ fn badge(text: Str, color: Color) -> Run {
 fn gauge(cluster: Cluster, scene: Scene, machine: MachineId, resource: Resource) {
   capacity = cluster.machines[machine].capacity.of(resource)
   used = checks.peak_use(cluster, scene.before, scene.after, machine, resource)
-  color: Color = if used * 10 >= Int(capacity) * 9 { :yellow } else { :green }
+  free = capacity - used
+  color: Color = if free < 0 { :red } else if free * 10 <= capacity { :yellow } else { :green }
+  room = "{wording.amount(resource, free.abs())} {if free < 0 { "OVER" } else { "free" }}"
   ui.row(gap: 1, () => {
     ui.label(if resource is :memory { "mem" } else { "cpu" }, style: muted)
     ui.progress_bar(used, capacity, style: Style { color })
-    ui.label("{wording.amount(resource, capacity - used)} free".pad_start(11))
+    ui.label(room.pad_start(11), style: Style { color: if free < 0 { :red } else { :usual } })
   })
 }
 
-fn workload_list(state: App, machine: MachineId, residents: [WorkloadId]) {
+fn workload_list(state: App, scene: Scene, machine: MachineId) {
+  residents = scene.workloads_on(machine)
   cursor = if machine == state.lane { state.row } else { 0 }
   ui.with_size((_, rows) => {
     (first, end) = window(residents.size, cursor, max(rows - 1, 1))
     heading = if end - first < residents.size { "{first + 1}-{end}/{residents.size}" } else { "" }
     list_row(" {heading}", "mem", "cpu", muted)
     for at in first..end {
-      workload_row(state, residents[at], is_selected: machine == state.lane and at == cursor)
+      is_selected = machine == state.lane and at == cursor
+      workload_row(state, scene, machine, residents[at], is_selected)
     }
   })
 }
 
-fn workload_row(state: App, id: WorkloadId, is_selected: Bool) {
+fn workload_row(state: App, scene: Scene, machine: MachineId, id: WorkloadId, is_selected: Bool) {
   workload = state.plan.cluster.workloads[id]
-  marker = if is_selected { "›" } else { " " }
+  is_arriving = scene.before[id] != machine
+  is_leaving = scene.after[id] != machine
+  marker = if is_arriving {
+    "+"
+  } else if is_leaving {
+    "-"
+  } else if is_selected {
+    "›"
+  } else {
+    " "
+  }
+
   stops_first = if state.plan.cluster.service_of(id).handover is :stop_first { "*" } else { "" }
   list_row(
     "{marker}{workload.name}{stops_first}",
     wording.amount(:memory, workload.needs.memory_mib),
     wording.amount(:cpu, workload.needs.cpu_millis),
-    Style { color: service_colors[workload.service % service_colors.size], reverse: is_selected },
+    Style {
+      color: service_colors[workload.service % service_colors.size],
+      bold: is_arriving,
+      dim: is_leaving,
+      reverse: is_selected,
+    },
   )
 }
 

@@ -1,7 +1,8 @@
 // What the screen shows, and what each key does.
 import extra/term_ui as ui
-import extra/tui { Style }
+import extra/tui { Run, Style }
 import ./app { App }
+import ./cluster { WorkloadId }
 import ./lanes
 import ./wording
 
@@ -14,9 +15,14 @@ pub fn show(edit state: App) {
   ui.label(
     if state.selected() is some(id) { wording.workload(state.plan.cluster.value, id) } else { " " }
   )
+  ui.styled_text([status(state)])
 
   cursor_keys(edit state)
-  if ui.is_pressed(:char('d'), help: "drain") { state.toggle_drain() }
+  match state.mode {
+    :browsing => browsing_keys(edit state)
+    :carrying(workload) => carrying_keys(edit state, workload)
+  }
+
   if ui.is_pressed(:char('q'), help: "quit") { ui.quit() }
   ui.key_help()
 }
@@ -34,6 +40,56 @@ fn title_bar(state: App) {
     ui.label(" Drain rehearsal", style: style, width: :fill)
     ui.label("{progress} ", style: style)
   })
+}
+
+fn status(state: App) -> Run {
+  match state.notice {
+    some(:done(text)) => Run { text, style: Style { color: :green } }
+    some(:refused(text)) => Run { text, style: Style { color: :red, bold: true } }
+    none => match state.mode {
+      :browsing => hint("The arrows choose a workload to carry to another lane.")
+      :carrying(workload) => forecast(state, workload)
+    }
+  }
+}
+
+// Says what would happen if the workload were dropped where it is.
+fn forecast(state: App, workload: WorkloadId) -> Run {
+  if state.plan.final_placement()[workload] == state.lane { return hint("Carry it left or right.") }
+
+  if state.plan.refusal(workload, state.lane) is some(breach) {
+    reason = wording.breach(state.plan.cluster.value, breach)
+    return Run { text: "That would leave {reason}.", style: Style { color: :red } }
+  }
+
+  wave = state.plan.wave_for(workload, state.lane)
+  verb = if wave < state.plan.wave_count() { "join" } else { "begin" }
+  warning = if state.draining.has(state.lane) {
+    " It will have to move again, since this machine is marked."
+  } else {
+    ""
+  }
+
+  Run {
+    text: "Safe: it would {verb} wave {wave + 1}.{warning}",
+    style: Style { color: if warning.is_empty() { :green } else { :yellow } },
+  }
+}
+
+fn hint(text: Str) -> Run { Run { text, style: ui.theme().muted } }
+
+fn browsing_keys(edit state: App) {
+  if ui.is_pressed(:char(' '), help: "carry") or ui.is_pressed(:enter) { state.pick_up() }
+  if ui.is_pressed(:tab, help: "next") { state.jump() }
+  if ui.is_pressed(:char('u'), help: "undo") { state.undo() }
+  if ui.is_pressed(:char('U')) { state.redo() }
+  if ui.is_pressed(:char('d'), help: "drain") { state.toggle_drain() }
+}
+
+fn carrying_keys(edit state: App, workload: WorkloadId) {
+  if ui.is_pressed(:char(' '), help: "drop") or ui.is_pressed(:enter) { state.drop(workload) }
+  if ui.is_pressed(:tab, help: "next lane that fits") { state.jump() }
+  if ui.is_pressed(:escape, help: "put back") { state.put_back(workload) }
 }
 
 fn cursor_keys(edit state: App) {

@@ -3,6 +3,7 @@ import ./cluster { Amounts }
 import ./plan { Plan }
 import ./samples
 
+const escape = "\x1b"
 const home = "\x1b[H"
 const end = "\x1b[F"
 const page_down = "\x1b[6~"
@@ -51,4 +52,54 @@ test "a long lane scrolls too" {
 test "d marks a machine, or takes its mark away" {
   expect screen_after("ld").contains("0 of 3 drained")
   expect screen_after("dlld").contains("no machine is marked")
+}
+
+// Returns the moves that these keys leave in the example's plan.
+fn moves_after(keys: Str) -> List<Text> {
+  var state = App.new(samples.example())
+  _ = screen_of(edit state, keys)
+  state.plan.moves.map(move => wording.move(state.plan.cluster.value, move))
+}
+
+test "a carried workload is on both lanes, and each lane says whether it fits" {
+  screen = screen_after(" l")
+  for text in ["-db-1*", "+db-1*", "1Gi OVER", " full ", " clash "] { expect screen.contains(text) }
+  expect screen.contains("That would leave birch over capacity by 1Gi of memory.")
+  expect screen_after("jj l").contains("Safe: it would begin wave 1.")
+  expect screen_after("lj h").contains("It will have to move again")
+}
+
+test "Space or Enter picks a workload up and drops it" {
+  expect moves_after(each("jj l ", "jj\rl\r")) == ["queue-1 from ash to birch"]
+  expect screen_after("jj l ").contains("Moved queue-1 from ash to birch, in wave 1.")
+  expect screen_after("jj l ").contains("›queue-1")
+}
+
+test "a refused workload stays in hand" {
+  expect moves_after("j l ").is_empty()
+  expect screen_after("j l ").contains("Refused: that would leave web-1 and web-2 on one machine.")
+  expect moves_after("j l ll ") == ["web-1 from ash to elm"]
+}
+
+test "Esc, or a drop where it came from, puts a workload back" {
+  expect screen_after(each("jj l{escape}", "jj lh ")) == screen_after("jj")
+}
+
+test "Tab finds a lane that fits, or says that there's none" {
+  expect moves_after("j \t ") == ["web-1 from ash to elm"]
+  expect screen_after(" \t").contains("No unmarked machine can take db-1 as things stand.")
+}
+
+test "with nothing in hand, Tab finds a machine that has to be emptied" {
+  expect screen_after("\t").contains("›db-2") and screen_after("\t\t").contains("›db-1")
+  expect screen_after("dlld\t").contains("No marked machine has anything left on it.")
+}
+
+test "moves can be undone and redone, until another is made" {
+  two_moves = "jj l hkkkj \t "
+  expect moves_after("{two_moves}u") == ["queue-1 from ash to birch"]
+  expect moves_after("{two_moves}uuUU") == moves_after(two_moves)
+    and moves_after(two_moves).size == 2
+  expect screen_after("{two_moves}uuu").contains("There's nothing to undo.")
+  expect screen_after("jj l u lll U").contains("There's nothing to redo.")
 }

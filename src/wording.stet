@@ -1,7 +1,8 @@
-// Words for amounts, workloads and broken rules. Amounts are exact, since a rounded one could look
-// as if it fits when it doesn't.
+// Words for amounts, workloads, moves and broken rules. Amounts are exact, since a rounded one
+// could look as if it fits when it doesn't.
 import ./checks { Breach }
 import ./cluster { Cluster, Resource, WorkloadId }
+import ./plan { Move }
 
 // Writes memory as in "1.5Gi" or "300Mi", and processor time in cores, as in "0.25".
 pub fn amount(resource: Resource, units: Int) -> Text {
@@ -26,6 +27,11 @@ pub fn workload(cluster: Cluster, id: WorkloadId) -> Text {
   handover = if service.handover is :stop_first { "* stops first" } else { " starts first" }
   apart = if service.apart is some(scope) { " · one per {scope.name}" } else { "" }
   "{cluster.workloads[id].name}{handover} · {service.name} needs {service.required} of {copies} running{apart}"
+}
+
+pub fn move(cluster: Cluster, made: Move) -> Text {
+  (from, to) = (cluster.machines[made.from].name, cluster.machines[made.to].name)
+  "{cluster.workloads[made.workload].name} from {from} to {to}"
 }
 
 // Returns a phrase such as "ash over capacity by 2Gi of memory", to follow "has" or "would leave".
