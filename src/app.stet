@@ -4,8 +4,10 @@ import ./plan { Move, Plan }
 import ./snapshot { Snapshot }
 import ./wording
 
-// A workload that's being carried hovers over the cursor's lane, and isn't in the plan yet.
-pub type Mode = browsing | carrying(WorkloadId)
+pub type Mode =
+  | browsing               // The lanes show the cluster after the last wave.
+  | carrying(WorkloadId)   // The workload hovers over the cursor's lane, and isn't in the plan yet.
+  | replaying(wave: Size)  // The lanes show this wave at its fullest.
 
 // How the last key turned out.
 pub type Notice = done(Text) | refused(Text)
@@ -42,6 +44,10 @@ pub fn App.new(take loaded: Snapshot) -> App {
 pub fn App.lane_count(self) -> Size { @plan.cluster.machines.size }
 
 pub fn App.scene(self) -> Scene {
+  if @mode is :replaying(wave) {
+    return Scene { before: @plan.placement(wave), after: @plan.placement(wave + 1) }
+  }
+
   places = @plan.final_placement()
   var scene = Scene { before: places, after: places }
   if @mode is :carrying(workload) { scene.after[workload] = @lane }
@@ -64,21 +70,23 @@ fn App.point_at(edit self, workload: WorkloadId) {
   @row = scene.workloads_on(@lane).find(workload) else panic("a workload is in its own lane")
 }
 
-// Goes to the next lane that has work left, or that can take the workload that's being carried.
-pub fn App.jump(edit self) {
-  (found, otherwise) = if @mode is :carrying(workload) {
-    from = @plan.final_placement()[workload]
-    (
-      @next_lane(
-        to => to != from and not @draining.has(to) and @plan.refusal(workload, to) is none
-      ),
-      "No unmarked machine can take {@plan.cluster.workloads[workload].name} as things stand.",
-    )
-  } else {
-    unfinished = @unfinished()
-    (@next_lane(machine => unfinished.has(machine)), "No marked machine has anything left on it.")
-  }
+pub fn App.find_unfinished(edit self) {
+  unfinished = @unfinished()
+  @jump_to(
+    @next_lane(machine => unfinished.has(machine)),
+    otherwise: "No marked machine has anything left on it.",
+  )
+}
 
+pub fn App.find_room(edit self, workload: WorkloadId) {
+  from = @plan.final_placement()[workload]
+  @jump_to(
+    @next_lane(to => to != from and not @draining.has(to) and @plan.refusal(workload, to) is none),
+    otherwise: "No unmarked machine can take {@plan.cluster.workloads[workload].name} as things stand.",
+  )
+}
+
+fn App.jump_to(edit self, found: MachineId?, otherwise: Str) {
   if found is some(lane) {
     @move_cursor(lane - @lane, -@row)
   } else {
@@ -143,6 +151,27 @@ pub fn App.redo(edit self) {
 fn App.announce(edit self, verb: Str, move: Move) {
   @point_at(move.workload)
   @notice = :done("{verb} {wording.move(@plan.cluster.value, move)}, in wave {move.wave + 1}.")
+}
+
+// Shows a wave, or goes back to browsing if it's past either end.
+pub fn App.replay(edit self, wave: Int) {
+  if not 0 <= wave < @plan.wave_count() { return @stop_replaying() }
+  (@mode, @notice) = (:replaying(wave), none)
+  @point_at(@plan.moves_in(wave)[0].workload)
+}
+
+pub fn App.stop_replaying(edit self) {
+  @mode = :browsing
+  @move_cursor(0, 0)
+  if @plan.moves.is_empty() { @notice = :refused("There are no waves yet.") }
+}
+
+// Goes round a wave's moves, starting again if the cursor isn't on one.
+pub fn App.find_next_move(edit self, wave: Size) {
+  moves = @plan.moves_in(wave)
+  selected = @selected()
+  next = if moves.find_where(move => move.workload == selected) is some(at) { at + 1 } else { 0 }
+  @point_at(moves[next % moves.size].workload)
 }
 
 pub fn App.toggle_drain(edit self) {

@@ -25,7 +25,7 @@ pub fn show(state: App) {
 }
 
 // Returns the part of a list that fits in `room`, with `cursor` as near its middle as can be.
-fn window(count: Size, cursor: Size, room: Size) -> (Size, Size) {
+pub fn window(count: Size, cursor: Size, room: Size) -> (Size, Size) {
   first = (cursor - room / 2).clamp(0, max(count - room, 0))
   (first, min(first + room, count))
 }

@@ -7,11 +7,13 @@ import ./lanes
 import ./wording
 
 const rows_per_page = 10
+const visible_waves = 3
 
 // This runs again after every key, so it changes the state only inside `if ui.is_pressed(…)`.
 pub fn show(edit state: App) {
   title_bar(state)
   lanes.show(state)
+  wave_list(state)
   ui.label(
     if state.selected() is some(id) { wording.workload(state.plan.cluster.value, id) } else { " " }
   )
@@ -21,6 +23,7 @@ pub fn show(edit state: App) {
   match state.mode {
     :browsing => browsing_keys(edit state)
     :carrying(workload) => carrying_keys(edit state, workload)
+    :replaying(wave) => replaying_keys(edit state, wave)
   }
 
   if ui.is_pressed(:char('q'), help: "quit") { ui.quit() }
@@ -42,6 +45,22 @@ fn title_bar(state: App) {
   })
 }
 
+// Lists the waves around the one that's being replayed, or else the one that the last move joined.
+fn wave_list(state: App) {
+  plan = state.plan
+  count = plan.wave_count()
+  current = if state.mode is :replaying(wave) { wave } else { plan.moves.last()?.wave else 0 }
+  (first, end) = lanes.window(count, current, visible_waves)
+  title = "{plan.moves.size.with_noun("move", "moves")} in {count.with_noun("wave", "waves")}"
+  ui.panel(title, height: :fixed(visible_waves + 2), border_style: ui.theme().muted, () => {
+    for wave in first..end {
+      moves = plan.moves_in(wave).map(move => wording.short_move(plan.cluster.value, move))
+      style = Style { reverse: state.mode == :replaying(wave) }
+      ui.label(" Wave {wave + 1}: {moves.join(", ")}", style: style)
+    }
+  })
+}
+
 fn status(state: App) -> Run {
   match state.notice {
     some(:done(text)) => Run { text, style: Style { color: :green } }
@@ -49,6 +68,8 @@ fn status(state: App) -> Run {
     none => match state.mode {
       :browsing => hint("The arrows choose a workload to carry to another lane.")
       :carrying(workload) => forecast(state, workload)
+      :replaying(wave) =>
+        hint("Wave {wave + 1} at its fullest, with all that arrives (+) and leaves (-).")
     }
   }
 }
@@ -80,16 +101,25 @@ fn hint(text: Str) -> Run { Run { text, style: ui.theme().muted } }
 
 fn browsing_keys(edit state: App) {
   if ui.is_pressed(:char(' '), help: "carry") or ui.is_pressed(:enter) { state.pick_up() }
-  if ui.is_pressed(:tab, help: "next") { state.jump() }
+  if ui.is_pressed(:tab, help: "next") { state.find_unfinished() }
   if ui.is_pressed(:char('u'), help: "undo") { state.undo() }
   if ui.is_pressed(:char('U')) { state.redo() }
   if ui.is_pressed(:char('d'), help: "drain") { state.toggle_drain() }
+  if ui.is_pressed(:char(']'), help: "replay") { state.replay(0) }
+  if ui.is_pressed(:char('[')) { state.replay(state.plan.wave_count() - 1) }
 }
 
 fn carrying_keys(edit state: App, workload: WorkloadId) {
   if ui.is_pressed(:char(' '), help: "drop") or ui.is_pressed(:enter) { state.drop(workload) }
-  if ui.is_pressed(:tab, help: "next lane that fits") { state.jump() }
+  if ui.is_pressed(:tab, help: "next lane that fits") { state.find_room(workload) }
   if ui.is_pressed(:escape, help: "put back") { state.put_back(workload) }
+}
+
+fn replaying_keys(edit state: App, wave: Size) {
+  if ui.is_pressed(:char('['), help: "earlier") { state.replay(wave - 1) }
+  if ui.is_pressed(:char(']'), help: "later") { state.replay(wave + 1) }
+  if ui.is_pressed(:tab, help: "next move") { state.find_next_move(wave) }
+  if ui.is_pressed(:escape, help: "back") { state.stop_replaying() }
 }
 
 fn cursor_keys(edit state: App) {

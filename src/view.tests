@@ -103,3 +103,35 @@ test "moves can be undone and redone, until another is made" {
   expect screen_after("{two_moves}uuu").contains("There's nothing to undo.")
   expect screen_after("jj l u lll U").contains("There's nothing to redo.")
 }
+
+// These keys move queue-1 to birch, queue-2 to elm and web-1 to elm. The queue can only spare one
+// workload at a time.
+const three_moves = "jj \t \tjj \t \tj \t "
+
+test "the waves are listed as the moves are made" {
+  screen = screen_after(three_moves)
+  expect screen.contains("3 moves in 2 waves")
+  expect screen.contains("Wave 1: queue-1 → birch, web-1 → elm")
+  expect screen.contains("Wave 2: queue-2 → elm")
+}
+
+test "a wave can be replayed, with its old and new copies on the lanes" {
+  first = screen_after("{three_moves}]")
+  for text in ["Wave 1 at its fullest", "-web-1", "-queue-1", "+queue-1"] {
+    expect first.contains(text)
+  }
+
+  expect not first.contains("-queue-2")
+  expect screen_after("{three_moves}]\t").contains("+web-1")
+
+  second = screen_after(three_moves + each("]]", "["))
+  expect second.contains("-queue-2")
+    and second.contains("+queue-2")
+    and not second.contains("+web-1")
+}
+
+test "replaying changes nothing, and ends at Esc or past either end" {
+  expect moves_after("{three_moves}] l u") == moves_after(three_moves)
+  expect not screen_after(three_moves + each("]]]", "][", "]{escape}")).contains("fullest")
+  expect screen_after("]").contains("There are no waves yet.")
+}

@@ -34,6 +34,10 @@ pub fn move(cluster: Cluster, made: Move) -> Text {
   "{cluster.workloads[made.workload].name} from {from} to {to}"
 }
 
+pub fn short_move(cluster: Cluster, made: Move) -> Text {
+  "{cluster.workloads[made.workload].name} → {cluster.machines[made.to].name}"
+}
+
 // Returns a phrase such as "ash over capacity by 2Gi of memory", to follow "has" or "would leave".
 pub fn breach(cluster: Cluster, broken: Breach) -> Text {
   match broken {
