@@ -122,6 +122,26 @@ pub fn Plan.final_placement(self) -> List<MachineId> {
   @placement(@wave_count())
 }
 
+// Returns the stage from which a machine stays empty, or none if the plan leaves something on it.
+pub fn Plan.empty_from(self, machine: MachineId) -> Size? {
+  claim (result is none) == @at(@wave_count()).has(machine)
+  claim if result is some(first) {
+    every stage: Size {
+      if stage >= first { not @at(stage).has(machine) }
+    }
+  }
+
+  if @final_placement().has(machine) { return none }
+  first = first_wave_after(@moves, move => move.from == machine)
+  prove every stage: Size {
+    if stage >= first { not @at(stage).has(machine) }
+  } by {
+    empty_until_the_end(self, machine, stage, @wave_count())
+  }
+
+  first
+}
+
 // Returns the rule that would be broken by moving a workload once every wave is over.
 pub fn Plan.refusal(self, workload: WorkloadId, to: MachineId) -> Breach? {
   require workload < @cluster.workloads.size and to < @cluster.machines.size

@@ -113,3 +113,26 @@ proof fn last_wave_is_alone(plan: Plan, workload: Int, to: MachineId, end: Size)
     plan.at(end).with_item_at(workload, to),
   )
 }
+
+// If a machine ends up empty, and nothing leaves it from `stage` on, it's already empty then.
+proof fn empty_until_the_end(plan: Plan, machine: MachineId, stage: Size, end: Size) {
+  require every move in plan.moves {
+    move.wave < end and if move.from == machine { move.wave < stage }
+  }
+
+  require not plan.at(end).has(machine)
+  claim not plan.at(stage).has(machine)
+  decreases end - stage
+
+  if stage >= end {
+    all_stay_put(plan.cluster.value, plan.moves, stage, end)
+  } else {
+    empty_until_the_end(plan, machine, stage + 1, end)
+    prove every move in plan.moves { is_carried_out(plan.cluster.value, plan.moves, move) }
+    prove every id in 0..plan.cluster.workloads.size { plan.at(stage)[id] != machine } by {
+      if plan.at(stage)[id] == machine {
+        stays_put(plan.cluster.value, plan.moves, id, stage, stage + 1)
+      }
+    }
+  }
+}

@@ -48,10 +48,9 @@ fn title_bar(state: App) {
 // Lists the waves around the one that's being replayed, or else the one that the last move joined.
 fn wave_list(state: App) {
   plan = state.plan
-  count = plan.wave_count()
   current = if state.mode is :replaying(wave) { wave } else { plan.moves.last()?.wave else 0 }
-  (first, end) = lanes.window(count, current, visible_waves)
-  title = "{plan.moves.size.with_noun("move", "moves")} in {count.with_noun("wave", "waves")}"
+  (first, end) = lanes.window(plan.wave_count(), current, visible_waves)
+  title = wording.plan_size(plan)
   ui.panel(title, height: :fixed(visible_waves + 2), border_style: ui.theme().muted, () => {
     for wave in first..end {
       moves = plan.moves_in(wave).map(move => wording.short_move(plan.cluster.value, move))

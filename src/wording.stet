@@ -2,7 +2,7 @@
 // could look as if it fits when it doesn't.
 import ./checks { Breach }
 import ./cluster { Cluster, Resource, WorkloadId }
-import ./plan { Move }
+import ./plan { Move, Plan }
 
 // Writes memory as in "1.5Gi" or "300Mi", and processor time in cores, as in "0.25".
 pub fn amount(resource: Resource, units: Int) -> Text {
@@ -36,6 +36,10 @@ pub fn move(cluster: Cluster, made: Move) -> Text {
 
 pub fn short_move(cluster: Cluster, made: Move) -> Text {
   "{cluster.workloads[made.workload].name} → {cluster.machines[made.to].name}"
+}
+
+pub fn plan_size(plan: Plan) -> Text {
+  "{plan.moves.size.with_noun("move", "moves")} in {plan.wave_count().with_noun("wave", "waves")}"
 }
 
 // Returns a phrase such as "ash over capacity by 2Gi of memory", to follow "has" or "would leave".

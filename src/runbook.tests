@@ -1,0 +1,65 @@
+import ./samples { one_service }
+
+fn plan_with(take cluster: Cluster, moves: [(Size, MachineId)]) -> Plan {
+  var rehearsed = Plan.new(cluster)
+  for (workload, to) in moves { _ = rehearsed.add(workload, to) }
+  rehearsed
+}
+
+test "the runbook has what is left to do, and each wave's steps and worst case" {
+  // These are queue-1, queue-2 and web-1 of the example.
+  rehearsed = plan_with(samples.example().plan.cluster.value, [(10, 1), (11, 3), (3, 3)])
+  expect text(rehearsed, Set.of([2, 0])) == """
+    DRAIN RUNBOOK: 3 moves in 2 waves
+
+    Machines to empty:
+      ash: NOT EMPTIED, and still has db-1
+      cedar: NOT EMPTIED, and still has db-2, web-3
+
+    {instructions}
+
+    WAVE 1 OF 2
+
+      Move queue-1 from ash to birch:
+        [ ] Stop queue-1 on ash, and wait until it's gone.
+        [ ] Start queue-1 on birch, and wait until it's running.
+
+      Move web-1 from ash to elm:
+        [ ] Start web-1 on elm, and wait until it's running.
+        [ ] Stop web-1 on ash, and wait until it's gone.
+
+      At worst, during this wave:
+        birch uses 10.5Gi of 16Gi memory and 4 of 8 CPU
+        elm uses 9Gi of 16Gi memory and 3.5 of 8 CPU
+        queue has 1 running, with 1 required
+        web has 4 running, with 4 required
+
+    WAVE 2 OF 2
+
+      Move queue-2 from cedar to elm:
+        [ ] Stop queue-2 on cedar, and wait until it's gone.
+        [ ] Start queue-2 on elm, and wait until it's running.
+
+      At worst, during this wave:
+        elm uses 10.5Gi of 16Gi memory and 4 of 8 CPU
+        queue has 1 running, with 1 required
+
+    """
+}
+
+test "a machine that's used again on the way isn't called empty until that's over" {
+  runbook = text(plan_with(one_service([0]), [(0, 1), (0, 0), (0, 2)]), Set.of([0, 3]))
+  expect runbook.contains("m0: empty after wave 3") and runbook.contains("m3: empty already")
+  expect runbook.count("is empty.") == 1
+  expect runbook.ends_with("When this wave is over, m0 is empty.\n")
+}
+
+test "a machine that's emptied and then filled isn't called empty" {
+  runbook = text(plan_with(one_service([0]), [(0, 1), (0, 0)]), Set.of([0]))
+  expect runbook.contains("m0: NOT EMPTIED, and still has w0") and not runbook.contains("is empty")
+}
+
+test "a plan with no moves and no marks has no steps" {
+  expect text(plan_with(one_service([0]), []), Set())
+    == "DRAIN RUNBOOK: 0 moves in 0 waves\n\n{instructions}\n"
+}
