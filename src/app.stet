@@ -12,6 +12,11 @@ pub type Mode =
 // How the last key turned out.
 pub type Notice = done(Text) | refused(Text)
 
+pub type Dialog = confirm_replace | confirm_quit
+
+// All of the operator's work that goes into a runbook.
+pub data Work { moves: List<Move> = [], draining: Set<MachineId> = Set() }
+
 pub data App {
   plan: Plan,
   // The machines that are marked to be emptied.
@@ -23,6 +28,10 @@ pub data App {
   notice: Notice? = none,
   // The moves that can be redone, with the next one last.
   undone: List<Move> = [],
+  dialog: Dialog? = none,
+  // The work that quitting wouldn't lose: what was last written, or else what was loaded.
+  kept: Work = Work {},
+  has_written: Bool = false,
 }
 
 // What the lanes show: where each workload is coming from, and where it's going.
@@ -38,7 +47,12 @@ pub fn Scene.workloads_on(self, machine: MachineId) -> List<WorkloadId> {
 }
 
 pub fn App.new(take loaded: Snapshot) -> App {
-  App { lane: loaded.draining.keys().min() else 0, plan: loaded.plan, draining: loaded.draining }
+  App {
+    lane: loaded.draining.keys().min() else 0,
+    plan: loaded.plan,
+    draining: loaded.draining,
+    kept: Work { draining: loaded.draining },
+  }
 }
 
 pub fn App.lane_count(self) -> Size { @plan.cluster.machines.size }
@@ -183,3 +197,9 @@ pub fn App.toggle_drain(edit self) {
 pub fn App.unfinished(self) -> Set<MachineId> {
   Set.of(@plan.final_placement().filter(machine => @draining.has(machine)))
 }
+
+fn App.work(self) -> Work { Work { moves: @plan.moves, draining: @draining } }
+
+pub fn App.has_unwritten_work(self) -> Bool { @work() != @kept }
+
+pub fn App.mark_written(edit self) { (@kept, @has_written) = (@work(), true) }

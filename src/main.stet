@@ -1,6 +1,6 @@
-// drain SNAPSHOT
+// drain SNAPSHOT RUNBOOK
 //
-// Rehearses emptying some of a cluster's machines, one move at a time.
+// Rehearses emptying some of a cluster's machines, one move at a time, and writes the runbook.
 import cli
 import io
 import screen_io { ScreenIo }
@@ -8,13 +8,14 @@ import system
 import terminal
 import extra/term_ui as ui
 import ./app { App }
+import ./runbook
 import ./snapshot
 import ./view
 
-// Rehearses emptying machines of the cluster in SNAPSHOT.
-data Options { snapshot: cli.File }
+// Rehearses emptying machines of the cluster in SNAPSHOT, and writes the steps to RUNBOOK.
+data Options { snapshot: cli.File, runbook: cli.File }
 
-Options is cli.Cli { snapshot as "SNAPSHOT" }
+Options is cli.Cli { snapshot as "SNAPSHOT", runbook as "RUNBOOK" }
 
 type Failure { message: LogLine }
 
@@ -29,13 +30,13 @@ fn load(path: Path) -> App {
 }
 
 // Takes over the terminal, runs the view until it ends, and then puts the terminal back.
-fn run_on_screen(edit app: App) -> ui.Ending {
+fn run_on_screen(edit app: App, runbook_path: Path) -> ui.Ending {
   // Without the mouse, the terminal can select names. Without Alt, Esc and a quick key are two
   // keys.
   options = ui.Options { uses_mouse: false, uses_alt: false }
   (ending, received) = terminal.full_screen(time_to_stop, screen => with ScreenIo = screen.io() {
     ui.run(edit app, options, (edit draft, edit provider) => with ui.View = edit provider {
-      view.show(edit draft)
+      view.show(edit draft, runbook_path)
     })
   })
 
@@ -44,11 +45,33 @@ fn run_on_screen(edit app: App) -> ui.Ending {
   ending
 }
 
+fn rehearse(snapshot_path: Path, runbook_path: Path) -> ui.Ending {
+  var app = load(snapshot_path)
+  is_one_file = io.is_same_file(snapshot_path, runbook_path) catch e {
+    fail Failure { message: "can't use the runbook's path: {e}" }
+  }
+
+  if is_one_file {
+    fail Failure { message: "the runbook would replace the snapshot" }
+  }
+
+  ending = run_on_screen(edit app, runbook_path) catch e {
+    fail Failure { message: "can't use the terminal: {e}" }
+  }
+
+  // Nobody was asked, so the work is neither lost nor saved over the runbook.
+  if ending is :interrupted and app.has_unwritten_work() {
+    Console.print(runbook.text(app.plan, app.draining))
+    Log.line("drain: interrupted, so the runbook is printed above and wasn't written")
+  }
+
+  ending
+}
+
 fn main() -> u8 {
   options = cli.read<Options>("drain") catch e { return cli.report(e) }
-  var app = load(options.snapshot.path()) catch e { return io.report(1, "drain: {e.message}") }
-  ending = run_on_screen(edit app) catch e {
-    return io.report(1, "drain: can't use the terminal: {e}")
+  ending = rehearse(options.snapshot.path(), options.runbook.path()) catch failure {
+    return io.report(1, "drain: {failure.message}")
   }
 
   match ending {

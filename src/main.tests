@@ -10,8 +10,8 @@ fn disk_with_example() -> FakeDisk {
   disk
 }
 
-with Env = FakeEnv { vars: Map(), arguments: ["cluster.json"] },
-  Fs, Disk = disk_with_example(),
+with Env = FakeEnv { vars: Map(), arguments: ["cluster.json", "runbook.txt"] },
+  Fs, Disk, FileInfo, FileControl = disk_with_example(),
   Log = FakeLog.new(),
   Signals = FakeSignals.new(),
   Stdin = FakeStdin { input: [], stays_open: true },
@@ -52,4 +52,52 @@ test "it says why a snapshot can't be used" {
 test "it says so if the snapshot is missing" {
   Fs.files.clear()
   expect main() == 1 and Log.lines.any(line => line.contains("can't read the snapshot"))
+}
+
+// These keys carry queue-1 from ash to birch.
+const one_move = "jj l "
+
+fn saved_runbook() -> Text { io.read_text("runbook.txt") }
+
+test "w writes the runbook, and again without asking" {
+  run_as_written()
+  Stdin.after(1s, "{one_move}w")
+  Stdin.after(2s, "\tj \t wq")
+  expect main() == 0 and saved_runbook().starts_with("DRAIN RUNBOOK: 2 moves in 1 wave")
+}
+
+test "an older runbook is replaced only after y" {
+  run_as_written()
+  Fs.files["runbook.txt"] = copy "last week's".bytes
+  agrees = each(true, false)
+  Stdin.after(1s, one_move + if agrees { "wyq" } else { "wnqy" })
+  expect main() == 0
+  expect if agrees {
+    saved_runbook().contains("Move queue-1")
+  } else {
+    saved_runbook() == "last week's"
+  }
+}
+
+test "a write that fails says so, and the work still counts as unwritten" {
+  run_as_written()
+  Fs.free_bytes = 0
+  Stdin.after(1s, "{one_move}w")
+  Stdin.after(2s, "q")
+  Stdin.after(3s, "y")
+  expect main() == 0 and not Fs.files.has("runbook.txt")
+  expect Stdout.out.contains("wasn't written") and Stdout.out.contains("Quit without writing?")
+}
+
+test "after Ctrl-C or a signal, unwritten work is printed" {
+  run_as_written()
+  Stdin.after(1s, one_move)
+  if each(true, false) { Stdin.after(2s, "\x03") } else { Signals.after(2s, :term) }
+  _ = main()
+  expect Stdout.out.contains("Stop queue-1 on ash") and not Fs.files.has("runbook.txt")
+}
+
+test "the runbook can't be the snapshot" {
+  Env.arguments = ["cluster.json", "./cluster.json"]
+  expect main() == 1 and Log.lines == ["drain: the runbook would replace the snapshot"]
 }

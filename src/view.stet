@@ -4,13 +4,14 @@ import extra/tui { Run, Style }
 import ./app { App }
 import ./cluster { WorkloadId }
 import ./lanes
+import ./saving
 import ./wording
 
 const rows_per_page = 10
 const visible_waves = 3
 
 // This runs again after every key, so it changes the state only inside `if ui.is_pressed(…)`.
-pub fn show(edit state: App) {
+pub fn show(edit state: App, runbook_path: Path) {
   title_bar(state)
   lanes.show(state)
   wave_list(state)
@@ -26,8 +27,17 @@ pub fn show(edit state: App) {
     :replaying(wave) => replaying_keys(edit state, wave)
   }
 
-  if ui.is_pressed(:char('q'), help: "quit") { ui.quit() }
+  if ui.is_pressed(:char('w'), help: "write") { saving.write(edit state, runbook_path) }
+  if ui.is_pressed(:char('q'), help: "quit") {
+    if state.has_unwritten_work() { state.dialog = :confirm_quit } else { ui.quit() }
+  }
+
   ui.key_help()
+  match state.dialog {
+    none => {}
+    some(:confirm_replace) => replace_dialog(edit state, runbook_path)
+    some(:confirm_quit) => quit_dialog(edit state, runbook_path)
+  }
 }
 
 fn title_bar(state: App) {
@@ -41,6 +51,7 @@ fn title_bar(state: App) {
   style = Style { bold: true, reverse: true }
   ui.row(style: style, () => {
     ui.label(" Drain rehearsal", style: style, width: :fill)
+    if state.has_unwritten_work() { ui.label("not written · ", style: style) }
     ui.label("{progress} ", style: style)
   })
 }
@@ -130,4 +141,26 @@ fn cursor_keys(edit state: App) {
   if ui.is_pressed(:end) { state.move_cursor(state.lane_count(), 0) }
   if ui.is_pressed(:page_up) { state.move_cursor(0, -rows_per_page) }
   if ui.is_pressed(:page_down) { state.move_cursor(0, rows_per_page) }
+}
+
+fn replace_dialog(edit state: App, runbook_path: Path) {
+  ui.dialog("replace", "Replace the runbook?", gap: 1, () => {
+    ui.text("{runbook_path.display()} is already there.")
+    if ui.is_pressed(:char('y'), help: "replace it") {
+      saving.replace_file(edit state, runbook_path)
+    }
+
+    if ui.is_pressed(:escape, help: "keep it") or ui.is_pressed(:char('n')) { state.dialog = none }
+    ui.key_help()
+  })
+}
+
+fn quit_dialog(edit state: App, runbook_path: Path) {
+  ui.dialog("quit", "Quit without writing?", gap: 1, () => {
+    ui.text("Your latest changes aren't in the runbook.")
+    if ui.is_pressed(:char('y'), help: "quit") { ui.quit() }
+    if ui.is_pressed(:char('w'), help: "write") { saving.write(edit state, runbook_path) }
+    if ui.is_pressed(:escape, help: "stay") or ui.is_pressed(:char('n')) { state.dialog = none }
+    ui.key_help()
+  })
 }

@@ -1,7 +1,10 @@
 // A Session runs the view with no terminal.
+import system { FakeDisk }
 import ./cluster { Amounts }
 import ./plan { Plan }
 import ./samples
+
+with Fs, Disk = FakeDisk.new()
 
 const escape = "\x1b"
 const home = "\x1b[H"
@@ -11,7 +14,9 @@ const page_down = "\x1b[6~"
 fn screen_of(edit state: App, keys: Str, size: (Int, Int) = (80, 24)) -> Text {
   var session = ui.Session.new(size)
   session.send_keys(keys, uses_alt: false)
-  session.render((edit provider) => with ui.View = edit provider { show(edit state) }).text()
+  session
+    .render((edit provider) => with ui.View = edit provider { show(edit state, "runbook.txt") })
+    .text()
 }
 
 // Returns the text on the screen after these keys are typed at the example.
@@ -134,4 +139,19 @@ test "replaying changes nothing, and ends at Esc or past either end" {
   expect moves_after("{three_moves}] l u") == moves_after(three_moves)
   expect not screen_after(three_moves + each("]]]", "][", "]{escape}")).contains("fullest")
   expect screen_after("]").contains("There are no waves yet.")
+}
+
+test "writing says what was written, and what's still to do" {
+  expect screen_after("{three_moves}w")
+    .contains("Wrote 3 moves in 2 waves to runbook.txt. 2 marked machines aren't empty.")
+}
+
+test "q asks only if the moves or marks differ from the runbook's" {
+  keys = each("jj l q", "dq", "jj l wuq")
+  expect screen_after(keys).contains("Quit without writing?")
+}
+
+test "q doesn't ask if there's nothing to lose" {
+  keys = each("q", "jj l wq", "jj l uq", "ddq", "jj l qwq")
+  expect not screen_after(keys).contains("Quit without writing?")
 }

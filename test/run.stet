@@ -29,13 +29,14 @@ fn main() {
   }
 
   io.save("cluster.json", example)
-  :started(child) = exec.start("{program} cluster.json", options) else panic("it didn't start")
+  :started(child) =
+    exec.start("{program} cluster.json runbook.txt", options) else panic("it didn't start")
   terminal = Exec.stream(child, :input) else panic("it has no terminal")
   var screen = tui.Pane.new(80, 24, 0)
   wait_for(terminal, edit screen, "0 of 2 drained")
   terminal.add("d".bytes)
   wait_for(terminal, edit screen, "0 of 1 drained")
-  terminal.add("q".bytes)
+  terminal.add("wq".bytes)
 
   // Read to the end, since it can't end while the terminal's buffer is full.
   while tasks.limit_waits(10s, () => terminal.next()) is not none {}
