@@ -12,7 +12,7 @@ pub type Mode =
 // How the last key turned out.
 pub type Notice = done(Text) | refused(Text)
 
-pub type Dialog = confirm_replace | confirm_quit
+pub type Dialog = help | confirm_replace | confirm_quit
 
 // All of the operator's work that goes into a runbook.
 pub data Work { moves: List<Move> = [], draining: Set<MachineId> = Set() }

@@ -10,6 +10,23 @@ import ./wording
 const rows_per_page = 10
 const visible_waves = 3
 
+const help_rows: List<(Text, Text)> = [
+  ("arrows, hjkl", "move the cursor (Home, End, PgUp and PgDn go further)"),
+  ("Space, Enter", "pick a workload up, or drop it"),
+  ("Esc", "put it back, or stop replaying"),
+  ("Tab", "find the next machine to empty, or a lane that fits"),
+  ("u, U", "undo or redo a move"),
+  ("d", "mark a machine for draining, or take the mark away"),
+  ("], [", "replay the waves, forward or backward"),
+  ("w, q", "write the runbook, or quit"),
+  ("", ""),
+  ("*", "stops its old copy before it starts the new one"),
+  ("+, -", "is arriving or leaving, and takes room on both lanes"),
+  ("full", "the machine has too little memory or CPU"),
+  ("clash", "another copy of the service would be too close"),
+  ("needed", "the service can't spare a copy while this one stops"),
+]
+
 // This runs again after every key, so it changes the state only inside `if ui.is_pressed(…)`.
 pub fn show(edit state: App, runbook_path: Path) {
   title_bar(state)
@@ -32,9 +49,11 @@ pub fn show(edit state: App, runbook_path: Path) {
     if state.has_unwritten_work() { state.dialog = :confirm_quit } else { ui.quit() }
   }
 
+  if ui.is_pressed(:char('?'), help: "help") { state.dialog = :help }
   ui.key_help()
   match state.dialog {
     none => {}
+    some(:help) => help_dialog(edit state)
     some(:confirm_replace) => replace_dialog(edit state, runbook_path)
     some(:confirm_quit) => quit_dialog(edit state, runbook_path)
   }
@@ -121,7 +140,7 @@ fn browsing_keys(edit state: App) {
 
 fn carrying_keys(edit state: App, workload: WorkloadId) {
   if ui.is_pressed(:char(' '), help: "drop") or ui.is_pressed(:enter) { state.drop(workload) }
-  if ui.is_pressed(:tab, help: "next lane that fits") { state.find_room(workload) }
+  if ui.is_pressed(:tab, help: "find room") { state.find_room(workload) }
   if ui.is_pressed(:escape, help: "put back") { state.put_back(workload) }
 }
 
@@ -141,6 +160,23 @@ fn cursor_keys(edit state: App) {
   if ui.is_pressed(:end) { state.move_cursor(state.lane_count(), 0) }
   if ui.is_pressed(:page_up) { state.move_cursor(0, -rows_per_page) }
   if ui.is_pressed(:page_down) { state.move_cursor(0, rows_per_page) }
+}
+
+fn help_dialog(edit state: App) {
+  ui.dialog("help", "Keys and signs", width: :fixed(72), () => {
+    for (sign, meaning) in help_rows {
+      ui.styled_text([
+        Run { text: sign.pad_end(14), style: Style { bold: true } },
+        Run { text: meaning },
+      ])
+    }
+
+    if ui.is_pressed(:escape, help: "close")
+        or ui.is_pressed(:char('?'))
+        or ui.is_pressed(:char('q')) {
+      state.dialog = none
+    }
+  })
 }
 
 fn replace_dialog(edit state: App, runbook_path: Path) {

@@ -1,4 +1,5 @@
 // A Session runs the view with no terminal.
+import random
 import system { FakeDisk }
 import ./cluster { Amounts }
 import ./plan { Plan }
@@ -154,4 +155,25 @@ test "q asks only if the moves or marks differ from the runbook's" {
 test "q doesn't ask if there's nothing to lose" {
   keys = each("q", "jj l wq", "jj l uq", "ddq", "jj l qwq")
   expect not screen_after(keys).contains("Quit without writing?")
+}
+
+test "? explains the keys and signs" {
+  expect screen_after("?").contains("undo or redo a move")
+  expect screen_after("?" + each("?", "q", escape)) == screen_after("")
+}
+
+// In a real run the library would hide a panic, by undoing the key that caused it.
+test "no keys make the view panic or lose the cursor, whatever the size of the screen" {
+  keys = "hhjjklll    \t\t\tuUd[]]{escape}{escape}wqn?"
+  size = each((80, 24), (200, 50), (30, 12), (1, 1))
+  var rng = random.new(7), state = App.new(samples.example()), most_waves = 0
+  for _ in 0..1500 {
+    at = rng.below(keys.size)
+    _ = screen_of(edit state, keys[at..at + 1], size)
+    expect state.selected() is not none or state.scene().workloads_on(state.lane).is_empty()
+    if state.mode is :carrying(workload) { expect state.selected() == workload }
+    most_waves = max(most_waves, state.plan.wave_count())
+  }
+
+  expect most_waves >= 3
 }
