@@ -158,6 +158,7 @@ pub fn App.redo(edit self) {
     return
   }
 
+  // allow(slow-guard): it runs once for each key press.
   move = @plan.add(undone.workload, undone.to) catch _ { panic("this plan took that move before") }
   @announce("Redid", move)
 }

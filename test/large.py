@@ -1,0 +1,119 @@
+#!/usr/bin/env python3
+"""Drains part of a large, rather full cluster in the built program, $PROGRAM, and then follows the
+runbook that it wrote, using nothing but the file's words and the snapshot."""
+import collections
+import fcntl
+import json
+import os
+import pty
+import re
+import struct
+import subprocess
+import sys
+import termios
+import threading
+import time
+
+MACHINES = int(sys.argv[1]) if len(sys.argv) > 1 else 1000
+DRAINED = int(sys.argv[2]) if len(sys.argv) > 2 else 10
+PER_MACHINE = 30
+COPIES = 5
+
+
+def make_snapshot():
+    """Each machine has room for two more workloads. A service's copies are on neighbors."""
+    machines = [
+        {"name": f"m{i}", "zone": f"z{i % 8}", "memory_mib": 32768, "cpu_millis": 16000,
+         "drain": i < DRAINED}
+        for i in range(MACHINES)
+    ]
+    services = [
+        {"name": f"s{i}", "required": COPIES - i % 2,
+         "handover": ["start_first", "stop_first"][i % 2], "apart": [None, "machine", "zone"][i % 3]}
+        for i in range(MACHINES * PER_MACHINE // COPIES)
+    ]
+    workloads = [
+        {"name": f"w{i}", "service": f"s{i // COPIES}", "machine": f"m{i % MACHINES}",
+         "memory_mib": 1024, "cpu_millis": 400}
+        for i in range(MACHINES * PER_MACHINE)
+    ]
+    return {"machines": machines, "services": services, "workloads": workloads}
+
+
+def type_into_program(keys):
+    keyboard, terminal = pty.openpty()
+    fcntl.ioctl(terminal, termios.TIOCSWINSZ, struct.pack("4H", 40, 120, 0, 0))
+    command = [os.environ["PROGRAM"], "large.json", "runbook.txt"]
+    program = subprocess.Popen(command, stdin=terminal, stdout=terminal)
+    os.close(terminal)
+    deadline = threading.Timer(240, program.kill)
+    deadline.daemon = True
+    deadline.start()
+
+    screen = b""
+    while b"drained" not in screen:
+        screen += os.read(keyboard, 65536)
+
+    threading.Thread(target=os.write, args=(keyboard, keys), daemon=True).start()
+    try:
+        while os.read(keyboard, 65536):
+            pass
+    except OSError:
+        pass  # On Linux, this is how a read says that the program has closed the terminal.
+
+    assert program.wait() == 0
+
+
+def follow(runbook, snapshot):
+    """Checks each wave with its starts as early as they can be, and again with its stops."""
+    machines, services, workloads = (
+        {entry["name"]: entry for entry in snapshot[kind]}
+        for kind in ("machines", "services", "workloads")
+    )
+    places = {name: workload["machine"] for name, workload in workloads.items()}
+    for wave in runbook.split("\nWAVE ")[1:]:
+        steps = re.findall(r"\[ \] (Start|Stop) (\S+) on (\S+),", wave)
+        copies, down = set(places.items()), set()
+        for first, second in zip(steps[::2], steps[1::2]):
+            (_, name, to), (_, stopped, origin) = sorted([first, second])
+            assert name == stopped and places[name] == origin
+            handover = services[workloads[name]["service"]]["handover"]
+            assert first[0] == {"start_first": "Start", "stop_first": "Stop"}[handover]
+            copies.add((name, to))
+            places[name] = to
+            if first[0] == "Stop":
+                down.add(name)
+
+        used, holders = collections.Counter(), {}
+        for name, machine in copies:
+            for resource in ("memory_mib", "cpu_millis"):
+                used[machine, resource] += workloads[name][resource]
+                assert used[machine, resource] <= machines[machine][resource]
+            service = services[workloads[name]["service"]]
+            if service["apart"]:
+                spot = machines[machine]["zone"] if service["apart"] == "zone" else machine
+                assert holders.setdefault((service["name"], spot), name) == name
+
+        running = collections.Counter(workloads[name]["service"] for name in places.keys() - down)
+        assert all(running[name] >= service["required"] for name, service in services.items())
+        assert set(re.findall(r"over, (\S+) is empty", wave)).isdisjoint(places.values())
+
+    return places
+
+
+snapshot = make_snapshot()
+with open("large.json", "w") as file:
+    json.dump(snapshot, file)
+
+# Pick a workload up, find room, drop it, and find the next one. Then write and quit.
+moves = DRAINED * PER_MACHINE
+started = time.monotonic()
+type_into_program(b" \t \t" * moves + b"wq")
+print(f"{moves} moves among {MACHINES * PER_MACHINE} workloads: {time.monotonic() - started:.1f} s")
+
+with open("runbook.txt") as file:
+    runbook = file.read()
+
+assert runbook.startswith(f"DRAIN RUNBOOK: {moves} moves in "), runbook[:80]
+assert runbook.count(" is empty.") == DRAINED
+assert not {f"m{i}" for i in range(DRAINED)} & set(follow(runbook, snapshot).values())
