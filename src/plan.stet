@@ -193,6 +193,7 @@ pub fn Plan.add(edit self, workload: WorkloadId, to: MachineId) -> Move {
     (old self).final_placement().with_item_at(workload, to),
   )
   claim if fails { identical(self, old self) }
+  claim identical(@cluster, old @cluster)
   claim if succeeds {
     result.workload == workload and result.to == to and @moves == old @moves + [result]
   }
@@ -207,7 +208,7 @@ pub fn Plan.add(edit self, workload: WorkloadId, to: MachineId) -> Move {
 
 // Takes back the move that was made last.
 pub fn Plan.undo(edit self) -> Move? {
-  claim result == (old @moves).last()
+  claim result == (old @moves).last() and identical(@cluster, old @cluster)
   claim @moves == (old @moves)[..max((old @moves).size - 1, 0)]
 
   @moves.pop()
