@@ -12,3 +12,14 @@
 4. Moves share a wave only if they're safe in whatever order they start and finish.
 5. A move is refused only if it would break one of these rules, and a refused move changes nothing.
 6. The runbook has exactly the moves that I rehearsed, and never calls a machine empty while something is on it or will be.
+
+## Other rules
+- A move can only be dropped if it's safe by itself after all the moves before it. It then joins the earliest wave that keeps the whole plan safe, and the other moves keep their waves. So the order of her moves can affect the number of waves, which isn't always the fewest possible.
+- A workload that's moved twice makes both moves, in that order. Carrying it back doesn't cancel the first move, but undo does.
+- A copy takes its full room from when it begins to start until it's gone. Room that a wave frees can't be used until the next one.
+- A workload counts once toward its service's strength, even while both of its copies run.
+- A workload that stops first can't move if its service has no copy to spare. To accept the downtime, lower `required`.
+- A marked machine may be used as a stop on the way, with a warning. Tab doesn't suggest one.
+- A runbook can be written before the marked machines are empty. It then begins by listing what's left on them.
+- Quitting asks first if the moves or marks have changed since the runbook was written, or since the start. A rehearsal can't be reopened later.
+- The exit code is 0 after a quit, 1 if the snapshot, the runbook's path or the terminal can't be used, 2 for a wrong command line and 130 after Ctrl-C.

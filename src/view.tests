@@ -177,3 +177,15 @@ test "no keys make the view panic or lose the cursor, whatever the size of the s
 
   expect most_waves >= 3
 }
+
+test "the example can be drained, beginning as README.md says" {
+  in_readme = " l{escape}ljj \t \t \t "
+  expect screen_after(in_readme).contains("Moved db-1 from ash to birch, in wave 2.")
+
+  // The other workloads fit once cache-2 has left elm. db-2 has to wait for that, and then for
+  // db-1.
+  rest = "llkkj ll " + "\t \t ".repeat(5)
+  screen = screen_after("{in_readme}{rest}w")
+  expect screen.contains("2 of 2 drained") and screen.contains("DRAIN: empty")
+  expect screen.contains("Wrote 8 moves in 3 waves to runbook.txt.\n")
+}
