@@ -6,7 +6,7 @@ part plan_proof
 import ./checks { Breach }
 import ./cluster { Cluster, MachineId, WorkloadId }
 import ./safety { homes, is_placement, is_safe_in_any_order }
-import ./worst_case { is_harmless, is_safe_at_worst }
+import ./worst_case { is_safe_at_worst }
 
 pub data Move { workload: WorkloadId, from: MachineId, to: MachineId, wave: Size }
 
@@ -107,9 +107,7 @@ pub fn Plan.placement(self, stage: Size) -> List<MachineId> {
   claim result == @at(stage)
 
   var places = @cluster.homes()
-  for at, move in @moves {
-    invariant places == places_at(@cluster.value, @moves[..at], stage)
-
+  for move in @moves {
     if move.wave < stage { places[move.workload] = move.to }
   }
 
@@ -168,9 +166,9 @@ pub fn Plan.wave_for(self, workload: WorkloadId, to: MachineId) -> Size {
   settled = first_wave_after(@moves, move => move.workload == workload)
   var earliest = @wave_count()
   for wave in reverse settled..@wave_count() {
-    invariant settled <= earliest <= @wave_count() and @allows(earliest, workload, from, to)
+    // The search can pass over a wave that the move doesn't fit in, but not one that has no place
+    // for the workload on its new machine.
     invariant every later in wave..@wave_count() { @allows(later, workload, to, to) }
-    invariant wave <= earliest
 
     proof staying_is_safer(self, wave, workload, from, to)
     if @breach_if(wave, workload, from, to) is none {

@@ -31,18 +31,13 @@ proof fn wave_stays_safe(plan: Plan, move: Move, end: Size, wave: Size) {
     places_at(plan.cluster.value, plan.moves + [move], wave + 1),
   )
 
+  // The waves before the move's own don't change.
   cluster = plan.cluster.value
-  moves = plan.moves + [move]
-  prove moves[..moves.size - 1] == plan.moves
-  if wave < move.wave {
-    prove places_at(cluster, moves, wave) == plan.at(wave)
-      and places_at(cluster, moves, wave + 1) == plan.at(wave + 1)
-  } else if wave == move.wave {
+  if wave == move.wave {
     stays_put(cluster, plan.moves, move.workload, wave, end)
-    prove places_at(cluster, moves, wave) == plan.at(wave).with_item_at(move.workload, move.from)
-  } else if wave < end {
+  } else if move.wave < wave < end {
     prove plan.allows(wave, move.workload, move.to, move.to)
-  } else {
+  } else if wave >= end {
     all_stay_put(cluster, plan.moves, wave, end)
     all_stay_put(cluster, plan.moves, wave + 1, end)
     all_stay_put(cluster, plan.moves, end + 1, end)
@@ -74,7 +69,6 @@ proof fn adding_keeps_it_sound(plan: Plan, move: Move, end: Size) {
 
   cluster = plan.cluster.value
   moves = plan.moves + [move]
-  prove moves[..moves.size - 1] == plan.moves
   prove every wave: Size {
     is_safe_at_worst(cluster, places_at(cluster, moves, wave), places_at(cluster, moves, wave + 1))
   } by {
@@ -82,8 +76,6 @@ proof fn adding_keeps_it_sound(plan: Plan, move: Move, end: Size) {
   }
 
   stays_put(cluster, plan.moves, move.workload, move.wave, end)
-  prove is_carried_out(cluster, moves, move)
-  prove every earlier in plan.moves { is_carried_out(cluster, moves, earlier) }
 }
 
 // If a workload can move to a machine during a wave, it could have been there all along.
@@ -106,7 +98,6 @@ proof fn last_wave_is_alone(plan: Plan, workload: Int, to: MachineId, end: Size)
   )
 
   all_stay_put(plan.cluster.value, plan.moves, end, end + 1)
-  prove plan.at(end).with_item_at(workload, plan.at(end)[workload]) == plan.at(end)
   worst_case.worst_case_decides(
     plan.cluster.value,
     plan.at(end),
@@ -128,7 +119,6 @@ proof fn empty_until_the_end(plan: Plan, machine: MachineId, stage: Size, end: S
     all_stay_put(plan.cluster.value, plan.moves, stage, end)
   } else {
     empty_until_the_end(plan, machine, stage + 1, end)
-    prove every move in plan.moves { is_carried_out(plan.cluster.value, plan.moves, move) }
     prove every id in 0..plan.cluster.workloads.size { plan.at(stage)[id] != machine } by {
       if plan.at(stage)[id] == machine {
         stays_put(plan.cluster.value, plan.moves, id, stage, stage + 1)

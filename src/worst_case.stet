@@ -153,7 +153,6 @@ proof fn machine_can_peak(cluster: Cluster, before: [MachineId], after: [Machine
   moment = range_list(0, count)
     .map(id => if before[id] != machine and after[id] == machine { done } else { waiting })
   prove can_happen(cluster, before, after, moment)
-  prove keeps_rules(cluster, before, after, moment)
   prove used(cluster, before, after, moment, machine, :memory)
     == most_used(cluster, before, after, machine, :memory, count)
   prove used(cluster, before, after, moment, machine, :cpu)
@@ -182,8 +181,6 @@ proof fn all_can_be_midway(
       }
     )
   prove can_happen(cluster, before, after, moment)
-  prove keeps_rules(cluster, before, after, moment)
-  prove running(cluster, moment, service) == least_running(cluster, before, after, service, count)
 }
 
 // Workload `a` is on machine `x`, and `b` is on `y`.
@@ -211,7 +208,5 @@ proof fn pair_can_meet(
       })
 
     prove can_happen(cluster, before, after, moment)
-    prove keeps_rules(cluster, before, after, moment)
-    prove has_copy(before, after, moment, a, x) and has_copy(before, after, moment, b, y)
   }
 }
