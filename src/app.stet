@@ -170,7 +170,15 @@ fn App.announce(edit self, verb: Str, move: Move) {
 
 // Shows a wave, or goes back to browsing if it's past either end.
 pub fn App.replay(edit self, wave: Int) {
-  if not 0 <= wave < @plan.wave_count() { return @stop_replaying() }
+  if 0 <= wave < @plan.wave_count() { @show_wave(wave) } else { @stop_replaying() }
+}
+
+fn App.show_wave(edit self, wave: Size) {
+  proved require wave < @plan.wave_count()
+
+  // Every wave has a first move to point at. Putting the cursor there is left to the tests.
+  claim never panics except [App.point_at, App.scene, Scene.workloads_on]
+
   (@mode, @notice) = (:replaying(wave), none)
   @point_at(@plan.moves_in(wave)[0].workload)
 }

@@ -19,6 +19,8 @@ pub type Plan {
 
   // Undoing moves keeps it sound.
   claim every count in 0..@moves.size { is_sound(@cluster.value, @moves[..count]) }
+  claim skips_no_wave(@moves)
+  claim every at, move in @moves { move.wave <= at }
 
 // Where the workloads are once all of the waves before `stage` have run.
 pub spec fn places_at(cluster: Cluster, moves: [Move], stage: Int) -> [MachineId] {
@@ -52,6 +54,14 @@ spec fn is_carried_out(cluster: Cluster, moves: [Move], move: Move) -> Bool {
     and move.from != move.to
     and places_at(cluster, moves, move.wave)[move.workload] == move.from
     and places_at(cluster, moves, move.wave + 1)[move.workload] == move.to
+}
+
+// Each move is in the first wave, or in the one that follows an earlier move's.
+spec fn skips_no_wave(moves: [Move]) -> Bool {
+  opaque
+  every at, move in moves {
+    move.wave == 0 or any earlier in 0..at { moves[earlier].wave + 1 == move.wave }
+  }
 }
 
 // Whatever moves were made and undone, every wave is safe in any order.
@@ -96,15 +106,47 @@ pub fn Plan.new(take cluster: Cluster) -> Plan {
 
 pub fn Plan.wave_count(self) -> Size {
   claim every move in @moves { move.wave < result }
+  claim every wave in 0..result {
+    any move in @moves { move.wave == wave }
+  }
 
+  claim never panics
+
+  proof waves_are_filled(@moves)
   first_wave_after(@moves, _ => true)
 }
 
-pub fn Plan.moves_in(self, wave: Size) -> List<Move> { @moves.filter(move => move.wave == wave) }
+pub fn Plan.moves_in(self, wave: Size) -> List<Move> {
+  claim every move: Move {
+    result.count_of(move) == if move.wave == wave { @moves.count_of(move) } else { 0 }
+  }
+
+  claim result.is_empty() == (wave >= @wave_count())
+
+  // These moves, and no others, are what the wave was proved safe for.
+  claim are_the_changes(result, @at(wave), @at(wave + 1))
+
+  proof wave_is_its_moves(self, wave)
+  @moves.filter(move => move.wave == wave)
+}
+
+// There's one move for each workload that changes machines, and none for the others.
+pub spec fn are_the_changes(moves: [Move], before: [MachineId], after: [MachineId]) -> Bool {
+  before.size == after.size
+    and (every move in moves {
+      move.workload < before.size
+        and move.from == before[move.workload]
+        and move.to == after[move.workload]
+    })
+    and every id in 0..before.size {
+      moves.count(move => move.workload == id) == if before[id] == after[id] { 0 } else { 1 }
+    }
+}
 
 // Returns the machine that each workload is on at a stage.
 pub fn Plan.placement(self, stage: Size) -> List<MachineId> {
   claim result == @at(stage)
+  claim never panics
 
   var places = @cluster.homes()
   for move in @moves {
@@ -127,6 +169,11 @@ pub fn Plan.empty_from(self, machine: MachineId) -> Size? {
     every stage: Size {
       if stage >= first { not @at(stage).has(machine) }
     }
+  }
+
+  // It's no later than it has to be.
+  claim if result is some(first) {
+    first <= @wave_count() and (first == 0 or @at(first - 1).has(machine))
   }
 
   if @final_placement().has(machine) { return none }
@@ -239,7 +286,7 @@ fn first_wave_after(moves: [Move], matches: fn(Move) -> Bool) -> Size {
     if matches(move) { move.wave < result }
   }
 
-  claim result == 0 or any move in moves { move.wave + 1 == result }
+  claim result == 0 or any move in moves { matches(move) and move.wave + 1 == result }
 
   var first = 0
   for move in moves {

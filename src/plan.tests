@@ -54,3 +54,10 @@ test "a workload that stops first can't move if its service has none to spare" {
 test "there's no plan for a cluster that breaks a rule already" {
   expect Plan.new(one_service([0, 0], needs: large)) fails :over_capacity(0, :memory, 2)
 }
+
+test "a machine is empty from the end of the last wave that something leaves it in" {
+  var plan = Plan.new(one_service([0, 1]))
+  for (workload, to) in [(0, 2), (1, 2), (0, 1), (0, 2)] { _ = plan.add(workload, to) }
+  expect [0, 1, 2, 3].map(machine => plan.empty_from(machine)) == [1, 3, none, 0]
+  expect [0, 1, 2, 3].map(wave => plan.moves_in(wave).size) == [2, 1, 1, 0]
+}

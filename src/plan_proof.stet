@@ -126,3 +126,45 @@ proof fn empty_until_the_end(plan: Plan, machine: MachineId, stage: Size, end: S
     }
   }
 }
+
+proof fn waves_are_filled(moves: [Move]) {
+  require skips_no_wave(moves)
+  claim every move in moves {
+    every wave in 0..=move.wave {
+      any other in moves { other.wave == wave }
+    }
+  }
+
+  if not moves.is_empty() { waves_are_filled(moves[..moves.size - 1]) }
+}
+
+proof fn wave_is_its_moves(plan: Plan, wave: Size) {
+  claim are_the_changes(
+    plan.moves.filter(move => move.wave == wave),
+    plan.at(wave),
+    plan.at(wave + 1),
+  )
+
+  moves = plan.moves.filter(move => move.wave == wave)
+  prove every id in 0..plan.cluster.workloads.size {
+    moves.count(move => move.workload == id)
+      == if plan.at(wave)[id] == plan.at(wave + 1)[id] { 0 } else { 1 }
+  } by {
+    moves_once(plan.moves, wave, id)
+    if not any move in plan.moves { move.workload == id and move.wave == wave } {
+      stays_put(plan.cluster.value, plan.moves, id, wave, wave + 1)
+    }
+  }
+}
+
+// A workload has at most one move in a wave.
+proof fn moves_once(moves: [Move], wave: Size, workload: Int) {
+  require every j in 0..moves.size {
+    every i in 0..j {
+      if moves[i].workload == moves[j].workload { moves[i].wave < moves[j].wave }
+    }
+  }
+
+  claim moves.filter(move => move.wave == wave).count(move => move.workload == workload)
+    == if any move in moves { move.workload == workload and move.wave == wave } { 1 } else { 0 }
+}
