@@ -91,6 +91,20 @@ spec fn Plan.allows(self, wave: Int, workload: Int, from: MachineId, to: Machine
   )
 }
 
+// Adding this move would put it no later than one that its workload has made already, or would
+// leave some wave unsafe.
+spec fn Plan.is_too_soon(self, move: Move) -> Bool {
+  opaque
+  (any made in @moves { made.workload == move.workload and made.wave >= move.wave })
+    or any wave: Size {
+      not is_safe_in_any_order(
+        @cluster.value,
+        places_at(@cluster.value, @moves + [move], wave),
+        places_at(@cluster.value, @moves + [move], wave + 1),
+      )
+    }
+}
+
 // Fails if the cluster breaks a rule already.
 pub fn Plan.new(take cluster: Cluster) -> Plan {
   claim fails == not is_safe_in_any_order(old cluster, homes(old cluster), homes(old cluster))
@@ -208,6 +222,9 @@ pub fn Plan.wave_for(self, workload: WorkloadId, to: MachineId) -> Size {
 
   claim @allows(result, workload, @at(@wave_count())[workload], to)
   claim every later in result + 1..@wave_count() { @allows(later, workload, to, to) }
+  claim every wave in 0..result {
+    @is_too_soon(Move { workload, from: @at(@wave_count())[workload], to, wave })
+  }
 
   from = @final_placement()[workload]
   settled = first_wave_after(@moves, move => move.workload == workload)
@@ -216,8 +233,12 @@ pub fn Plan.wave_for(self, workload: WorkloadId, to: MachineId) -> Size {
     // The search can pass over a wave that the move doesn't fit in, but not one that has no place
     // for the workload on its new machine.
     invariant every later in wave..@wave_count() { @allows(later, workload, to, to) }
+    invariant every passed in wave..earliest {
+      @is_too_soon(Move { workload, from, to, wave: passed })
+    }
 
     proof staying_is_safer(self, wave, workload, from, to)
+    proof blocked_wave_rules_out(self, Move { workload, from, to, wave }, @wave_count())
     if @breach_if(wave, workload, from, to) is none {
       earliest = wave
     } else if @breach_if(wave, workload, to, to) is not none {
@@ -241,6 +262,11 @@ pub fn Plan.add(edit self, workload: WorkloadId, to: MachineId) -> Move {
   claim identical(@cluster, old @cluster)
   claim if succeeds {
     result.workload == workload and result.to == to and @moves == old @moves + [result]
+  }
+
+  // It joins the earliest wave that it can.
+  claim if succeeds {
+    every wave in 0..result.wave { (old self).is_too_soon(Move { ..result, wave }) }
   }
 
   proof last_wave_is_alone(self, workload, to, @wave_count())

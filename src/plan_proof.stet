@@ -168,3 +168,43 @@ proof fn moves_once(moves: [Move], wave: Size, workload: Int) {
   claim moves.filter(move => move.wave == wave).count(move => move.workload == workload)
     == if any move in moves { move.workload == workload and move.wave == wave } { 1 } else { 0 }
 }
+
+// A move can't join a wave that it doesn't fit in. If its workload has no place on the new machine
+// during that wave, it can't join an earlier one either.
+proof fn blocked_wave_rules_out(plan: Plan, move: Move, end: Size) {
+  require move.workload < plan.cluster.workloads.size, move.to < plan.cluster.machines.size
+  require move.wave < end, move.from == plan.at(end)[move.workload]
+  require every made in plan.moves {
+    if made.workload == move.workload { made.wave < move.wave }
+  }
+
+  claim plan.allows(move.wave, move.workload, move.from, move.to) or plan.is_too_soon(move)
+  claim plan.allows(move.wave, move.workload, move.to, move.to)
+    or every wave in 0..move.wave { plan.is_too_soon(Move { ..move, wave }) }
+
+  stays_put(plan.cluster.value, plan.moves, move.workload, move.wave, end)
+  if not plan.allows(move.wave, move.workload, move.from, move.to) {
+    unsafe_wave_rules_out(plan, move, move.wave, move.from)
+  }
+
+  if not plan.allows(move.wave, move.workload, move.to, move.to) {
+    prove every wave in 0..move.wave { plan.is_too_soon(Move { ..move, wave }) } by {
+      unsafe_wave_rules_out(plan, Move { ..move, wave }, move.wave, move.to)
+    }
+  }
+}
+
+// `place` is where the move would leave its workload as `wave` begins.
+proof fn unsafe_wave_rules_out(plan: Plan, move: Move, wave: Size, place: MachineId) {
+  require move.workload < plan.cluster.workloads.size, move.to < plan.cluster.machines.size
+  require move.wave <= wave
+  require place == if move.wave < wave { move.to } else { plan.at(wave)[move.workload] }
+  require not plan.allows(wave, move.workload, place, move.to)
+  claim plan.is_too_soon(move)
+
+  before = places_at(plan.cluster.value, plan.moves + [move], wave)
+  after = places_at(plan.cluster.value, plan.moves + [move], wave + 1)
+  prove before == plan.at(wave).with_item_at(move.workload, place)
+  prove after == plan.at(wave + 1).with_item_at(move.workload, move.to)
+  worst_case.worst_case_decides(plan.cluster.value, before, after)
+}
