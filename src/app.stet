@@ -26,8 +26,6 @@ pub data App {
   row: Size = 0,
   mode: Mode = :browsing,
   notice: Notice? = none,
-  // The moves that can be redone, with the next one last.
-  undone: List<Move> = [],
   dialog: Dialog? = none,
   // The work that quitting wouldn't lose: what was last written, or else what was loaded.
   kept: Work = Work {},
@@ -137,7 +135,6 @@ pub fn App.drop(edit self, workload: WorkloadId) {
     return
   }
 
-  @undone.clear()
   @mode = :browsing
   @announce("Moved", move)
 }
@@ -148,18 +145,15 @@ pub fn App.undo(edit self) {
     return
   }
 
-  @undone.push(move)
   @announce("Undid", move)
 }
 
 pub fn App.redo(edit self) {
-  undone = @undone.pop() else {
+  move = @plan.redo() else {
     @notice = :refused("There's nothing to redo.")
     return
   }
 
-  // allow(slow-guard): it runs once for each key press.
-  move = @plan.add(undone.workload, undone.to) catch _ { panic("this plan took that move before") }
   @announce("Redid", move)
 }
 

@@ -14,13 +14,15 @@ pub type Plan {
   pub readonly cluster: Frozen<Cluster>,
   // In the order that they were made, which isn't the order of their waves.
   pub readonly moves: List<Move>,
+  // The moves that can be redone, with the next one last.
+  pub readonly undone: List<Move> = [],
 }
   claim is_sound(@cluster.value, @moves)
-
-  // Undoing moves keeps it sound.
-  claim every count in 0..@moves.size { is_sound(@cluster.value, @moves[..count]) }
   claim skips_no_wave(@moves)
   claim every at, move in @moves { move.wave <= at }
+
+  // Undoing or redoing any number of moves keeps all of that true.
+  claim is_sound_throughout(@cluster.value, @moves + @undone.reversed())
 
 // Where the workloads are once all of the waves before `stage` have run.
 pub spec fn places_at(cluster: Cluster, moves: [Move], stage: Int) -> [MachineId] {
@@ -64,7 +66,14 @@ spec fn skips_no_wave(moves: [Move]) -> Bool {
   }
 }
 
-// Whatever moves were made and undone, every wave is safe in any order.
+spec fn is_sound_throughout(cluster: Cluster, history: [Move]) -> Bool {
+  opaque
+  (every count in 0..=history.size { is_sound(cluster, history[..count]) })
+    and skips_no_wave(history)
+    and every at, move in history { move.wave <= at }
+}
+
+// Whatever moves were made, undone and redone, every wave is safe in any order.
 pub proof fn every_wave_is_safe(plan: Plan, wave: Size) {
   claim is_safe_in_any_order(
     plan.cluster.value,
@@ -109,7 +118,7 @@ spec fn Plan.is_too_soon(self, move: Move) -> Bool {
 pub fn Plan.new(take cluster: Cluster) -> Plan {
   claim fails == not is_safe_in_any_order(old cluster, homes(old cluster), homes(old cluster))
   claim if succeeds {
-    result.cluster.value == old cluster and result.moves.is_empty()
+    result.cluster.value == old cluster and result.moves.is_empty() and result.undone.is_empty()
   }
 
   proof worst_case.worst_case_decides(cluster, homes(cluster), homes(cluster))
@@ -264,6 +273,8 @@ pub fn Plan.add(edit self, workload: WorkloadId, to: MachineId) -> Move {
     result.workload == workload and result.to == to and @moves == old @moves + [result]
   }
 
+  claim if succeeds { @undone.is_empty() }
+
   // It joins the earliest wave that it can.
   claim if succeeds {
     every wave in 0..result.wave { (old self).is_too_soon(Move { ..result, wave }) }
@@ -273,7 +284,10 @@ pub fn Plan.add(edit self, workload: WorkloadId, to: MachineId) -> Move {
   if @refusal(workload, to) is some(breach) { fail breach }
   move = Move { workload, from: @final_placement()[workload], to, wave: @wave_for(workload, to) }
   proof adding_keeps_it_sound(self, move, @wave_count())
+  proof history_is_cut(@cluster.value, @moves, @undone.reversed())
+  proof history_grows(@cluster.value, @moves, move)
   @moves.push(move)
+  @undone.clear()
   move
 }
 
@@ -281,8 +295,40 @@ pub fn Plan.add(edit self, workload: WorkloadId, to: MachineId) -> Move {
 pub fn Plan.undo(edit self) -> Move? {
   claim result == (old @moves).last() and identical(@cluster, old @cluster)
   claim @moves == (old @moves)[..max((old @moves).size - 1, 0)]
+  claim @undone == if result is some(move) { old @undone + [move] } else { old @undone }
 
-  @moves.pop()
+  spec history = @moves + @undone.reversed()
+  move = try @moves.pop()
+  @undone.push(move)
+  prove @moves + @undone.reversed() == history
+  proof history_is_cut(@cluster.value, @moves, @undone.reversed())
+  move
+}
+
+// Puts the move that was undone last back in the wave that it had. It needs no check, since the
+// plan is as it was when that move was made.
+pub fn Plan.redo(edit self) -> Move? {
+  claim result == (old @undone).last() and identical(@cluster, old @cluster)
+  claim @undone == (old @undone)[..max((old @undone).size - 1, 0)]
+  claim @moves == if result is some(move) { old @moves + [move] } else { old @moves }
+
+  spec history = @moves + @undone.reversed()
+  move = try @undone.pop()
+  @moves.push(move)
+  prove @moves + @undone.reversed() == history
+  proof history_is_cut(@cluster.value, @moves, @undone.reversed())
+  move
+}
+
+// A move that's undone can always be redone, which leaves the plan exactly as it was.
+pub fn redo_reverses_undo(plan: Plan) -> ProofOnly<Bool> {
+  require not plan.moves.is_empty()
+  claim result
+
+  var changed = copy plan
+  _ = changed.undo()
+  _ = changed.redo()
+  proof_only(identical(changed, plan))
 }
 
 // Checks a wave as it would be if `workload` went from one machine to another in it, or stayed

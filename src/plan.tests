@@ -61,3 +61,16 @@ test "a machine is empty from the end of the last wave that something leaves it 
   expect [0, 1, 2, 3].map(machine => plan.empty_from(machine)) == [1, 3, none, 0]
   expect [0, 1, 2, 3].map(wave => plan.moves_in(wave).size) == [2, 1, 1, 0]
 }
+
+test "moves are redone in their own waves, even after a refusal, until another is made" {
+  var plan = Plan.new(one_service([0, 1], needs: large))
+  (first, second) = (plan.add(1, 2), plan.add(0, 1))
+  expect plan.redo() is none and plan.undo() == second and plan.undo() == first
+  expect plan.add(0, 1) fails _
+  expect plan.redo() == first and plan.redo() == second
+  expect plan.moves.map(move => move.wave) == [0, 1]
+
+  _ = plan.undo()
+  _ = plan.add(0, 3)
+  expect plan.redo() is none
+}

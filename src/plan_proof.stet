@@ -208,3 +208,20 @@ proof fn unsafe_wave_rules_out(plan: Plan, move: Move, wave: Size, place: Machin
   prove after == plan.at(wave + 1).with_item_at(move.workload, move.to)
   worst_case.worst_case_decides(plan.cluster.value, before, after)
 }
+
+proof fn history_is_cut(cluster: Cluster, moves: [Move], rest: [Move]) {
+  require is_sound_throughout(cluster, moves + rest)
+  claim is_sound_throughout(cluster, moves)
+  claim is_sound(cluster, moves) and skips_no_wave(moves)
+  claim every at, move in moves { move.wave <= at }
+
+  prove every count in 0..=moves.size { is_sound(cluster, moves[..count]) } by {
+    prove moves[..count] == (moves + rest)[..count]
+  }
+}
+
+proof fn history_grows(cluster: Cluster, moves: [Move], move: Move) {
+  require is_sound_throughout(cluster, moves), is_sound(cluster, moves + [move])
+  require move.wave == 0 or any earlier in moves { earlier.wave + 1 == move.wave }
+  claim is_sound_throughout(cluster, moves + [move])
+}
