@@ -4,6 +4,7 @@
 // so the checks take the worst case: a workload that moves is on both of its machines, and if it
 // stops first, it isn't running.
 import ./cluster { Cluster, MachineId, Resource, ServiceId, WorkloadId }
+import ./reasons { is_true_at_worst, is_true_of_snapshot }
 import ./safety { homes, is_placement }
 import ./worst_case {
   has_room, has_strength, is_harmless, is_safe_at_worst, least_running, may_meet, most_used,
@@ -63,6 +64,8 @@ pub fn breach_by(
 ) -> Breach? {
   proved require is_placement(cluster, before) and is_placement(cluster, after)
   claim (result is none) == is_harmless(cluster, before, after, workload)
+  claim if result is some(breach) { is_true_at_worst(cluster, before, after, breach) }
+  claim if result is some(:too_close(one, _)) { one == workload }
 
   shortfall(cluster, before, after, cluster.workloads[workload].service)
     else clash(cluster, before, after, workload)
@@ -77,6 +80,7 @@ fn shortfall(
   service: ServiceId,
 ) -> Breach? {
   claim (result is none) == has_strength(cluster, before, after, service)
+  claim if result is some(breach) { is_true_at_worst(cluster, before, after, breach) }
 
   running = fewest_running(cluster, before, after, service)
   if running < cluster.services[service].required { return :below_strength(service, running) }
@@ -93,6 +97,8 @@ fn clash(
   claim (result is none) == every other in 0..cluster.workloads.size {
     not may_meet(cluster, before, after, workload, other)
   }
+
+  claim if result is some(breach) { is_true_at_worst(cluster, before, after, breach) }
 
   service = cluster.workloads[workload].service
   for other in 0..cluster.workloads.size {
@@ -123,6 +129,7 @@ fn overload(
   machine: MachineId,
 ) -> Breach? {
   claim (result is none) == has_room(cluster, before, after, machine)
+  claim if result is some(breach) { is_true_at_worst(cluster, before, after, breach) }
 
   capacity = cluster.machines[machine].capacity
   memory = peak_use(cluster, before, after, machine, :memory) - capacity.memory_mib
@@ -137,6 +144,7 @@ fn overload(
 // workload would take quadratic time.
 pub fn breach_at_rest(cluster: Cluster) -> Breach? {
   claim (result is none) == is_safe_at_worst(cluster, homes(cluster), homes(cluster))
+  claim if result is some(breach) { is_true_of_snapshot(cluster, breach) }
 
   overload_at_rest(cluster, :memory)
     else overload_at_rest(cluster, :cpu)
@@ -149,6 +157,8 @@ fn overload_at_rest(cluster: Cluster, resource: Resource) -> Breach? {
     most_used(cluster, homes(cluster), homes(cluster), id, resource, cluster.workloads.size)
       <= machine.capacity.of(resource)
   }
+
+  claim if result is some(breach) { is_true_of_snapshot(cluster, breach) }
 
   var used = List.filled(cluster.machines.size, 0)
   for id in 0..cluster.workloads.size {
@@ -171,6 +181,8 @@ fn shortfall_at_rest(cluster: Cluster) -> Breach? {
   claim (result is none) == every id in 0..cluster.services.size {
     has_strength(cluster, homes(cluster), homes(cluster), id)
   }
+
+  claim if result is some(breach) { is_true_of_snapshot(cluster, breach) }
 
   var running = List.filled(cluster.services.size, 0)
   for id in 0..cluster.workloads.size {
@@ -205,6 +217,8 @@ fn clash_at_rest(cluster: Cluster) -> Breach? {
       not may_meet(cluster, homes(cluster), homes(cluster), a, b)
     }
   }
+
+  claim if result is some(breach) { is_true_of_snapshot(cluster, breach) }
 
   var holders = Map<Spot, WorkloadId>()
   for id in 0..cluster.workloads.size {

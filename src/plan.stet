@@ -5,6 +5,7 @@ part plan_proof
 
 import ./checks { Breach }
 import ./cluster { Cluster, MachineId, WorkloadId }
+import ./reasons { is_true_at_worst, is_true_of_move, is_true_of_snapshot }
 import ./safety { homes, is_placement, is_safe_in_any_order }
 import ./worst_case { is_safe_at_worst }
 
@@ -117,6 +118,7 @@ spec fn Plan.is_too_soon(self, move: Move) -> Bool {
 // Fails if the cluster breaks a rule already.
 pub fn Plan.new(take cluster: Cluster) -> Plan {
   claim fails == not is_safe_in_any_order(old cluster, homes(old cluster), homes(old cluster))
+  claim if fails Breach(breach) { is_true_of_snapshot(old cluster, breach) }
   claim if succeeds {
     result.cluster.value == old cluster and result.moves.is_empty() and result.undone.is_empty()
   }
@@ -214,8 +216,16 @@ pub fn Plan.empty_from(self, machine: MachineId) -> Size? {
 pub fn Plan.refusal(self, workload: WorkloadId, to: MachineId) -> Breach? {
   require workload < @cluster.workloads.size and to < @cluster.machines.size
   claim (result is none) == @allows(@wave_count(), workload, @at(@wave_count())[workload], to)
+  claim if result is some(breach) {
+    is_true_of_move(@cluster.value, @at(@wave_count()), workload, to, breach)
+  }
 
-  @breach_if(@wave_count(), workload, @final_placement()[workload], to)
+  end = @wave_count()
+  breach = try @breach_if(end, workload, @final_placement()[workload], to)
+  proof all_stay_put(@cluster.value, @moves, end, end + 1)
+  prove @at(end).with_item_at(workload, @at(end)[workload]) == @at(end)
+  proof reasons.move_is_to_blame(@cluster.value, @at(end), workload, to, breach)
+  breach
 }
 
 // Returns the earliest wave that a move can join, or the number of a new wave if there's none. The
@@ -267,6 +277,10 @@ pub fn Plan.add(edit self, workload: WorkloadId, to: MachineId) -> Move {
     (old self).final_placement(),
     (old self).final_placement().with_item_at(workload, to),
   )
+  claim if fails Breach(breach) {
+    is_true_of_move(@cluster.value, @at(@wave_count()), workload, to, breach)
+  }
+
   claim if fails { identical(self, old self) }
   claim identical(@cluster, old @cluster)
   claim if succeeds {
@@ -343,6 +357,16 @@ fn Plan.breach_if(
   proved require workload < @cluster.workloads.size
   proved require from < @cluster.machines.size and to < @cluster.machines.size
   claim (result is none) == @allows(wave, workload, from, to)
+  claim if result is some(breach) {
+    is_true_at_worst(
+      @cluster.value,
+      @at(wave).with_item_at(workload, from),
+      @at(wave + 1).with_item_at(workload, to),
+      breach,
+    )
+  }
+
+  claim if result is some(:too_close(one, _)) { one == workload }
 
   proof worst_case.one_change_decides(@cluster.value, @at(wave), @at(wave + 1), workload, from, to)
 

@@ -1,5 +1,7 @@
 // Small clusters for tests.
-import ./cluster { Amounts, Apart, Cluster, Handover, Machine, MachineId, Service, Workload }
+import ./cluster {
+  Amounts, Apart, Cluster, Handover, Machine, MachineId, Resource, Service, Workload,
+}
 import ./snapshot { Snapshot }
 
 // Makes machines m0, m1 and so on, each with this much memory and processor. The first two are in
@@ -36,3 +38,12 @@ pub const example_json: [u8] = embed "../examples/cluster.json"
 
 // The snapshot that README.md walks through.
 pub fn example() -> Snapshot { snapshot.parse(example_json) }
+
+// Reads an amount such as "300Mi", "1.5Gi" or "0.25" as a person would. A float holds all of these
+// closely enough.
+pub fn read_amount(resource: Resource, text: Str) -> Int? {
+  if resource is :cpu { return (try text.to_float() * 1000.0).round().to_int() }
+  if text.strip_suffix("Mi") is some(mib) { return mib.to_int() }
+  gib = try (try text.strip_suffix("Gi")).to_float()
+  (gib * 1024.0).round().to_int()
+}
