@@ -138,7 +138,7 @@ proof fn waves_are_filled(moves: [Move]) {
   if not moves.is_empty() { waves_are_filled(moves[..moves.size - 1]) }
 }
 
-proof fn wave_is_its_moves(plan: Plan, wave: Size) {
+pub proof fn wave_is_its_moves(plan: Plan, wave: Size) {
   claim are_the_changes(
     plan.moves.filter(move => move.wave == wave),
     plan.at(wave),

@@ -2,6 +2,7 @@
 import ./checks
 import ./cluster { Cluster, MachineId, Resource }
 import ./plan { Move, Plan }
+import ./steps { Step, Steps }
 import ./wording
 
 const instructions = """
@@ -22,7 +23,7 @@ pub fn text(plan: Plan, draining: Set<MachineId>) -> Text {
   sections.push(instructions)
   for wave in 0..plan.wave_count() {
     sections.push("WAVE {wave + 1} OF {plan.wave_count()}")
-    for move in plan.moves_in(wave) { sections.push(steps(plan.cluster.value, move)) }
+    for move in plan.moves_in(wave) { sections.push(checklist(plan.cluster.value, move)) }
     sections.push(worst_case(plan, wave))
     for goal in goals.filter(each => each.empty_from == wave + 1) {
       sections.push(
@@ -59,16 +60,33 @@ fn names_on(cluster: Cluster, places: [MachineId], machine: MachineId) -> Text {
   names.join(", ")
 }
 
-fn steps(cluster: Cluster, move: Move) -> Text {
-  name = cluster.workloads[move.workload].name
-  start = "Start {name} on {cluster.machines[move.to].name}, and wait until it's running."
-  stop = "Stop {name} on {cluster.machines[move.from].name}, and wait until it's gone."
-  (first, second) = match cluster.service_of(move.workload).handover {
-    :start_first => (start, stop)
-    :stop_first => (stop, start)
+fn checklist(cluster: Cluster, move: Move) -> Text {
+  // The steps are written in the order that was proved safe.
+  spec order = steps.of(cluster, move)
+  claim result.ends_with(
+    ":\n    [ ] {instruction(cluster, order.first)}\n    [ ] {instruction(cluster, order.second)}"
+  )
+
+  Steps { first, second } = steps.of(cluster, move)
+  heading = "  Move {wording.move(cluster, move)}:"
+  "{heading}\n    [ ] {instruction(cluster, first)}\n    [ ] {instruction(cluster, second)}"
+}
+
+fn instruction(cluster: Cluster, step: Step) -> Text {
+  claim match step {
+    :start(id, at) =>
+      result.starts_with("Start {cluster.workloads[id].name} on {cluster.machines[at].name},")
+    :stop(id, at) =>
+      result.starts_with("Stop {cluster.workloads[id].name} on {cluster.machines[at].name},")
   }
 
-  "  Move {wording.move(cluster, move)}:\n    [ ] {first}\n    [ ] {second}"
+  (verb, workload, machine, outcome) = match step {
+    :start(id, at) => ("Start", id, at, "running")
+    :stop(id, at) => ("Stop", id, at, "gone")
+  }
+
+  name = cluster.workloads[workload].name
+  "{verb} {name} on {cluster.machines[machine].name}, and wait until it's {outcome}."
 }
 
 // Tells the operator what to expect of each machine that fills up and each service that moves.
