@@ -89,7 +89,7 @@ pub proof fn every_wave_is_safe(plan: Plan, wave: Size) {
   )
 }
 
-spec fn Plan.at(self, stage: Int) -> [MachineId] { places_at(@cluster.value, @moves, stage) }
+pub spec fn Plan.at(self, stage: Int) -> [MachineId] { places_at(@cluster.value, @moves, stage) }
 
 // The wave would be safe if `workload` went from one machine to another in it.
 spec fn Plan.allows(self, wave: Int, workload: Int, from: MachineId, to: MachineId) -> Bool {

@@ -1,6 +1,7 @@
 // Writes a plan out as steps for a person to follow.
 import ./checks
 import ./cluster { Cluster, MachineId, Resource }
+import ./outline { Goal, Section }
 import ./plan { Move, Plan }
 import ./steps { Step, Steps }
 import ./wording
@@ -12,27 +13,26 @@ const instructions = """
   steps have to be taken in order. If a step fails, don't go on to the next wave.
   """
 
-// A machine that's marked for draining, and the stage from which it stays empty.
-data Goal { machine: MachineId, empty_from: Size? }
-
 pub fn text(plan: Plan, draining: Set<MachineId>) -> Text {
-  goals =
-    draining.keys().sorted().map(machine => Goal { machine, empty_from: plan.empty_from(machine) })
-  var sections: List<Text> = ["DRAIN RUNBOOK: {wording.plan_size(plan)}"]
-  if not goals.is_empty() { sections.push(summary(plan, goals)) }
-  sections.push(instructions)
-  for wave in 0..plan.wave_count() {
-    sections.push("WAVE {wave + 1} OF {plan.wave_count()}")
-    for move in plan.moves_in(wave) { sections.push(checklist(plan.cluster.value, move)) }
-    sections.push(worst_case(plan, wave))
-    for goal in goals.filter(each => each.empty_from == wave + 1) {
-      sections.push(
-        "  When this wave is over, {plan.cluster.machines[goal.machine].name} is empty."
-      )
-    }
-  }
+  claim every move in plan.moves { result.contains(checklist(plan.cluster.value, move)) }
 
-  "{sections.join("\n\n")}\n"
+  paragraphs = outline.of(plan, draining).map(section => words(plan, section))
+  "{paragraphs.join("\n\n")}\n"
+}
+
+fn words(plan: Plan, section: Section) -> Text {
+  claim if section is :move(move) { result == checklist(plan.cluster.value, move) }
+  claim if section is :heading(wave) { result.starts_with("WAVE {wave + 1} ") }
+
+  match section {
+    :title => "DRAIN RUNBOOK: {wording.plan_size(plan)}"
+    :summary(goals) => summary(plan, goals)
+    :instructions => instructions
+    :heading(wave) => "WAVE {wave + 1} OF {plan.wave_count()}"
+    :move(move) => checklist(plan.cluster.value, move)
+    :worst_case(wave) => worst_case(plan, wave)
+    :emptied(id) => "  When this wave is over, {plan.cluster.machines[id].name} is empty."
+  }
 }
 
 fn summary(plan: Plan, goals: [Goal]) -> Text {
