@@ -6,7 +6,7 @@ import ./plan { Move, Plan }
 import ./samples
 
 // A copy of a workload on a machine.
-data Instance { workload: Size, machine: Size }
+pub data Instance { workload: Size, machine: Size }
 
 fn keeps_rules(cluster: Cluster, instances: [Instance]) -> Bool {
   for id, machine in cluster.machines {
@@ -30,12 +30,10 @@ fn keeps_rules(cluster: Cluster, instances: [Instance]) -> Bool {
   true
 }
 
-// A move has two steps, so n moves can be in 3^n states.
-fn is_safe_wave(cluster: Cluster, places: [Size], moves: [Move]) -> Bool {
-  if Set.of(moves.map(move => move.workload)).size < moves.size { return false }
-  if moves.any(move => places[move.workload] != move.from) { return false }
-
-  for state in 0..3.pow(moves.size) {
+// Returns the copies that exist at each point of a wave. A move has two steps, so n moves can be in
+// 3^n states.
+pub fn moments(cluster: Cluster, places: [Size], moves: [Move]) -> List<List<Instance>> {
+  List.filled_by(3.pow(moves.size), state => {
     var instances =
       List.filled_by(places.size, id => Instance { workload: id, machine: places[id] })
     for at, move in moves {
@@ -48,13 +46,17 @@ fn is_safe_wave(cluster: Cluster, places: [Size], moves: [Move]) -> Bool {
       }
     }
 
-    if not keeps_rules(cluster, instances) { return false }
-  }
-
-  true
+    instances
+  })
 }
 
-fn is_safe_plan(cluster: Cluster, moves: [Move]) -> Bool {
+fn is_safe_wave(cluster: Cluster, places: [Size], moves: [Move]) -> Bool {
+  if Set.of(moves.map(move => move.workload)).size < moves.size { return false }
+  if moves.any(move => places[move.workload] != move.from) { return false }
+  moments(cluster, places, moves).all(instances => keeps_rules(cluster, instances))
+}
+
+pub fn is_safe_plan(cluster: Cluster, moves: [Move]) -> Bool {
   var places = cluster.workloads.map(workload => workload.home)
   for wave in 0..=(moves.map(move => move.wave).max() else 0) {
     together = moves.filter(move => move.wave == wave)
@@ -65,8 +67,26 @@ fn is_safe_plan(cluster: Cluster, moves: [Move]) -> Bool {
   true
 }
 
+pub fn wave_count(moves: [Move]) -> Size { moves.map(move => move.wave + 1).max() else 0 }
+
+// Returns the first wave that a workload can move in. Its moves stay in the order that they were
+// made.
+fn settled_from(moves: [Move], workload: Size) -> Size {
+  wave_count(moves.filter(move => move.workload == workload))
+}
+
+// Tries a move in each wave, and returns it in the first that leaves the whole plan safe.
+pub fn earliest(cluster: Cluster, moves: [Move], workload: Size, from: Size, to: Size) -> Move? {
+  for wave in settled_from(moves, workload)..=wave_count(moves) {
+    move = Move { workload, from, to, wave }
+    if is_safe_plan(cluster, moves + [move]) { return move }
+  }
+
+  none
+}
+
 // Four machines that are rather full, and which may break a rule already.
-fn crowded_cluster(edit rng: random.Rng) -> Cluster {
+pub fn crowded_cluster(edit rng: random.Rng) -> Cluster {
   aparts: List<Apart?> = [none, none, :machine, :zone]
   services = List.filled_by(3, id => Service {
     name: "s{id}",
@@ -104,16 +124,11 @@ test "each move joins the first wave that the model allows, or is refused if the
         else cluster.workloads[workload].home
       if from == to { continue }
 
-      // A workload's own moves stay in the order that they were made.
-      first = moves.filter(move => move.workload == workload).map(move => move.wave + 1).max()
-      waves = moves.map(move => move.wave + 1).max() else 0
-      choices =
-        List.filled_by(waves + 1, wave => Move { workload, from, to, wave })[(first else 0)..]
-      if choices.first_where(move => is_safe_plan(cluster, moves + [move])) is some(move) {
+      if earliest(cluster, moves, workload, from, to) is some(move) {
         expect plan.add(workload, to) == move
+        if move.wave < wave_count(moves) { packed += 1 }
+        if move.wave > settled_from(moves, workload) { delayed += 1 }
         moves.push(move)
-        if move.wave < waves { packed += 1 }
-        if move.wave > (first else 0) { delayed += 1 }
       } else {
         expect plan.add(workload, to) fails _
         refused += 1
