@@ -21,5 +21,5 @@
 - A workload that stops first can't move if its service has no copy to spare. To accept the downtime, lower `required`.
 - A marked machine may be used as a stop on the way, with a warning. Tab doesn't suggest one.
 - A runbook can be written before the marked machines are empty. It then begins by listing what's left on them.
-- Quitting asks first if the moves or marks have changed since the runbook was written, or since the start. A rehearsal can't be reopened later.
+- Quitting asks first if the moves or marks have changed since the runbook was written, or since the start. It also asks after a failed write, whatever has been undone since, because that write may have replaced the file. A rehearsal can't be reopened later.
 - The exit code is 0 after a quit, 1 if the snapshot, the runbook's path or the terminal can't be used, 2 for a wrong command line and 130 after Ctrl-C.

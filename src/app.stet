@@ -27,8 +27,9 @@ pub data App {
   mode: Mode = :browsing,
   notice: Notice? = none,
   dialog: Dialog? = none,
-  // The work that quitting wouldn't lose: what was last written, or else what was loaded.
-  kept: Work = Work {},
+  // The work that quitting wouldn't lose: what was last written, or else what was loaded. It's
+  // none after a failed write, which may or may not have replaced the file.
+  kept: Work? = Work {},
   has_written: Bool = false,
 }
 
@@ -206,3 +207,5 @@ fn App.work(self) -> Work { Work { moves: @plan.moves, draining: @draining } }
 pub fn App.has_unwritten_work(self) -> Bool { @work() != @kept }
 
 pub fn App.mark_written(edit self) { (@kept, @has_written) = (@work(), true) }
+
+pub fn App.mark_write_failed(edit self) { @kept = none }

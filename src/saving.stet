@@ -17,6 +17,7 @@ fn save(edit state: App, path: Path, may_replace: Bool) {
     if e.reason is :exists and not may_replace {
       state.dialog = :confirm_replace
     } else {
+      state.mark_write_failed()
       state.notice = :refused("The runbook wasn't written: {e}")
     }
 
