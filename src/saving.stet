@@ -11,6 +11,21 @@ pub fn write(edit state: App, path: Path) { save(edit state, path, may_replace: 
 pub fn replace_file(edit state: App, path: Path) { save(edit state, path, may_replace: true) }
 
 fn save(edit state: App, path: Path, may_replace: Bool) {
+  // What's saved is the runbook for the moves and marks as they stand.
+  claim before io.save(_, bytes, _) {
+    may_replace and bytes == runbook.text(old state.plan, old state.draining).bytes
+  }
+
+  claim before io.save_new(_, bytes, _) {
+    bytes == runbook.text(old state.plan, old state.draining).bytes
+  }
+
+  claim never uses files except [io.save, io.save_new]
+  claim identical(state.plan, old state.plan) and identical(state.draining, old state.draining)
+
+  // The work counts as written only once that has succeeded.
+  claim before App.mark_written(_) { io.save returned _ or io.save_new returned _ }
+
   (state.dialog, state.notice) = (none, none)
   text = runbook.text(state.plan, state.draining)
   (if may_replace { io.save(path, text) } else { io.save_new(path, text) }) catch e {
