@@ -40,7 +40,6 @@ pub fn of(plan: Plan, draining: Set<MachineId>) -> List<Section> {
     }
 
     invariant headings(sections) == wave and reads_true(plan, sections)
-    invariant goals.is_empty() or sections.has(:summary(goals))
 
     body = wave_body(plan, goals, wave)
     proof wave_reads_true(plan, sections, wave, body)

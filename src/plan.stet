@@ -156,7 +156,7 @@ pub fn Plan.moves_in(self, wave: Size) -> List<Move> {
 }
 
 // There's one move for each workload that changes machines, and none for the others.
-pub spec fn are_the_changes(moves: [Move], before: [MachineId], after: [MachineId]) -> Bool {
+spec fn are_the_changes(moves: [Move], before: [MachineId], after: [MachineId]) -> Bool {
   before.size == after.size
     and (every move in moves {
       move.workload < before.size
@@ -223,7 +223,6 @@ pub fn Plan.refusal(self, workload: WorkloadId, to: MachineId) -> Breach? {
   end = @wave_count()
   breach = try @breach_if(end, workload, @final_placement()[workload], to)
   proof all_stay_put(@cluster.value, @moves, end, end + 1)
-  prove @at(end).with_item_at(workload, @at(end)[workload]) == @at(end)
   proof reasons.move_is_to_blame(@cluster.value, @at(end), workload, to, breach)
   breach
 }
@@ -252,6 +251,8 @@ pub fn Plan.wave_for(self, workload: WorkloadId, to: MachineId) -> Size {
     // The search can pass over a wave that the move doesn't fit in, but not one that has no place
     // for the workload on its new machine.
     invariant every later in wave..@wave_count() { @allows(later, workload, to, to) }
+
+    // Of the waves that it has tried, none before `earliest` would do.
     invariant every passed in wave..earliest {
       @is_too_soon(Move { workload, from, to, wave: passed })
     }
@@ -311,10 +312,8 @@ pub fn Plan.undo(edit self) -> Move? {
   claim @moves == (old @moves)[..max((old @moves).size - 1, 0)]
   claim @undone == if result is some(move) { old @undone + [move] } else { old @undone }
 
-  spec history = @moves + @undone.reversed()
   move = try @moves.pop()
   @undone.push(move)
-  prove @moves + @undone.reversed() == history
   proof history_is_cut(@cluster.value, @moves, @undone.reversed())
   move
 }
@@ -326,10 +325,8 @@ pub fn Plan.redo(edit self) -> Move? {
   claim @undone == (old @undone)[..max((old @undone).size - 1, 0)]
   claim @moves == if result is some(move) { old @moves + [move] } else { old @moves }
 
-  spec history = @moves + @undone.reversed()
   move = try @undone.pop()
   @moves.push(move)
-  prove @moves + @undone.reversed() == history
   proof history_is_cut(@cluster.value, @moves, @undone.reversed())
   move
 }

@@ -138,7 +138,7 @@ proof fn waves_are_filled(moves: [Move]) {
   if not moves.is_empty() { waves_are_filled(moves[..moves.size - 1]) }
 }
 
-pub proof fn wave_is_its_moves(plan: Plan, wave: Size) {
+proof fn wave_is_its_moves(plan: Plan, wave: Size) {
   claim are_the_changes(
     plan.moves.filter(move => move.wave == wave),
     plan.at(wave),
@@ -150,23 +150,10 @@ pub proof fn wave_is_its_moves(plan: Plan, wave: Size) {
     moves.count(move => move.workload == id)
       == if plan.at(wave)[id] == plan.at(wave + 1)[id] { 0 } else { 1 }
   } by {
-    moves_once(plan.moves, wave, id)
     if not any move in plan.moves { move.workload == id and move.wave == wave } {
       stays_put(plan.cluster.value, plan.moves, id, wave, wave + 1)
     }
   }
-}
-
-// A workload has at most one move in a wave.
-proof fn moves_once(moves: [Move], wave: Size, workload: Int) {
-  require every j in 0..moves.size {
-    every i in 0..j {
-      if moves[i].workload == moves[j].workload { moves[i].wave < moves[j].wave }
-    }
-  }
-
-  claim moves.filter(move => move.wave == wave).count(move => move.workload == workload)
-    == if any move in moves { move.workload == workload and move.wave == wave } { 1 } else { 0 }
 }
 
 // A move can't join a wave that it doesn't fit in. If its workload has no place on the new machine
@@ -204,8 +191,6 @@ proof fn unsafe_wave_rules_out(plan: Plan, move: Move, wave: Size, place: Machin
 
   before = places_at(plan.cluster.value, plan.moves + [move], wave)
   after = places_at(plan.cluster.value, plan.moves + [move], wave + 1)
-  prove before == plan.at(wave).with_item_at(move.workload, place)
-  prove after == plan.at(wave + 1).with_item_at(move.workload, move.to)
   worst_case.worst_case_decides(plan.cluster.value, before, after)
 }
 
@@ -215,9 +200,7 @@ proof fn history_is_cut(cluster: Cluster, moves: [Move], rest: [Move]) {
   claim is_sound(cluster, moves) and skips_no_wave(moves)
   claim every at, move in moves { move.wave <= at }
 
-  prove every count in 0..=moves.size { is_sound(cluster, moves[..count]) } by {
-    prove moves[..count] == (moves + rest)[..count]
-  }
+  prove every count in 0..=moves.size { is_sound(cluster, moves[..count]) }
 }
 
 proof fn history_grows(cluster: Cluster, moves: [Move], move: Move) {

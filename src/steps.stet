@@ -1,6 +1,6 @@
 // The two steps of a move, and a proof that a person who takes them in that order is safe.
 import ./cluster { Cluster, MachineId, WorkloadId }
-import ./plan { Move, Plan, are_the_changes, places_at }
+import ./plan { Move, Plan, places_at }
 import ./safety { CopyState, Progress, can_happen, keeps_rules }
 
 pub type Step = start(WorkloadId, MachineId) | stop(WorkloadId, MachineId)
@@ -89,6 +89,5 @@ pub proof fn following_is_safe(
   before = places_at(cluster, rehearsed.moves, wave)
   after = places_at(cluster, rehearsed.moves, wave + 1)
   plan.every_wave_is_safe(rehearsed, wave)
-  plan.wave_is_its_moves(rehearsed, wave)
   prove can_happen(cluster, before, after, moment)
 }
