@@ -16,6 +16,7 @@
 ## Other rules
 - A move can only be dropped if it's safe by itself after all the moves before it. It then joins the earliest wave that keeps the whole plan safe, and the other moves keep their waves. So the order of her moves can affect the number of waves, which isn't always the fewest possible.
 - A workload that's moved twice makes both moves, in that order. Carrying it back doesn't cancel the first move, but undo does.
+- A redone move returns to the wave that it had. Making another move leaves nothing to redo, but a refused move or a mark doesn't.
 - A copy takes its full room from when it begins to start until it's gone. Room that a wave frees can't be used until the next one.
 - A workload counts once toward its service's strength, even while both of its copies run.
 - A workload that stops first can't move if its service has no copy to spare. To accept the downtime, lower `required`.

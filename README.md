@@ -50,16 +50,29 @@ A snapshot is refused if it has an unknown field, or already breaks one of its o
 
 ## What's proved
 
-For any cluster, and any moves that are made or undone:
+For any cluster, and any moves that are made, undone or redone:
 
 - At every moment of every wave, in whatever order its moves start and finish, no machine is over its memory or processor capacity, no service is below its required number of running copies, and copies that have to be apart don't meet.
-- A move is refused exactly when making it by itself, after the last wave, could break one of those rules. A refused move changes nothing, and an accepted one only adds that move to the plan.
-- The plan counts a machine as emptied exactly when nothing is left on it at the end, and nothing is on it from the wave after which it's said to be empty.
+- A move is refused exactly when making it by itself, after the last wave, could break one of those rules. A refused move changes nothing. An accepted one adds just that move to the plan, and leaves nothing to redo.
+- The reason found for refusing a move, or a snapshot that breaks one of those rules, is true: its machine, resource and amount, its service and the number running, or the other copy. Putting it into words is only tested.
+- A move joins the earliest wave that it can. In any earlier one, it would make some wave unsafe, or wouldn't come after its workload's last move. Every wave has a move.
+- A move that's undone can be redone until another is made, and returns to the wave that it had.
+- The plan counts a machine as emptied exactly when nothing is left on it at the end. It names the first wave after which nothing is ever on it again.
+
+The runbook is laid out as a list of sections, and then put into words. For any plan and any marks:
+
+- The sections have each rehearsed move once, under its own wave's heading, and no other move. The waves are in order.
+- Every marked machine is in the summary. Wherever a section calls a machine empty, it's empty from just that wave on, and one that's listed as not emptied does have something left.
+- The text has every move's two steps, with the right workload and machines, in the order that its service asks for. Someone who takes each move's steps in that order keeps the rules above, however she interleaves a wave's moves.
+- `w` saves the text for the moves and marks as they stand, and marks them as written only after the save has succeeded.
+
+The proofs take the snapshot as it was read, and suppose that nothing else changes the cluster.
 
 ## What's only tested
 
-- That each move joins the *earliest* safe wave. This is compared with a slow model that plays every order of starts and stops.
-- Reading the snapshot, the screen and its keys, the reasons given for a refusal, and turning the plan into the runbook's words and file. One test drains ten machines of a thousand in the built program, and then follows the runbook's text to check every wave again.
+- The rest of the runbook's text: that joining its sections adds and reorders nothing, the words for empty machines, and the "At worst" lines.
+- That the keys make the moves, undos and marks that you meant. Drawn keys are typed at drawn clusters, and each refusal's words and each written runbook are compared with a slow model that plays every order of starts and stops. Another test drains ten machines of a thousand in the built program, and then follows the runbook's text to check every wave again.
+- Reading the snapshot, the screen, and asking before a file is replaced or work is lost, including after a failed write.
 - That the program doesn't panic. Indexes and sums are checked as it runs.
 
 With 5,000 machines and 150,000 workloads, a key takes about 25 ms, and Tab takes about 3 s if no lane has room.
