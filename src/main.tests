@@ -1,6 +1,7 @@
 // These tests run the real main on a fake terminal. Time is simulated, so waiting takes no time.
 import sockets { FakeSignals }
 import system { FakeDisk, FakeEnv, FakeLog, FakeStdin, FakeStdout }
+import tasks
 import unix { FakeTerminal }
 import ./samples
 
@@ -77,6 +78,33 @@ test "an older runbook is replaced only after y" {
   } else {
     saved_runbook() == "last week's"
   }
+}
+
+// Runs main with these keys, while somebody changes the runbook between them.
+fn main_with_edit_between(first_keys: Str, last_keys: Str, edited: Str) -> u8 {
+  Stdin.after(1s, first_keys)
+  Stdin.after(3s, last_keys)
+  (exit_code, _) = tasks.all(
+    () => main(),
+    () => {
+      _ = tasks.sleep(2s)
+      io.save("runbook.txt", edited)
+    },
+  )
+
+  exit_code
+}
+
+test "a runbook that has been edited since w isn't replaced without asking" {
+  run_as_written()
+  expect main_with_edit_between("{one_move}w", "dwnqy", "[x] Stop queue-1") == 0
+  expect saved_runbook() == "[x] Stop queue-1"
+}
+
+test "q asks if the runbook has been replaced since w" {
+  run_as_written()
+  expect main_with_edit_between("{one_move}w", "qy", "another rehearsal's") == 0
+  expect Stdout.out.contains("Quit without writing?")
 }
 
 test "a write that fails says so, and the work still counts as unwritten" {
