@@ -1,5 +1,7 @@
 import system { FakeDisk }
+import extra/term_ui as ui
 import ./samples
+import ./view
 
 with Fs, Disk, FileInfo, FileControl = FakeDisk.new()
 
@@ -19,4 +21,83 @@ test "wherever a write fails, the file holds any work that counts as written" {
 
   state.undo()
   expect state.has_unwritten_work() or is_on_disk(state)
+}
+
+// What can happen in a rehearsal. Besides her keys, others change the file and the disk fails.
+type Event =
+  | change_work
+  | write_and_agree
+  | write_and_refuse
+  | try_to_quit
+  | edit_file
+  | remove_file
+  | fail_disk(after: FewChanges)
+
+type FewChanges = Int where 0 <= it <= 12
+
+fn press(edit state: App, key: Str) {
+  var session = ui.Session.new((80, 24))
+  session.send_keys(key, uses_alt: false)
+  _ = session.render((edit provider) => with ui.View = edit provider {
+    view.show(edit state, "runbook.txt")
+  })
+}
+
+fn file() -> List<u8>? { Fs.files.get("runbook.txt") }
+
+fn play(events: [Event]) {
+  var state = App.new(samples.example())
+  var has_tried = false, is_theirs = false, has_failed = false
+  for at, event in events {
+    match event {
+      :change_work => press(edit state, "d")
+      :edit_file => {
+        Fs.files["runbook.txt"] = concat([file() else [], "note {at}"])
+        is_theirs = true
+      }
+      :remove_file => {
+        _ = Fs.files.swap_remove("runbook.txt")
+        is_theirs = false
+      }
+      :fail_disk(after) => (Fs.failing_changes, has_failed) = ([after], true)
+      :write_and_agree | :write_and_refuse => {
+        before = file()
+        press(edit state, "w")
+        if is_theirs { expect file() == before }
+        if not has_failed { expect (state.dialog == :confirm_replace) == is_theirs }
+        if state.dialog == :confirm_replace {
+          press(edit state, if event is :write_and_agree { "y" } else { "n" })
+          expect event is :write_and_agree or file() == before
+        }
+
+        if state.notice is some(:done(_)) { expect is_on_disk(state) }
+        if state.notice is some(:done(_)) or file() != before {
+          (has_tried, is_theirs) = (true, false)
+        }
+      }
+      :try_to_quit => {
+        // The example starts with the first machine marked.
+        is_safe = if has_tried { is_on_disk(state) } else { state.draining.has(0) }
+        press(edit state, "q")
+        if state.dialog is none { expect is_safe } else { press(edit state, "n") }
+      }
+    }
+  }
+}
+
+test "nobody's file is replaced, and no work is lost, without asking" (events: List<Event>) {
+  play(events.first_items(30))
+}
+
+test "nor after any three things that follow a write" {
+  kinds: List<Event> = [
+    :change_work,
+    :write_and_agree,
+    :write_and_refuse,
+    :edit_file,
+    :remove_file,
+    :fail_disk(4),
+  ]
+
+  play([:write_and_agree, each(kinds), each(kinds), each(kinds), :try_to_quit])
 }
