@@ -12,6 +12,7 @@
 4. Moves share a wave only if they're safe in whatever order they start and finish.
 5. A move is refused only if it would break one of these rules, and a refused move changes nothing.
 6. The runbook has exactly the moves that I rehearsed, and never calls a machine empty while something is on it or will be.
+7. Unless I agree, nobody's file is replaced, and quitting loses none of my work.
 
 ## Other rules
 - A move can only be dropped if it's safe by itself after all the moves before it. It then joins the earliest wave that keeps the whole plan safe, and the other moves keep their waves. So the order of her moves can affect the number of waves, which isn't always the fewest possible.
@@ -22,5 +23,5 @@
 - A workload that stops first can't move if its service has no copy to spare. To accept the downtime, lower `required`.
 - A marked machine may be used as a stop on the way, with a warning. Tab doesn't suggest one.
 - A runbook can be written before the marked machines are empty. It then begins by listing what's left on them.
-- Quitting asks first if the moves or marks have changed since the runbook was written, or since the start. It also asks after a failed write, whatever has been undone since, because that write may have replaced the file. A rehearsal can't be reopened later.
+- Quitting asks first if the moves or marks have changed since the runbook was written, or since the start. It also asks after a failed write, whatever has been undone since, because that write may have replaced the file, and if the file has been changed or removed since it was written. A rehearsal can't be reopened later.
 - The exit code is 0 after a quit, 1 if the snapshot, the runbook's path or the terminal can't be used, 2 for a wrong command line and 130 after Ctrl-C.

@@ -20,7 +20,7 @@ The example has to empty ash and cedar. To begin:
 | `u`, `U` | Undo or redo a move |
 | `d` | Mark a machine for draining, or take the mark away |
 | `]`, `[` | Replay the waves, each at its fullest |
-| `w` | Write the runbook. It asks before replacing a file from before this rehearsal |
+| `w` | Write the runbook. It asks before replacing anything but its own last write, unchanged |
 | `?`, `q` | Explain the keys and signs, or quit |
 
 After Ctrl-C or a signal, a runbook that you haven't written is printed instead.

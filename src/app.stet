@@ -28,9 +28,10 @@ pub data App {
   notice: Notice? = none,
   dialog: Dialog? = none,
   // The work that quitting wouldn't lose: what was last written, or else what was loaded. It's
-  // none after a failed write, which may or may not have replaced the file.
+  // none if the file can't be relied on, because a write has failed or someone has changed it.
   kept: Work? = Work {},
-  has_written: Bool = false,
+  // What the last successful write put in the file.
+  last_written: Frozen<List<u8>>? = none,
 }
 
 // What the lanes show: where each workload is coming from, and where it's going.
@@ -206,6 +207,8 @@ fn App.work(self) -> Work { Work { moves: @plan.moves, draining: @draining } }
 
 pub fn App.has_unwritten_work(self) -> Bool { @work() != @kept }
 
-pub fn App.mark_written(edit self) { (@kept, @has_written) = (@work(), true) }
+pub fn App.mark_written(edit self, bytes: [u8]) {
+  (@kept, @last_written) = (@work(), Frozen.of(copy bytes))
+}
 
-pub fn App.mark_write_failed(edit self) { @kept = none }
+pub fn App.distrust_file(edit self) { @kept = none }

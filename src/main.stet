@@ -9,6 +9,7 @@ import terminal
 import extra/term_ui as ui
 import ./app { App }
 import ./runbook
+import ./saving
 import ./snapshot
 import ./view
 
@@ -60,6 +61,7 @@ fn rehearse(snapshot_path: Path, runbook_path: Path) -> ui.Ending {
   }
 
   // Nobody was asked, so the work is neither lost nor saved over the runbook.
+  saving.recheck(edit app, runbook_path)
   if ending is :interrupted and app.has_unwritten_work() {
     Console.print(runbook.text(app.plan, app.draining))
     Log.line("drain: interrupted, so the runbook is printed above and wasn't written")

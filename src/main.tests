@@ -103,7 +103,8 @@ test "a runbook that has been edited since w isn't replaced without asking" {
 
 test "q asks if the runbook has been replaced since w" {
   run_as_written()
-  expect main_with_edit_between("{one_move}w", "qy", "another rehearsal's") == 0
+  Stdin.after(4s, "y")
+  expect main_with_edit_between("{one_move}w", "q", "another rehearsal's") == 0
   expect Stdout.out.contains("Quit without writing?")
 }
 

@@ -1,45 +1,78 @@
 // Saves the runbook. Nothing else in the program changes a file.
+import file_changes { Snapshot }
 import io
 import ./app { App }
 import ./runbook
 import ./wording
 
-// Asks first if the file is from before this rehearsal, since someone may be following it.
-pub fn write(edit state: App, path: Path) { save(edit state, path, may_replace: state.has_written) }
+// Asks first if the file isn't as this rehearsal last wrote it, since someone may be following it.
+pub fn write(edit state: App, path: Path) {
+  claim io.save never called
+
+  save(edit state, path, has_agreed: false)
+}
 
 // The operator has agreed to replace the file.
-pub fn replace_file(edit state: App, path: Path) { save(edit state, path, may_replace: true) }
+pub fn replace_file(edit state: App, path: Path) { save(edit state, path, has_agreed: true) }
 
-fn save(edit state: App, path: Path, may_replace: Bool) {
-  // What's saved is the runbook for the moves and marks as they stand.
+// The work stops counting as written if the file has been changed or removed since.
+pub fn recheck(edit state: App, path: Path) {
+  if state.last_written is some(ours) and not holds(path, ours.value) { state.distrust_file() }
+}
+
+// A file that can't be read is no use to her either.
+fn holds(path: Path, bytes: [u8]) -> Bool {
+  found = io.read(path, max_bytes: bytes.size) catch _ { return false }
+  found == bytes
+}
+
+fn save(edit state: App, path: Path, has_agreed: Bool) {
+  // What's saved is the runbook for the moves and marks as they stand. Unless she has agreed, it
+  // takes a free name, or replaces just what this rehearsal last wrote.
   claim before io.save(_, bytes, _) {
-    may_replace and bytes == runbook.text(old state.plan, old state.draining).bytes
+    has_agreed and bytes == runbook.text(old state.plan, old state.draining).bytes
   }
 
   claim before io.save_new(_, bytes, _) {
     bytes == runbook.text(old state.plan, old state.draining).bytes
   }
 
-  claim never uses files except [io.save, io.save_new]
+  claim before Snapshot.replace_if_unchanged(replaced, _, bytes, _) {
+    (old state.last_written) is some(ours)
+      and replaced.bytes == ours.value
+      and bytes == runbook.text(old state.plan, old state.draining).bytes
+  }
+
+  claim never uses files except [io.read, io.save, io.save_new, Snapshot.replace_if_unchanged]
   claim identical(state.plan, old state.plan) and identical(state.draining, old state.draining)
 
   // The work counts as written only once that has succeeded.
-  claim before App.mark_written(_) { io.save returned _ or io.save_new returned _ }
+  claim before App.mark_written(_, _) {
+    io.save returned _ or io.save_new returned _ or Snapshot.replace_if_unchanged returned _
+  }
 
   (state.dialog, state.notice) = (none, none)
   text = runbook.text(state.plan, state.draining)
-  (if may_replace { io.save(path, text) } else { io.save_new(path, text) }) catch e {
-    if e.reason is :exists and not may_replace {
+  {
+    if has_agreed {
+      io.save(path, text)
+    } else if state.last_written is some(ours) and holds(path, ours.value) {
+      Snapshot { bytes: ours.value }.replace_if_unchanged(path, text)
+    } else {
+      io.save_new(path, text)
+    }
+  } catch e {
+    if e.reason is :exists | :changed and not has_agreed {
       state.dialog = :confirm_replace
     } else {
-      state.mark_write_failed()
+      state.distrust_file()
       state.notice = :refused("The runbook wasn't written: {e}")
     }
 
     return
   }
 
-  state.mark_written()
+  state.mark_written(text)
   left = state.unfinished().size
   warning = if left == 0 {
     ""

@@ -46,6 +46,7 @@ pub fn show(edit state: App, runbook_path: Path) {
 
   if ui.is_pressed(:char('w'), help: "write") { saving.write(edit state, runbook_path) }
   if ui.is_pressed(:char('q'), help: "quit") {
+    saving.recheck(edit state, runbook_path)
     if state.has_unwritten_work() { state.dialog = :confirm_quit } else { ui.quit() }
   }
 
@@ -181,7 +182,13 @@ fn help_dialog(edit state: App) {
 
 fn replace_dialog(edit state: App, runbook_path: Path) {
   ui.dialog("replace", "Replace the runbook?", gap: 1, () => {
-    ui.text("{runbook_path.display()} is already there.")
+    problem = if state.last_written is none {
+      "is already there"
+    } else {
+      "has changed since you wrote it"
+    }
+
+    ui.text("{runbook_path.display()} {problem}.")
     if ui.is_pressed(:char('y'), help: "replace it") {
       saving.replace_file(edit state, runbook_path)
     }
@@ -193,7 +200,13 @@ fn replace_dialog(edit state: App, runbook_path: Path) {
 
 fn quit_dialog(edit state: App, runbook_path: Path) {
   ui.dialog("quit", "Quit without writing?", gap: 1, () => {
-    ui.text("Your latest changes aren't in the runbook.")
+    ui.text(
+      if state.kept is none {
+        "The runbook may not have your work."
+      } else {
+        "Your latest changes aren't in the runbook."
+      }
+    )
     if ui.is_pressed(:char('y'), help: "quit") { ui.quit() }
     if ui.is_pressed(:char('w'), help: "write") { saving.write(edit state, runbook_path) }
     if ui.is_pressed(:escape, help: "stay") or ui.is_pressed(:char('n')) { state.dialog = none }
