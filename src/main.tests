@@ -130,3 +130,10 @@ test "the runbook can't be the snapshot" {
   Env.arguments = ["cluster.json", "./cluster.json"]
   expect main() == 1 and Log.lines == ["drain: the runbook would replace the snapshot"]
 }
+
+test "a runbook in a missing folder is refused before she begins" {
+  run_as_written()
+  Env.arguments = ["cluster.json", "typo/runbook.txt"]
+  Stdin.after(1s, "q")
+  expect main() == 1 and Log.lines.any(line => line.contains("can't use the runbook's path"))
+}
