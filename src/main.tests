@@ -1,4 +1,5 @@
 // These tests run the real main on a fake terminal. Time is simulated, so waiting takes no time.
+import file_details
 import sockets { FakeSignals }
 import system { FakeDisk, FakeEnv, FakeLog, FakeStdin, FakeStdout }
 import tasks
@@ -136,4 +137,47 @@ test "a runbook in a missing folder is refused before she begins" {
   Env.arguments = ["cluster.json", "typo/runbook.txt"]
   Stdin.after(1s, "q")
   expect main() == 1 and Log.lines.any(line => line.contains("can't use the runbook's path"))
+}
+
+fn make_odd_places() {
+  for name in ["old.txt", "read_only.txt", "folder/old.txt", "locked/old.txt", "/dev/tty"] {
+    Fs.files[name] = copy "last week's".bytes
+  }
+
+  file_details.chmod("read_only.txt", 0o444)
+  file_details.chmod("locked", 0o555)
+  file_details.make_pipe("pipe", 0o644)
+  file_details.make_symlink("old.txt", "link")
+  file_details.make_symlink("new.txt", "link_to_new")
+  file_details.make_symlink("typo/new.txt", "link_to_nowhere")
+  file_details.make_symlink("loop", "loop")
+}
+
+test "any path is either refused at the start, or ends up with the runbook" {
+  run_as_written()
+  make_odd_places()
+  usable: List<Text> = ["new.txt", "old.txt", "folder/new.txt", "link", "link_to_new"]
+  unusable: List<Text> = [
+    "typo/new.txt", "old.txt/new.txt", "folder", "new/", "read_only.txt", "locked/new.txt",
+    "locked/old.txt", "link_to_nowhere", "loop", "pipe", "/dev/tty", "/dev/null",
+  ]
+
+  name = each(usable + unusable)
+  before = copy Fs.files
+  Env.arguments = ["cluster.json", name]
+  Stdin.after(1s, "{one_move}wyqy")
+  if main() == 0 {
+    expect io.read_text(system.any_path(name)).contains("Move queue-1") and usable.has(name)
+  } else {
+    expect unusable.has(name) and Fs.files == before and Stdout.out.is_empty()
+  }
+}
+
+test "checking the path changes no file" {
+  run_as_written()
+  make_odd_places()
+  before = copy Fs.files
+  Env.arguments = ["cluster.json", each("new.txt", "old.txt", "link_to_new")]
+  Stdin.after(1s, "q")
+  expect main() == 0 and Fs.files == before
 }
