@@ -24,4 +24,5 @@
 - A marked machine may be used as a stop on the way, with a warning. Tab doesn't suggest one.
 - A runbook can be written before the marked machines are empty. It then begins by listing what's left on them.
 - Quitting asks first if the moves or marks have changed since the runbook was written, or since the start. It also asks after a failed write, whatever has been undone since, because that write may have replaced the file, and if the file has been changed or removed since it was written. A rehearsal can't be reopened later.
+- The runbook's path is tried before the rehearsal begins. It has to be an ordinary file that she may read and replace, or a free name in a folder that she may write, so a pipe or a device such as /dev/stdout is refused.
 - The exit code is 0 after a quit, 1 if the snapshot, the runbook's path or the terminal can't be used, 2 for a wrong command line and 130 after Ctrl-C.

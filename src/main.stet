@@ -48,12 +48,14 @@ fn run_on_screen(edit app: App, runbook_path: Path) -> ui.Ending {
 
 fn rehearse(snapshot_path: Path, runbook_path: Path) -> ui.Ending {
   var app = load(snapshot_path)
-  is_one_file = io.is_same_file(snapshot_path, runbook_path) catch e {
-    fail Failure { message: "can't use the runbook's path: {e}" }
-  }
+  {
+    if io.is_same_file(snapshot_path, runbook_path) {
+      fail Failure { message: "the runbook would replace the snapshot" }
+    }
 
-  if is_one_file {
-    fail Failure { message: "the runbook would replace the snapshot" }
+    saving.check_path(runbook_path)
+  } catch io.Error(e) {
+    fail Failure { message: "can't use the runbook's path: {e}" }
   }
 
   ending = run_on_screen(edit app, runbook_path) catch e {

@@ -5,6 +5,17 @@ import ./app { App }
 import ./runbook
 import ./wording
 
+type OnlyTrying {}
+
+// Fails if a runbook couldn't be saved here. It begins an update, and backs out before any change.
+pub fn check_path(path: Path) {
+  if io.stat(path) is some(found) and found.kind is not :file {
+    fail io.error(path, if found.kind is :folder { :is_folder } else { :not_file })
+  }
+
+  io.update(path, _ => fail OnlyTrying {}) catch OnlyTrying(_) {}
+}
+
 // Asks first if the file isn't as this rehearsal last wrote it, since someone may be following it.
 pub fn write(edit state: App, path: Path) {
   claim io.save never called
