@@ -181,3 +181,37 @@ test "checking the path changes no file" {
   Stdin.after(1s, "q")
   expect main() == 0 and Fs.files == before
 }
+
+// After any of these, there may be nobody left to read what's printed.
+type Stop = hangup | terminate | interrupt_signal | quit_signal | end_of_input
+
+test "however the terminal is lost, unwritten work is left in a file, and no file is replaced" {
+  run_as_written()
+  older = each(0..3)
+  for number in 1..=older {
+    Fs.files["drain-unwritten-{number}.txt"] = copy "older".bytes
+  }
+
+  if each(true, false) { Fs.files["runbook.txt"] = copy "last week's".bytes }
+  before = copy Fs.files
+  Stdin.after(1s, one_move)
+  match each(Stop.all) {
+    :hangup => Signals.after(2s, :hup)
+    :terminate => Signals.after(2s, :term)
+    :interrupt_signal => Signals.after(2s, :int)
+    :quit_signal => Signals.after(2s, :quit)
+    :end_of_input => Stdin.stays_open = false
+  }
+
+  expect main() != 0
+  expect Fs.files.count((_, bytes) => bytes.contains("Stop queue-1 on ash")) == 1
+  expect before.all((name, bytes) => Fs.files.get(name) == bytes)
+}
+
+test "nothing is left behind if there's nothing to lose" {
+  run_as_written()
+  Stdin.after(1s, each("", "{one_move}w"))
+  Signals.after(2s, :hup)
+  _ = main()
+  expect Fs.files.all((name, _) => name == "cluster.json" or name == "runbook.txt")
+}
