@@ -23,7 +23,7 @@ The example has to empty ash and cedar. To begin:
 | `w` | Write the runbook. It asks before replacing anything but its own last write, unchanged |
 | `?`, `q` | Explain the keys and signs, or quit |
 
-After Ctrl-C or a signal, a runbook that you haven't written is printed instead.
+After Ctrl-C, a signal or a lost connection, a runbook that you haven't written is printed, and saved in the working folder as drain-unwritten-1.txt, or under the next free number.
 
 ## The snapshot
 

@@ -59,17 +59,27 @@ fn rehearse(snapshot_path: Path, runbook_path: Path) -> ui.Ending {
   }
 
   ending = run_on_screen(edit app, runbook_path) catch e {
+    rescue(edit app, runbook_path)
     fail Failure { message: "can't use the terminal: {e}" }
   }
 
-  // Nobody was asked, so the work is neither lost nor saved over the runbook.
+  if ending is :interrupted { rescue(edit app, runbook_path) }
+  ending
+}
+
+// Nobody was asked, so the work is neither lost nor saved over the runbook.
+fn rescue(edit app: App, runbook_path: Path) {
   saving.recheck(edit app, runbook_path)
-  if ending is :interrupted and app.has_unwritten_work() {
-    Console.print(runbook.text(app.plan, app.draining))
-    Log.line("drain: interrupted, so the runbook is printed above and wasn't written")
+  if not app.has_unwritten_work() { return }
+
+  // The terminal may be gone, so the file comes first.
+  text = runbook.text(app.plan, app.draining)
+  outcome: LogLine = "it's in {saving.set_aside(text).display()}" catch e {
+    "it couldn't be saved: {e}"
   }
 
-  ending
+  Console.print(text)
+  Log.line("drain: interrupted before the runbook above was written, and {outcome}")
 }
 
 fn main() -> u8 {

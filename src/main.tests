@@ -215,3 +215,13 @@ test "nothing is left behind if there's nothing to lose" {
   _ = main()
   expect Fs.files.all((name, _) => name == "cluster.json" or name == "runbook.txt")
 }
+
+test "after Ctrl-C it says where the work is, or prints it anyway if the disk is full" {
+  run_as_written()
+  is_full = each(true, false)
+  if is_full { Fs.free_bytes = 0 }
+  Stdin.after(1s, "{one_move}\x03")
+  expect main() == 130 and Stdout.out.contains("Stop queue-1 on ash")
+  outcome = if is_full { "it couldn't be saved" } else { "it's in ./drain-unwritten-1.txt" }
+  expect Log.lines.any(line => line.contains(outcome))
+}

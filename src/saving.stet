@@ -26,6 +26,19 @@ pub fn write(edit state: App, path: Path) {
 // The operator has agreed to replace the file.
 pub fn replace_file(edit state: App, path: Path) { save(edit state, path, has_agreed: true) }
 
+// Saves a runbook in the working folder, under a name that's free, and returns that name.
+pub fn set_aside(text: Str) -> Path {
+  claim never uses files except [io.save_new]
+
+  var number = 0
+  loop {
+    number += 1
+    path: Path = "drain-unwritten-{number}.txt"
+    io.save_new(path, text) catch io.Error { reason: :exists, .. } { continue }
+    return path
+  }
+}
+
 // The work stops counting as written if the file has been changed or removed since.
 pub fn recheck(edit state: App, path: Path) {
   if state.last_written is some(ours) and not holds(path, ours.value) { state.distrust_file() }
