@@ -93,3 +93,7 @@ test "there has to be a machine" {
     reason: "it has no machines",
   }
 }
+
+test "a stray space doesn't make a second zone" {
+  expect reason_after("west", "east ") != "accepted"
+}
