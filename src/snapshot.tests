@@ -97,3 +97,51 @@ test "there has to be a machine" {
 test "a stray space doesn't make a second zone" {
   expect reason_after("west", "east ") != "accepted"
 }
+
+// Each pair is one name to a person, though not to a comparison of bytes.
+const look_alikes: List<(Text, Text)> = [
+  ("east", "east "),
+  ("east", " east"),
+  ("east", "East"),
+  ("east", "east\u{a0}"),
+  ("east", "ea\u{200b}st"),
+  ("east", "\u{feff}east"),
+  ("east", "ea\u{ad}st"),
+  ("far east", "far  east"),
+  ("far east", "far\u{a0}east"),
+  ("z\u{fc}rich", "zu\u{308}rich"),
+]
+
+const told_apart: List<(Text, Text)> = [
+  ("east", "east-2"),
+  ("east 1", "east1"),
+  ("zurich", "z\u{fc}rich"),
+  ("東京", "京都"),
+]
+
+type Named = machine | zone | service | workload
+
+// Returns a snapshot that keeps its rules, in which two things of one kind have these names.
+fn with_names(kind: Named, first: Str, second: Str) -> Text {
+  (one, other) = match kind {
+    :machine => ("ash", "elm")
+    :zone => ("east", "west")
+    :service => ("db", "spare")
+    :workload => ("db-1", "db-2")
+  }
+
+  small
+    .replace(`"zone"}`, `"zone"}, {"name": "spare", "required": 0, "handover": "stop_first"}`)
+    .replace("\"{one}\"", "\"{first}\"")
+    .replace("\"{other}\"", "\"{second}\"")
+}
+
+test "no two names of a kind may look alike" {
+  (first, second) = each(look_alikes)
+  expect parse(with_names(each(Named.all), first, second)) fails Invalid { .. }
+}
+
+test "names that a person can tell apart are accepted" {
+  (first, second) = each(told_apart)
+  expect parse(with_names(each(Named.all), first, second)).plan.cluster.workloads.size == 2
+}
