@@ -46,7 +46,7 @@ After Ctrl-C, a signal or a lost connection, a runbook that you haven't written 
 - `drain` is optional, and so is `zone` unless a service is kept apart by it.
 - Amounts are whole numbers below 2³², in MiB and thousandths of a core.
 
-A snapshot is refused if it has an unknown field, or already breaks one of its own rules.
+A snapshot is refused if it has an unknown field, or already breaks one of its own rules. It's also refused if two machines, zones, services or workloads have names that differ only in case, spacing or invisible characters.
 
 ## What's proved
 

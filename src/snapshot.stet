@@ -1,5 +1,6 @@
 // Reads a snapshot, which README.md describes.
 import json { Json }
+import unicode
 import ./cluster { Amounts, Apart, Cluster, Handover, Machine, MachineId, Service, Workload }
 import ./plan { Plan }
 import ./wording
@@ -43,9 +44,10 @@ pub fn parse(source: [u8]) -> Snapshot {
 fn to_cluster(document: Document) -> Cluster {
   if document.machines.is_empty() { fail Invalid { reason: "it has no machines" } }
   check_zones(document)
+  check_names("zones", Set.of(document.machines.filter_map(entry => entry.zone)).keys())
   machine_ids = ids_by_name("machines", document.machines.map(entry => entry.name))
   service_ids = ids_by_name("services", document.services.map(entry => entry.name))
-  _ = ids_by_name("workloads", document.workloads.map(entry => entry.name))
+  check_names("workloads", document.workloads.map(entry => entry.name))
 
   Cluster {
     machines: document.machines.map(entry => Machine {
@@ -77,13 +79,30 @@ fn check_zones(document: Document) {
 }
 
 fn ids_by_name(kind: Str, names: [Name]) -> Map<Text, Size> {
+  check_names(kind, names)
   var ids = Map<Text, Size>()
-  for id, name in names {
-    if ids.has(name) { fail Invalid { reason: "two {kind} are named {name}" } }
-    ids[name] = id
-  }
-
+  for id, name in names { ids[name] = id }
   ids
+}
+
+// If "east" and "east " were two zones, copies could meet in what she takes for one.
+fn check_names(kind: Str, names: [Name]) {
+  var seen = Map<Text, Name>()
+  for name in names {
+    key = appearance(name)
+    if seen.get(key) is some(other) {
+      if other == name { fail Invalid { reason: "two {kind} are named {name}" } }
+      fail Invalid { reason: "the {kind} \"{other}\" and \"{name}\" look like one" }
+    }
+
+    seen[key] = name
+  }
+}
+
+// Leaves out case, extra spaces, invisible characters and how accents were typed.
+fn appearance(name: Str) -> Text {
+  visible = unicode.split_where(name, char => unicode.is_default_ignorable(char)).join("")
+  unicode.name_key(unicode.words(visible).join(" "))
 }
 
 fn unknown(workload: Str, kind: Str, name: Str) -> Invalid {

@@ -95,7 +95,7 @@ test "there has to be a machine" {
 }
 
 test "a stray space doesn't make a second zone" {
-  expect reason_after("west", "east ") != "accepted"
+  expect reason_after("west", "east ") == `the zones "east" and "east " look like one`
 }
 
 // Each pair is one name to a person, though not to a comparison of bytes.
