@@ -189,3 +189,14 @@ test "the example can be drained, beginning as README.md says" {
   expect screen.contains("2 of 2 drained") and screen.contains("DRAIN: empty")
   expect screen.contains("Wrote 8 moves in 3 waves to runbook.txt.\n")
 }
+
+test "machines whose names begin alike can be told apart" {
+  var cluster = samples.one_service([0])
+  for edit machine in cluster.machines {
+    machine.name = "gke-prod-default-pool-8c1f2a7b-{machine.name}"
+  }
+
+  var state = App { plan: Plan.new(cluster), draining: Set(), lane: 0 }
+  screen = screen_of(edit state, "", each((80, 24), (120, 40)))
+  expect screen.contains("-m0") and screen.contains("-m1")
+}
