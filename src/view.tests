@@ -200,3 +200,28 @@ test "machines whose names begin alike can be told apart" {
   screen = screen_of(edit state, "", each((80, 24), (120, 40)))
   expect screen.contains("-m0") and screen.contains("-m1")
 }
+
+// Returns what's written in the leftmost lane, and its title, as if no row had been wrapped.
+fn first_lane(screen: Str) -> Text {
+  rows = screen.lines().filter_map(
+    line => line.replace("╭", "│").replace("╮", "│").split_text("│").get(1).map(row => "{row}")
+  )
+  unspaced(rows.join(""))
+}
+
+fn unspaced(text: Str) -> Text { text.words().list().join("") }
+
+test "whatever its length, the name of what's under the cursor is shown in full" {
+  filler = each("n", "東").repeat(each(0, 4, 8, 14, 16, 19, 25, 40))
+  var cluster = samples.one_service([0], required: 1, apart: :zone)
+  cluster.machines[0].name = "m{filler}0"
+  cluster.machines[0].zone = each(none, "us-east1-b")
+  cluster.workloads[0].name = "w{filler}0"
+  var state = App { plan: Plan.new(cluster), draining: Set(), lane: 0 }
+  screen = screen_of(edit state, "", each((72, 24), (80, 24), (200, 50)))
+  expect first_lane(screen).contains("m{filler}0")
+  expect first_lane(screen).contains(cluster.machines[0].zone else "")
+  expect first_lane(screen).contains("›w")
+  expect unspaced(screen)
+    .contains(unspaced("w{filler}0 starts first · s needs 1 of 1 running · one per zone"))
+}
