@@ -1,14 +1,18 @@
 // Draws the machines side by side, each with its gauges and its workloads.
+import unicode
 import extra/term_ui as ui
 import extra/tui { Color, Run, Style }
 import ./app { App, Scene }
 import ./checks
-import ./cluster { Cluster, MachineId, Resource, WorkloadId }
+import ./cluster { Cluster, Machine, MachineId, Resource, WorkloadId }
 import ./wording
 
 // The columns that a lane needs beside a workload's name, and the most that a name is given.
 const columns_beside_name = 18
 const name_columns = (6, 30)
+
+// The corners and spaces around a title in a border.
+const columns_beside_title = 4
 
 const service_colors: [Color; 6] = [:cyan, :magenta, :blue, :green, :yellow, :usual]
 const muted = Style { dim: true }
@@ -19,7 +23,14 @@ pub fn show(state: App) {
   lane_columns = columns_beside_name + longest.clamp(name_columns.0, name_columns.1)
   ui.with_size((columns, _) => {
     (first, end) = window(state.lane_count(), state.lane, max(columns / lane_columns, 1))
-    ui.row(height: :fill, () => for machine in first..end { lane(state, scene, machine) })
+    titles_fit = state.plan.cluster.machines[first..end].all(
+      machine => unicode.display_width(title(machine)) + columns_beside_title
+        <= columns / (end - first)
+    )
+    ui.row(
+      height: :fill,
+      () => for machine in first..end { lane(state, scene, machine, titles_fit) },
+    )
     if end - first < state.lane_count() { hidden_lanes(first, state.lane_count() - end) }
   })
 }
@@ -38,16 +49,29 @@ fn hidden_lanes(left: Size, right: Size) {
   })
 }
 
-fn lane(state: App, scene: Scene, id: MachineId) {
-  machine = state.plan.cluster.machines[id]
-  title = if machine.zone is some(zone) { "{machine.name} · {zone}" } else { machine.name }
+fn title(machine: Machine) -> Text {
+  if machine.zone is some(zone) { "{machine.name} · {zone}" } else { machine.name }
+}
+
+// A title that's too long for the border is wrapped below it, since any part may be all that tells
+// two machines apart.
+fn lane(state: App, scene: Scene, id: MachineId, title_fits: Bool) {
+  name = title(state.plan.cluster.machines[id])
   border = if id == state.lane { ui.theme().focus } else { muted }
-  ui.panel(title, width: :fill, height: :fill, border_style: border, () => {
-    badges = [drain_badge(state, scene, id), landing_badge(state, scene, id)].filter_map(run => run)
-    ui.styled_text(badges + [Run { text: " " }], wraps: false)
-    for resource in Resource.all { gauge(state.plan.cluster.value, scene, id, resource) }
-    workload_list(state, scene, id)
-  })
+  ui.panel(
+    if title_fits { name } else { "" },
+    width: :fill,
+    height: :fill,
+    border_style: border,
+    () => {
+      if not title_fits { ui.text(name, style: border) }
+      badges =
+        [drain_badge(state, scene, id), landing_badge(state, scene, id)].filter_map(run => run)
+      ui.styled_text(badges + [Run { text: " " }], wraps: false)
+      for resource in Resource.all { gauge(state.plan.cluster.value, scene, id, resource) }
+      workload_list(state, scene, id)
+    },
+  )
 }
 
 fn drain_badge(state: App, scene: Scene, machine: MachineId) -> Run? {

@@ -32,7 +32,7 @@ pub fn show(edit state: App, runbook_path: Path) {
   title_bar(state)
   lanes.show(state)
   wave_list(state)
-  ui.label(
+  ui.text(
     if state.selected() is some(id) { wording.workload(state.plan.cluster.value, id) } else { " " }
   )
   ui.styled_text([status(state)])
