@@ -225,3 +225,8 @@ test "whatever its length, the name of what's under the cursor is shown in full"
   expect unspaced(screen)
     .contains(unspaced("w{filler}0 starts first · s needs 1 of 1 running · one per zone"))
 }
+
+test "a machine isn't called empty while its last workload is in hand, or still leaving" {
+  var state = App { plan: Plan.new(samples.one_service([0])), draining: Set.of([0]), lane: 0 }
+  expect screen_of(edit state, each(" l", " l ]")).contains("DRAIN: 1 left")
+}
