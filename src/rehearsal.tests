@@ -1,6 +1,6 @@
-// Types drawn keys at drawn clusters, and compares each refusal and each written runbook with what
-// the slow model expects. Only the cursor's position and the wording of amounts come from the
-// program.
+// Types drawn keys at drawn clusters, and compares each refusal, drain badge and written runbook
+// with what the slow model expects. Only the cursor's position and the wording of amounts come from
+// the program.
 import io
 import random
 import system { FakeDisk }
@@ -77,6 +77,21 @@ fn Rehearsal.press(edit self, key: Char, lane: Size, selected: Size?, screen: St
   }
 
   if key == 'w' { @check_runbook(io.read_text("runbook.txt")) }
+}
+
+// Each marked lane counts the copies that are on it, including one that hovers over `lane`.
+fn Rehearsal.check_badges(self, lane: Size, screen: Str) {
+  wave = @replayed else model.wave_count(@moves)
+  var instances = model.moments(@cluster, @places(wave), @moves.filter(move => move.wave == wave))
+    .flat_map(moment => moment)
+  if @in_hand is some(workload) { instances.push(Instance { workload, machine: lane }) }
+  expected = @marks.keys().sorted().map(machine => {
+    left = Set.of(instances.filter(i => i.machine == machine).map(i => i.workload)).size
+    if left == 0 { "empty" } else { "{left}" }
+  })
+
+  badges = screen.split_text("DRAIN: ").map(part => "{part.cut(' ').0}")
+  expect badges[1..] == expected
 }
 
 fn Rehearsal.replay(edit self, wave: Int) {
@@ -287,6 +302,7 @@ fn rehearse(seed: u64, phrase_count: Size) -> List<Event> {
     })
 
     rehearsal.press(key, lane, selected, frame.text())
+    rehearsal.check_badges(state.lane, frame.text())
     expect state.plan.moves == rehearsal.moves and state.draining == rehearsal.marks
   }
 
