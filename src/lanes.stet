@@ -76,7 +76,7 @@ fn lane(state: App, scene: Scene, id: MachineId, title_fits: Bool) {
 
 fn drain_badge(state: App, scene: Scene, machine: MachineId) -> Run? {
   if not state.draining.has(machine) { return none }
-  left = scene.after.count(place => place == machine)
+  left = scene.workloads_on(machine).size
   if left == 0 { badge("DRAIN: empty", :green) } else { badge("DRAIN: {left} left", :yellow) }
 }
 
