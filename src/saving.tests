@@ -101,3 +101,15 @@ test "nor after any three things that follow a write" {
 
   play([:write_and_agree, each(kinds), each(kinds), each(kinds), :try_to_quit])
 }
+
+test "wherever a write fails, the notice doesn't deny that the file has changed" {
+  var state = App.new(samples.example())
+  if each(true, false) { write(edit state, "runbook.txt") }
+  before = file()
+  _ = state.plan.add(10, 1)
+  Fs.failing_changes = [each(0..12)]
+  write(edit state, "runbook.txt")
+  if state.notice is some(:refused(words)) and words.contains("wasn't written") {
+    expect file() == before
+  }
+}
