@@ -75,7 +75,7 @@ fn rescue(edit app: App, runbook_path: Path) {
   // The terminal may be gone, so the file comes first.
   text = runbook.text(app.plan, app.draining)
   outcome: LogLine = "it's in {saving.set_aside(text).display()}" catch e {
-    "it couldn't be saved: {e}"
+    "saving it failed: {e}"
   }
 
   Console.print(text)

@@ -116,7 +116,7 @@ test "a write that fails says so, and the work still counts as unwritten" {
   Stdin.after(2s, "q")
   Stdin.after(3s, "y")
   expect main() == 0 and not Fs.files.has("runbook.txt")
-  expect Stdout.out.contains("wasn't written") and Stdout.out.contains("Quit without writing?")
+  expect Stdout.out.contains("The write failed") and Stdout.out.contains("Quit without writing?")
 }
 
 test "after Ctrl-C or a signal, unwritten work is printed" {
@@ -222,6 +222,6 @@ test "after Ctrl-C it says where the work is, or prints it anyway if the disk is
   if is_full { Fs.free_bytes = 0 }
   Stdin.after(1s, "{one_move}\x03")
   expect main() == 130 and Stdout.out.contains("Stop queue-1 on ash")
-  outcome = if is_full { "it couldn't be saved" } else { "it's in ./drain-unwritten-1.txt" }
+  outcome = if is_full { "saving it failed" } else { "it's in ./drain-unwritten-1.txt" }
   expect Log.lines.any(line => line.contains(outcome))
 }

@@ -89,8 +89,9 @@ fn save(edit state: App, path: Path, has_agreed: Bool) {
     if e.reason is :exists | :changed and not has_agreed {
       state.dialog = :confirm_replace
     } else {
+      // A save can fail after it has replaced the file.
       state.distrust_file()
-      state.notice = :refused("The runbook wasn't written: {e}")
+      state.notice = :refused("The write failed, so don't rely on the runbook: {e}")
     }
 
     return

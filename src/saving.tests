@@ -105,11 +105,12 @@ test "nor after any three things that follow a write" {
 test "wherever a write fails, the notice doesn't deny that the file has changed" {
   var state = App.new(samples.example())
   if each(true, false) { write(edit state, "runbook.txt") }
-  before = file()
   _ = state.plan.add(10, 1)
   Fs.failing_changes = [each(0..12)]
   write(edit state, "runbook.txt")
-  if state.notice is some(:refused(words)) and words.contains("wasn't written") {
-    expect file() == before
+  expect match state.notice {
+    some(:done(_)) => is_on_disk(state)
+    some(:refused(words)) => words.starts_with("The write failed, so don't rely on the runbook")
+    none => false
   }
 }
