@@ -1,0 +1,76 @@
+#!/usr/bin/env python3
+"""Makes a move in the built program, $PROGRAM, and then interrupts it. The move has to be somewhere
+on the disk afterwards."""
+import fcntl
+import json
+import os
+import pathlib
+import pty
+import signal
+import struct
+import tempfile
+import termios
+import time
+
+RUNBOOK = pathlib.Path("runbook.txt")
+
+
+def amounts(size):
+    return {"memory_mib": size, "cpu_millis": size}
+
+
+def make_snapshot(count):
+    """Each machine has 30 workloads. On m0, web-1 fits anywhere, and the one below it nowhere."""
+    workloads = [{"name": "web-1", "service": "web", "machine": "m0", **amounts(1)}]
+    workloads += [
+        {"name": f"w{i}", "service": "db" if i < count else "web", "machine": f"m{i % count}",
+         **amounts(10)}
+        for i in range(count * 30)
+    ]
+    return {
+        "machines": [{"name": f"m{i}", **amounts(301)} for i in range(count)],
+        "services": [{"name": "web", "required": 1, "handover": "start_first"},
+                     {"name": "db", "required": 1, "handover": "stop_first"}],
+        "workloads": workloads,
+    }
+
+
+class Rehearsal:
+    """Runs in a folder of its own, and has moved web-1."""
+
+    def __init__(self, snapshot):
+        os.chdir(tempfile.mkdtemp(dir=TOP))
+        pathlib.Path("cluster.json").write_text(json.dumps(snapshot))
+        RUNBOOK.write_text("last week's")
+        self.pid, self.keyboard = pty.fork()
+        if self.pid == 0:
+            fcntl.ioctl(0, termios.TIOCSWINSZ, struct.pack("4H", 24, 80, 0, 0))
+            os.execv(PROGRAM, ["drain", "cluster.json", RUNBOOK.name])
+
+        self.type(b"", until=b"web-1")
+        self.type(b" l ", until=b"Moved")
+
+    def type(self, keys, until=b""):
+        os.write(self.keyboard, keys)
+        screen = b""
+        while until not in screen:
+            screen += os.read(self.keyboard, 65536)
+
+    def hang_up(self):
+        """Closes the terminal, as a dropped SSH connection does."""
+        os.close(self.keyboard)
+        os.waitpid(self.pid, 0)
+        assert RUNBOOK.read_text() == "last week's"
+        texts = [path.read_text() for path in pathlib.Path().glob("*.txt")]
+        assert any("Start web-1 on m1" in text for text in texts), "the move was lost"
+
+
+TOP, PROGRAM = os.getcwd(), os.path.abspath(os.environ["PROGRAM"])
+signal.alarm(240)
+Rehearsal(make_snapshot(2)).hang_up()
+
+# The terminal closes while Tab is looking for room in a large cluster.
+rehearsal = Rehearsal(make_snapshot(5000))
+rehearsal.type(b"h \t\t\t")
+time.sleep(0.2)
+rehearsal.hang_up()
