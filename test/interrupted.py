@@ -74,3 +74,18 @@ rehearsal = Rehearsal(make_snapshot(5000))
 rehearsal.type(b"h \t\t\t")
 time.sleep(0.2)
 rehearsal.hang_up()
+
+# Whichever rule leaves no room, Tab is over long before a signal's grace is. It takes about 50 ms.
+for rule in ({}, {"required": 5000}, {"apart": "machine"}):
+    snapshot = make_snapshot(5000)
+    snapshot["services"][1].update(rule)
+    if rule:
+        for machine in snapshot["machines"]:
+            machine.update(amounts(1000))
+
+    rehearsal = Rehearsal(snapshot)
+    started = time.monotonic()
+    rehearsal.type(b"h \t", until=b"No unmarked machine")
+    seconds = time.monotonic() - started
+    rehearsal.hang_up()
+    assert seconds < 2, f"Tab took {seconds:.1f} s with {rule}"
