@@ -93,9 +93,9 @@ pub fn App.find_unfinished(edit self) {
 }
 
 pub fn App.find_room(edit self, workload: WorkloadId) {
-  from = @plan.final_placement()[workload]
+  destinations = @plan.destinations(workload)
   @jump_to(
-    @next_lane(to => to != from and not @draining.has(to) and @plan.refusal(workload, to) is none),
+    @next_lane(to => destinations.has(to) and not @draining.has(to)),
     otherwise: "No unmarked machine can take {@plan.cluster.workloads[workload].name} as things stand.",
   )
 }

@@ -5,7 +5,7 @@
 // stops first, it isn't running.
 import ./cluster { Cluster, MachineId, Resource, ServiceId, WorkloadId }
 import ./reasons { is_true_at_worst, is_true_of_snapshot }
-import ./safety { homes, is_placement }
+import ./safety { homes, is_placement, may_not_be_on }
 import ./worst_case {
   has_room, has_strength, is_harmless, is_safe_at_worst, least_running, may_meet, most_used,
 }
@@ -160,21 +160,33 @@ fn overload_at_rest(cluster: Cluster, resource: Resource) -> Breach? {
 
   claim if result is some(breach) { is_true_of_snapshot(cluster, breach) }
 
-  var used = List.filled(cluster.machines.size, 0)
-  for id in 0..cluster.workloads.size {
-    invariant every machine in 0..used.size {
-      used[machine] == most_used(cluster, homes(cluster), homes(cluster), machine, resource, id)
-    }
-
-    used[cluster.workloads[id].home] += cluster.workloads[id].needs.of(resource)
-  }
-
+  used = loads(cluster, cluster.homes(), resource)
   for id, machine in cluster.machines {
     excess = used[id] - machine.capacity.of(resource)
     if excess > 0 { return :over_capacity(id, resource, excess) }
   }
 
   none
+}
+
+// Returns how much of a resource each machine has in use while nothing moves.
+fn loads(cluster: Cluster, places: [MachineId], resource: Resource) -> List<Int> {
+  proved require is_placement(cluster, places)
+  claim result.size == cluster.machines.size
+  claim every machine in 0..result.size {
+    result[machine] == most_used(cluster, places, places, machine, resource, cluster.workloads.size)
+  }
+
+  var used = List.filled(cluster.machines.size, 0)
+  for id in 0..cluster.workloads.size {
+    invariant every machine in 0..used.size {
+      used[machine] == most_used(cluster, places, places, machine, resource, id)
+    }
+
+    used[places[id]] += cluster.workloads[id].needs.of(resource)
+  }
+
+  used
 }
 
 fn shortfall_at_rest(cluster: Cluster) -> Breach? {
@@ -203,12 +215,15 @@ fn shortfall_at_rest(cluster: Cluster) -> Breach? {
 // A place that only one of a service's workloads may be in.
 type Spot = machine(ServiceId, MachineId) | zone(ServiceId, Text?)
 
-fn home_spot(cluster: Cluster, id: WorkloadId) -> Spot? {
-  workload = cluster.workloads[id]
-  match try cluster.services[workload.service].apart {
-    :machine => :machine(workload.service, workload.home)
-    :zone => :zone(workload.service, cluster.machines[workload.home].zone)
+fn spot_on(cluster: Cluster, service: ServiceId, machine: MachineId) -> Spot? {
+  match try cluster.services[service].apart {
+    :machine => :machine(service, machine)
+    :zone => :zone(service, cluster.machines[machine].zone)
   }
+}
+
+fn home_spot(cluster: Cluster, id: WorkloadId) -> Spot? {
+  spot_on(cluster, cluster.workloads[id].service, cluster.workloads[id].home)
 }
 
 fn clash_at_rest(cluster: Cluster) -> Breach? {
@@ -233,4 +248,67 @@ fn clash_at_rest(cluster: Cluster) -> Breach? {
   }
 
   none
+}
+
+// Returns the machines that a workload could move to while the others stay in `places`. Calling
+// `breach_by` for each machine would take quadratic time.
+pub fn destinations(cluster: Cluster, places: [MachineId], workload: WorkloadId) -> Set<MachineId> {
+  proved require is_safe_at_worst(cluster, places, places) and workload < cluster.workloads.size
+  claim every to in 0..cluster.machines.size {
+    result.has(to)
+      == (to != places[workload]
+        and is_harmless(cluster, places, places.with_item_at(workload, to), workload))
+  }
+
+  (service, needs) = (cluster.workloads[workload].service, cluster.workloads[workload].needs)
+  can_leave = cluster.services[service].handover is :start_first
+    or fewest_running(cluster, places, places, service) > cluster.services[service].required
+  (memory, cpu) = (loads(cluster, places, :memory), loads(cluster, places, :cpu))
+  taken = spots_of_others(cluster, places, workload)
+  var found = Set<MachineId>()
+  for to, machine in cluster.machines {
+    invariant every tried in 0..cluster.machines.size {
+      found.has(tried)
+        == (tried < to
+          and tried != places[workload]
+          and is_harmless(cluster, places, places.with_item_at(workload, tried), workload))
+    }
+
+    fits = memory[to] + needs.memory_mib <= machine.capacity.memory_mib
+      and cpu[to] + needs.cpu_millis <= machine.capacity.cpu_millis
+    is_taken = spot_on(cluster, service, to) is some(spot) and taken.has(spot)
+    if to == places[workload] { continue }
+    proof worst_case.lone_move_decides(cluster, places, workload, to)
+    prove is_taken == any other in 0..cluster.workloads.size {
+      may_not_be_on(cluster, workload, to, other, places[other])
+    }
+
+    prove (can_leave and fits and not is_taken)
+      == is_harmless(cluster, places, places.with_item_at(workload, to), workload)
+    if can_leave and fits and not is_taken { found.add(to) }
+  }
+
+  found
+}
+
+// Returns the spots that the rest of a workload's service has.
+fn spots_of_others(cluster: Cluster, places: [MachineId], workload: WorkloadId) -> Set<Spot> {
+  proved require is_placement(cluster, places) and workload < cluster.workloads.size
+  spec own = cluster.workloads[workload].service
+  claim every spot: Spot {
+    result.has(spot) == any other in 0..cluster.workloads.size {
+      other != workload
+        and cluster.workloads[other].service == own
+        and spot_on(cluster, own, places[other]) == spot
+    }
+  }
+
+  service = cluster.workloads[workload].service
+  var spots = Set<Spot>()
+  for other in 0..cluster.workloads.size {
+    if other == workload or cluster.workloads[other].service != service { continue }
+    if spot_on(cluster, service, places[other]) is some(spot) { spots.add(spot) }
+  }
+
+  spots
 }

@@ -20,8 +20,9 @@ Options is cli.Cli { snapshot as "SNAPSHOT", runbook as "RUNBOOK" }
 
 type Failure { message: LogLine }
 
-// How long the program has to finish after a signal such as SIGTERM.
-const time_to_stop = 5s
+// How long the program has to finish after a signal such as SIGTERM. Running out loses any
+// unwritten work, and keys that were typed ahead in a large cluster may have to finish first.
+const time_to_stop = 60s
 
 fn load(path: Path) -> App {
   source = io.read(path) catch e { fail Failure { message: "can't read the snapshot: {e}" } }

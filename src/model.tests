@@ -122,9 +122,15 @@ test "each move joins the first wave that the model allows, or is refused if the
       (workload, to) = (rng.below(6), rng.below(4))
       from = moves.last_where(move => move.workload == workload)?.to
         else cluster.workloads[workload].home
-      if from == to { continue }
+      is_offered = plan.destinations(workload).has(to)
+      if from == to {
+        expect not is_offered
+        continue
+      }
 
-      if earliest(cluster, moves, workload, from, to) is some(move) {
+      expected = earliest(cluster, moves, workload, from, to)
+      expect is_offered == (expected is not none)
+      if expected is some(move) {
         expect plan.add(workload, to) == move
         if move.wave < wave_count(moves) { packed += 1 }
         if move.wave > settled_from(moves, workload) { delayed += 1 }

@@ -227,6 +227,18 @@ pub fn Plan.refusal(self, workload: WorkloadId, to: MachineId) -> Breach? {
   breach
 }
 
+// Returns every other machine that a workload can be moved to.
+pub fn Plan.destinations(self, workload: WorkloadId) -> Set<MachineId> {
+  require workload < @cluster.workloads.size
+  spec from = @at(@wave_count())[workload]
+  claim every to in 0..@cluster.machines.size {
+    result.has(to) == (to != from and @allows(@wave_count(), workload, from, to))
+  }
+
+  proof ends_at_rest(self, workload, @wave_count())
+  checks.destinations(@cluster.value, @final_placement(), workload)
+}
+
 // Returns the earliest wave that a move can join, or the number of a new wave if there's none. The
 // move has to be safe in that wave, and its workload has to be safe on its new machine in every
 // later one. The other moves keep their waves.

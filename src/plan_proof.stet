@@ -105,6 +105,29 @@ proof fn last_wave_is_alone(plan: Plan, workload: Int, to: MachineId, end: Size)
   )
 }
 
+// All is well after the last wave, so a move there only takes a check of its own workload.
+proof fn ends_at_rest(plan: Plan, workload: Int, end: Size) {
+  require 0 <= workload < plan.cluster.workloads.size
+  require every move in plan.moves { move.wave < end }
+
+  spec cluster = plan.cluster.value
+  spec places = plan.at(end)
+  claim is_safe_at_worst(cluster, places, places)
+  claim every to in 0..cluster.machines.size {
+    plan.allows(end, workload, places[workload], to)
+      == worst_case.is_harmless(cluster, places, places.with_item_at(workload, to), workload)
+  }
+
+  all_stay_put(cluster, plan.moves, end, end + 1)
+  prove is_safe_at_worst(cluster, places, places)
+  prove every to in 0..cluster.machines.size {
+    plan.allows(end, workload, places[workload], to)
+      == worst_case.is_harmless(cluster, places, places.with_item_at(workload, to), workload)
+  } by {
+    worst_case.one_change_decides(cluster, places, places, workload, places[workload], to)
+  }
+}
+
 // If a machine ends up empty, and nothing leaves it from `stage` on, it's already empty then.
 proof fn empty_until_the_end(plan: Plan, machine: MachineId, stage: Size, end: Size) {
   require every move in plan.moves {

@@ -113,6 +113,30 @@ pub proof fn one_change_decides(
     == is_harmless(cluster, before.with_item_at(id, from), after.with_item_at(id, to), id)
 }
 
+// What it takes for one workload to move while all is well and nothing else does.
+pub proof fn lone_move_decides(cluster: Cluster, places: [MachineId], id: Int, to: MachineId) {
+  require is_safe_at_worst(cluster, places, places)
+  require 0 <= id < cluster.workloads.size, to < cluster.machines.size, to != places[id]
+
+  spec after = places.with_item_at(id, to)
+  spec count = cluster.workloads.size
+  spec service = cluster.workloads[id].service
+  claim has_room(cluster, places, after, places[id])
+  claim every resource: Resource {
+    most_used(cluster, places, after, to, resource, count)
+      == most_used(cluster, places, places, to, resource, count) + need(cluster, id, resource)
+  }
+
+  claim has_strength(cluster, places, after, service)
+    == (cluster.services[service].handover is :start_first
+      or least_running(cluster, places, places, service, count)
+        > cluster.services[service].required)
+  claim every other in 0..count {
+    may_meet(cluster, places, after, id, other)
+      == may_not_be_on(cluster, id, to, other, places[other])
+  }
+}
+
 pub proof fn worst_case_decides(cluster: Cluster, before: [MachineId], after: [MachineId]) {
   require is_placement(cluster, before), is_placement(cluster, after)
   claim is_safe_at_worst(cluster, before, after) == is_safe_in_any_order(cluster, before, after)
