@@ -339,6 +339,8 @@ pub fn Plan.redo(edit self) -> Move? {
 
   move = try @undone.pop()
   @moves.push(move)
+
+  // The moves are still a beginning of the same history, all of which is sound.
   proof history_is_cut(@cluster.value, @moves, @undone.reversed())
   move
 }

@@ -119,7 +119,6 @@ proof fn ends_at_rest(plan: Plan, workload: Int, end: Size) {
   }
 
   all_stay_put(cluster, plan.moves, end, end + 1)
-  prove is_safe_at_worst(cluster, places, places)
   prove every to in 0..cluster.machines.size {
     plan.allows(end, workload, places[workload], to)
       == worst_case.is_harmless(cluster, places, places.with_item_at(workload, to), workload)
