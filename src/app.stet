@@ -208,6 +208,9 @@ fn App.work(self) -> Work { Work { moves: @plan.moves, draining: @draining } }
 pub fn App.has_unwritten_work(self) -> Bool { @work() != @kept }
 
 pub fn App.mark_written(edit self, bytes: [u8]) {
+  claim @last_written is some(ours) and ours.value == bytes
+  claim @kept is some(work) and work.moves == @plan.moves and work.draining == @draining
+
   (@kept, @last_written) = (@work(), Frozen.of(copy bytes))
 }
 

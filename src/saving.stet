@@ -70,7 +70,11 @@ fn save(edit state: App, path: Path, has_agreed: Bool) {
   claim never uses files except [io.read, io.save, io.save_new, Snapshot.replace_if_unchanged]
   claim identical(state.plan, old state.plan) and identical(state.draining, old state.draining)
 
-  // The work counts as written only once that has succeeded.
+  // The work counts as written only once that has succeeded, and that text is what's remembered.
+  claim before App.mark_written(_, bytes) {
+    bytes == runbook.text(old state.plan, old state.draining).bytes
+  }
+
   claim before App.mark_written(_, _) {
     io.save returned _ or io.save_new returned _ or Snapshot.replace_if_unchanged returned _
   }
