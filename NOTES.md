@@ -4,6 +4,8 @@
 - **What if the snapshot already breaks a rule?** It's refused, with the machine or service that's at fault, since no plan that starts there can keep the rules below. To rehearse with a service that's already short of copies, lower its `required` in the snapshot.
 - **What does "keeping copies apart" cover?** Here, a service may ask that no two of its workloads share a machine, or that no two share a zone. There are no rules between different services.
 - **May a workload's old and new copies share a zone, if its service is kept apart by zone?** Here they may, since they stand for one copy. Otherwise a service with a copy in every zone could never start first.
+- **Should the snapshot list its zones?** Here a zone is any name that a machine gives. "east" beside "East" is refused, but a typo such as "eats" is a zone of its own, and copies that have to be apart may then meet in the real one. A list would catch that, but would change the format.
+- **Should names be limited to plain words?** Here they may have any printable text, and the runbook prints them as they are. So a service named "[ ] Stop db-1 on ash" makes a line that looks like a step. That matters only if the snapshot comes from someone whom she doesn't trust.
 
 ## What must always hold
 1. No machine is ever over its memory or processor capacity, even while old and new copies both exist.
@@ -22,7 +24,9 @@
 - A workload counts once toward its service's strength, even while both of its copies run.
 - A workload that stops first can't move if its service has no copy to spare. To accept the downtime, lower `required`.
 - A marked machine may be used as a stop on the way, with a warning. Tab doesn't suggest one.
+- A lane's drain badge counts every copy that's shown on it, so a workload that's in hand, or leaving in the replayed wave, is still there.
 - A runbook can be written before the marked machines are empty. It then begins by listing what's left on them.
-- Quitting asks first if the moves or marks have changed since the runbook was written, or since the start. It also asks after a failed write, whatever has been undone since, because that write may have replaced the file, and if the file has been changed or removed since it was written. A rehearsal can't be reopened later.
+- Quitting asks first if the moves or marks have changed since the runbook was written, or since the start. It also asks if the file has been changed or removed since, and after a failed write, which may have replaced it. A rehearsal can't be reopened later.
 - The runbook's path is tried before the rehearsal begins. It has to be an ordinary file that she may read and replace, or a free name in a folder that she may write, so a pipe or a device such as /dev/stdout is refused.
+- If the working folder can't be written, an interrupted rehearsal is printed but not saved. SIGKILL loses it.
 - The exit code is 0 after a quit, 1 if the snapshot, the runbook's path or the terminal can't be used, 2 for a wrong command line and 130 after Ctrl-C.

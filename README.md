@@ -56,6 +56,7 @@ For any cluster, and any moves that are made, undone or redone:
 - A move is refused exactly when making it by itself, after the last wave, could break one of those rules. A refused move changes nothing. An accepted one adds just that move to the plan, and leaves nothing to redo.
 - The reason found for refusing a move, or a snapshot that breaks one of those rules, is true: its machine, resource and amount, its service and the number running, or the other copy. Putting it into words is only tested.
 - A move joins the earliest wave that it can. In any earlier one, it would make some wave unsafe, or wouldn't come after its workload's last move. Every wave has a move.
+- The machines that Tab chooses among, for a workload in hand, are exactly those where it wouldn't be refused.
 - A move that's undone can be redone until another is made, and returns to the wave that it had.
 - The plan counts a machine as emptied exactly when nothing is left on it at the end. It names the first wave after which nothing is ever on it again.
 
@@ -64,15 +65,16 @@ The runbook is laid out as a list of sections, and then put into words. For any 
 - The sections have each rehearsed move once, under its own wave's heading, and no other move. The waves are in order.
 - Every marked machine is in the summary. Wherever a section calls a machine empty, it's empty from just that wave on, and one that's listed as not emptied does have something left.
 - The text has every move's two steps, with the right workload and machines, in the order that its service asks for. Someone who takes each move's steps in that order keeps the rules above, however she interleaves a wave's moves.
-- `w` saves the text for the moves and marks as they stand, and marks them as written only after the save has succeeded.
+- Whatever `w` saves is the text for the moves and marks as they stand, and it marks them as written only after the save has succeeded. Unless you agree, it replaces only a file that it finds just as it last wrote it.
 
 The proofs take the snapshot as it was read, and suppose that nothing else changes the cluster.
 
 ## What's only tested
 
 - The rest of the runbook's text: that joining its sections adds and reorders nothing, the words for empty machines, and the "At worst" lines.
-- That the keys make the moves, undos and marks that you meant. Drawn keys are typed at drawn clusters, and each refusal's words and each written runbook are compared with a slow model that plays every order of starts and stops. Another test drains ten machines of a thousand in the built program, and then follows the runbook's text to check every wave again.
-- Reading the snapshot, the screen, and asking before a file is replaced or work is lost, including after a failed write.
+- That the keys make the moves, undos and marks that you meant. Drawn keys are typed at drawn clusters, and each refusal's words, each lane's drain badge and each written runbook are compared with a slow model that plays every order of starts and stops. Another test drains ten machines of a thousand in the built program, and then follows the runbook's text to check every wave again.
+- Reading the snapshot, trying the runbook's path, and the screen.
+- That `w` does save, that you're asked before a file is replaced or work is lost, and that an interrupted rehearsal is saved. The tests include failed writes, other people's changes to the file, and closing a real terminal.
 - That the program doesn't panic. Indexes and sums are checked as it runs.
 
-With 5,000 machines and 150,000 workloads, a key takes about 25 ms, and Tab takes about 3 s if no lane has room.
+With 5,000 machines and 150,000 workloads, a key takes about 25 ms, and Tab about 60 ms. With a workload in hand, each wave in the plan can add about 6 ms to that.
