@@ -12,12 +12,16 @@ const home = "\x1b[H"
 const end = "\x1b[F"
 const page_down = "\x1b[6~"
 
+fn draw(edit session: ui.Session, edit state: App) -> tui.Frame {
+  session.render((edit provider) => with ui.View = edit provider {
+    show(edit state, "runbook.txt")
+  })
+}
+
 fn screen_of(edit state: App, keys: Str, size: (Int, Int) = (80, 24)) -> Text {
   var session = ui.Session.new(size)
   session.send_keys(keys, uses_alt: false)
-  session
-    .render((edit provider) => with ui.View = edit provider { show(edit state, "runbook.txt") })
-    .text()
+  draw(edit session, edit state).text()
 }
 
 // Returns the text on the screen after these keys are typed at the example.
@@ -229,4 +233,38 @@ test "whatever its length, the name of what's under the cursor is shown in full"
 test "a machine isn't called empty while its last workload is in hand, or still leaving" {
   var state = App { plan: Plan.new(samples.one_service([0])), draining: Set.of([0]), lane: 0 }
   expect screen_of(edit state, each(" l", " l ]")).contains("DRAIN: 1 left")
+}
+
+// Returns what's written inside the border of a lane, counting from the left, without the spaces.
+fn lane_rows(screen: Str, lane: Size) -> List<Text> {
+  screen.lines()
+    .filter_map(line => line.split_text("│").get(2 * lane + 1).map(row => unspaced(row)))
+}
+
+fn has_gauge(rows: [Text], label: Str, room: Str) -> Bool {
+  rows.any(row => row.starts_with(label) and row.ends_with(unspaced(room)))
+}
+
+test "a short terminal shows the gauges, and what's being carried" {
+  size = (80, each(16, 12))
+  var state = App.new(samples.example())
+  ash = lane_rows(screen_of(edit state, "", size), 0)
+  expect has_gauge(ash, "mem", "4.5Gi free") and has_gauge(ash, "cpu", "3.5 free")
+  expect ash.has(unspaced("›db-1* 8Gi 3"))
+
+  screen = screen_of(edit state, " l", size)
+  birch = lane_rows(screen, 1)
+  expect has_gauge(birch, "mem", "1Gi OVER") and birch.has(unspaced("+db-1* 8Gi 3"))
+  expect screen.contains("That would leave birch over capacity by 1Gi of memory.")
+}
+
+test "a terminal that's too small says so, and the rehearsal is still there when it grows" {
+  var state = App.new(samples.example()), session = ui.Session.new((80, 24))
+  session.send_keys("ljj \t ")
+  before = draw(edit session, edit state).text()
+  expect before.contains("1 move in 1 wave") and before.contains("cache-1 → fir")
+  session.resize((80, 6))
+  expect draw(edit session, edit state).text().contains("The terminal is too small")
+  session.resize((80, 24))
+  expect draw(edit session, edit state).text() == before
 }
