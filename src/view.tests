@@ -268,3 +268,70 @@ test "a terminal that's too small says so, and the rehearsal is still there when
   session.resize((80, 24))
   expect draw(edit session, edit state).text() == before
 }
+
+// Machines and workloads have names of many lengths, and the first lane has a long list.
+fn with_long_names() -> App {
+  var cluster = samples.one_service([0, 0, 0, 0, 0, 0, 0, 0, 0, 0, 1, 2])
+  for id in 0..cluster.machines.size { cluster.machines[id].name += "-東".repeat(id * 7) }
+  for id in 0..cluster.workloads.size { cluster.workloads[id].name += "-n".repeat(id * 3) }
+  App { plan: Plan.new(cluster), draining: Set.of([0]), lane: 0 }
+}
+
+// Checks that a screen has all that she needs to make a move, or else couldn't have, and says so.
+fn check_essentials(state: App, frame: tui.Frame) {
+  screen = frame.text()
+  status_line = status_text(state)
+
+  // A title bar, a lane's two borders, its two gauges and a workload take six rows.
+  can_fit = frame.columns >= 20
+    and frame.rows >= 6 + tui.wrap([Run { text: status_line }], frame.columns).size
+  expect unspaced(screen).starts_with("Theterminal") == not can_fit
+  if not can_fit { return }
+
+  lane_count = screen.lines()[1].count("╭")
+  expect lane_count > 0
+  for lane in 0..lane_count {
+    rows = lane_rows(screen, lane)
+    for label in ["mem", "cpu"] {
+      expect has_gauge(rows, label, "free") or has_gauge(rows, label, "OVER")
+    }
+  }
+
+  if state.selected() is some(id) {
+    name = state.plan.cluster.workloads[id].name
+    shown = if frame.columns >= 80 { name.first_bytes(20) } else { name.first_bytes(3) }
+    expect ui.highlighted_text(frame)
+      .lines()
+      .any(line => ["›", "+", "-"].any(marker => line.contains("{marker}{shown}")))
+  }
+
+  expect unspaced(screen).contains(unspaced(status_line))
+}
+
+fn status_text(state: App) -> Text {
+  var session = ui.Session.new((1, 1)), text = ""
+  _ = session.render((edit provider) => with ui.View = edit provider { text = status(state).text })
+  text
+}
+
+test "at any size, the screen has the essentials or says that it can't, and keys do the same" {
+  set_time_limit(120s)
+  keys = "hhjjklll    \t\t\tuUd[]]{escape}{escape}"
+  var state = if each(true, false) { App.new(samples.example()) } else { with_long_names() }
+  var roomy = copy state, rng = random.new(11), session = ui.Session.new((80, 24))
+  for columns in [80, 19, 20, 24, 33, 50, 72, 80, 101, 200] {
+    for _ in 0..100 {
+      session.resize((columns, 1 + rng.below(24)))
+      resized = draw(edit session, edit state)
+      check_essentials(state, resized)
+
+      at = rng.below(keys.size)
+      session.send_keys(keys[at..at + 1], uses_alt: false)
+      frame = draw(edit session, edit state)
+      check_essentials(state, frame)
+      expect screen_of(edit state, "") == screen_of(edit roomy, keys[at..at + 1])
+    }
+  }
+
+  expect state.plan.moves == roomy.plan.moves and state.plan.wave_count() > 0
+}
