@@ -25,6 +25,8 @@
 - A workload that stops first can't move if its service has no copy to spare. To accept the downtime, lower `required`.
 - A marked machine may be used as a stop on the way, with a warning. Tab doesn't suggest one.
 - A lane's drain badge counts every copy that's shown on it, so a workload that's in hand, or leaving in the replayed wave, is still there.
+- The screen always has the title bar, the status line, and lanes with both gauges and the workload under the cursor. That takes 20 columns and 7 rows, or more rows if the status line wraps. With less, it says that the terminal is too small, above the status line, and every key still works.
+- Further rows go to machines' names that are too long for a border, then to the badges, the workload's rules, the list of keys, the count of hidden lanes, and a heading and three workloads in each lane. The list of waves comes last.
 - A runbook can be written before the marked machines are empty. It then begins by listing what's left on them.
 - Quitting asks first if the moves or marks have changed since the runbook was written, or since the start. It also asks if the file has been changed or removed since, and after a failed write, which may have replaced it. A rehearsal can't be reopened later.
 - The runbook's path is tried before the rehearsal begins. It has to be an ordinary file that she may read and replace, or a free name in a folder that she may write, so a pipe or a device such as /dev/stdout is refused.

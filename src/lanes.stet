@@ -14,25 +14,58 @@ const name_columns = (6, 30)
 // The corners and spaces around a title in a border.
 const columns_beside_title = 4
 
+// The rows, or the columns, that a panel's border takes.
+pub const borders = 2
+
+// The smallest lane has its two gauges, and one workload with the start of its name.
+pub const least_rows = borders + 3
+pub const least_columns = 20
+
 const service_colors: [Color; 6] = [:cyan, :magenta, :blue, :green, :yellow, :usual]
 const muted = Style { dim: true }
 
-pub fn show(state: App) {
-  scene = state.scene()
+// The lanes that are on the screen, and what they have room for above their gauges.
+pub type Layout {
+  first: MachineId,
+  end: MachineId,
+  title_rows: Size,  // This is 0 if the titles are in the borders.
+  badge_rows: Size,
+}
+
+// `rows` is the most that the lanes could be given.
+pub fn Layout.new(state: App, columns: Size, rows: Size) -> Layout {
+  require columns >= least_columns and rows >= least_rows
+
   longest = state.plan.cluster.workloads.map(workload => workload.name.size).max() else 0
   lane_columns = columns_beside_name + longest.clamp(name_columns.0, name_columns.1)
-  ui.with_size((columns, _) => {
-    (first, end) = window(state.lane_count(), state.lane, max(columns / lane_columns, 1))
-    titles_fit = state.plan.cluster.machines[first..end].all(
-      machine => unicode.display_width(title(machine)) + columns_beside_title
-        <= columns / (end - first)
-    )
-    ui.row(
-      height: :fill,
-      () => for machine in first..end { lane(state, scene, machine, titles_fit) },
-    )
-    if end - first < state.lane_count() { hidden_lanes(first, state.lane_count() - end) }
-  })
+  (first, end) = window(state.lane_count(), state.lane, max(columns / lane_columns, 1))
+  wrapped = rows_for_titles(state.plan.cluster.machines[first..end], columns / (end - first))
+  title_rows = if wrapped <= rows - least_rows { wrapped } else { 0 }
+  Layout { first, end, title_rows, badge_rows: min(rows - least_rows - title_rows, 1) }
+}
+
+// A title that's too long for the border is wrapped below it, since any part may be all that tells
+// two machines apart.
+fn rows_for_titles(machines: [Machine], columns: Size) -> Size {
+  titles = machines.map(machine => title(machine))
+  if titles.all(text => unicode.display_width(text) + columns_beside_title <= columns) { return 0 }
+  titles.map(text => wrapped_rows(text, columns - borders)).max() else 0
+}
+
+pub fn wrapped_rows(text: Str, columns: Size) -> Size { tui.wrap([Run { text }], columns).size }
+
+// Returns the height of a lane that shows one workload, with no heading.
+pub fn Layout.needed_rows(self) -> Size { least_rows + @title_rows + @badge_rows }
+
+pub fn show(state: App, layout: Layout, rows: Size) {
+  scene = state.scene()
+  ui.row(
+    height: :fill,
+    () => for machine in layout.first..layout.end { lane(state, scene, machine, layout) },
+  )
+  if layout.end - layout.first < state.lane_count() and rows > layout.needed_rows() {
+    hidden_lanes(layout.first, state.lane_count() - layout.end)
+  }
 }
 
 // Returns the part of a list that fits in `room`, with `cursor` as near its middle as can be.
@@ -53,25 +86,26 @@ fn title(machine: Machine) -> Text {
   if machine.zone is some(zone) { "{machine.name} · {zone}" } else { machine.name }
 }
 
-// A title that's too long for the border is wrapped below it, since any part may be all that tells
-// two machines apart.
-fn lane(state: App, scene: Scene, id: MachineId, title_fits: Bool) {
+fn lane(state: App, scene: Scene, id: MachineId, layout: Layout) {
   name = title(state.plan.cluster.machines[id])
   border = if id == state.lane { ui.theme().focus } else { muted }
   ui.panel(
-    if title_fits { name } else { "" },
+    if layout.title_rows == 0 { name } else { "" },
     width: :fill,
     height: :fill,
     border_style: border,
     () => {
-      if not title_fits { ui.text(name, style: border) }
-      badges =
-        [drain_badge(state, scene, id), landing_badge(state, scene, id)].filter_map(run => run)
-      ui.styled_text(badges + [Run { text: " " }], wraps: false)
+      if layout.title_rows > 0 { ui.text(name, style: border) }
+      if layout.badge_rows > 0 { badges(state, scene, id) }
       for resource in Resource.all { gauge(state.plan.cluster.value, scene, id, resource) }
       workload_list(state, scene, id)
     },
   )
+}
+
+fn badges(state: App, scene: Scene, id: MachineId) {
+  runs = [drain_badge(state, scene, id), landing_badge(state, scene, id)].filter_map(run => run)
+  ui.styled_text(runs + [Run { text: " " }], wraps: false)
 }
 
 fn drain_badge(state: App, scene: Scene, machine: MachineId) -> Run? {
@@ -115,7 +149,7 @@ fn workload_list(state: App, scene: Scene, machine: MachineId) {
   ui.with_size((_, rows) => {
     (first, end) = window(residents.size, cursor, max(rows - 1, 1))
     heading = if end - first < residents.size { "{first + 1}-{end}/{residents.size}" } else { "" }
-    list_row(" {heading}", "mem", "cpu", muted)
+    if rows > 1 { list_row(" {heading}", "mem", "cpu", muted) }
     for at in first..end {
       is_selected = machine == state.lane and at == cursor
       workload_row(state, scene, machine, residents[at], is_selected)

@@ -8,7 +8,12 @@ import ./saving
 import ./wording
 
 const rows_per_page = 10
+const title_bar_rows = 1
 const visible_waves = 3
+
+// The lanes get this many more rows than they need before the list of waves gets any. That's enough
+// for the count of hidden lanes, a heading and three workloads.
+const rows_before_waves = 4
 
 const help_rows: List<(Text, Text)> = [
   ("arrows, hjkl", "move the cursor (Home, End, PgUp and PgDn go further)"),
@@ -29,13 +34,7 @@ const help_rows: List<(Text, Text)> = [
 
 // This runs again after every key, so it changes the state only inside `if ui.is_pressed(…)`.
 pub fn show(edit state: App, runbook_path: Path) {
-  title_bar(state)
-  lanes.show(state)
-  wave_list(state)
-  ui.text(
-    if state.selected() is some(id) { wording.workload(state.plan.cluster.value, id) } else { " " }
-  )
-  ui.styled_text([status(state)])
+  ui.with_size((columns, rows) => main_screen(state, columns, rows))
 
   cursor_keys(edit state)
   match state.mode {
@@ -51,13 +50,47 @@ pub fn show(edit state: App, runbook_path: Path) {
   }
 
   if ui.is_pressed(:char('?'), help: "help") { state.dialog = :help }
-  ui.key_help()
   match state.dialog {
     none => {}
     some(:help) => help_dialog(edit state)
     some(:confirm_replace) => replace_dialog(edit state, runbook_path)
     some(:confirm_quit) => quit_dialog(edit state, runbook_path)
   }
+}
+
+// Rows go to the title bar, the status line and the lanes, then to the workload's rules and the
+// keys, and last to the list of waves.
+fn main_screen(state: App, columns: Size, rows: Size) {
+  status_line = status(state)
+  room = rows - title_bar_rows - lanes.wrapped_rows(status_line.text, columns)
+  if room < lanes.least_rows or columns < lanes.least_columns {
+    // The keys still work, so she may need to hear that a move was refused or a write failed.
+    return ui.styled_text([Run { text: "The terminal is too small.\n" }, status_line])
+  }
+
+  layout = lanes.Layout.new(state, columns, room)
+  spare = room - layout.needed_rows()
+  rules = if state.selected() is some(id) {
+    wording.workload(state.plan.cluster.value, id)
+  } else {
+    " "
+  }
+
+  rules_rows = min(lanes.wrapped_rows(rules, columns), spare)
+
+  title_bar(state)
+  ui.with_size((_, left) => lanes_and_waves(state, layout, left))
+  ui.column(height: :fixed(rules_rows), () => ui.text(rules))
+  ui.styled_text([status_line])
+  ui.column(height: :at_most(spare - rules_rows), () => ui.key_help())
+}
+
+fn lanes_and_waves(state: App, layout: lanes.Layout, rows: Size) {
+  listed = min(rows - layout.needed_rows() - rows_before_waves - lanes.borders, visible_waves)
+  if listed <= 0 { return lanes.show(state, layout, rows) }
+
+  lanes.show(state, layout, rows - listed - lanes.borders)
+  wave_list(state, listed)
 }
 
 fn title_bar(state: App) {
@@ -77,12 +110,12 @@ fn title_bar(state: App) {
 }
 
 // Lists the waves around the one that's being replayed, or else the one that the last move joined.
-fn wave_list(state: App) {
+fn wave_list(state: App, room: Size) {
   plan = state.plan
   current = if state.mode is :replaying(wave) { wave } else { plan.moves.last()?.wave else 0 }
-  (first, end) = lanes.window(plan.wave_count(), current, visible_waves)
+  (first, end) = lanes.window(plan.wave_count(), current, room)
   title = wording.plan_size(plan)
-  ui.panel(title, height: :fixed(visible_waves + 2), border_style: ui.theme().muted, () => {
+  ui.panel(title, height: :fixed(room + lanes.borders), border_style: ui.theme().muted, () => {
     for wave in first..end {
       moves = plan.moves_in(wave).map(move => wording.short_move(plan.cluster.value, move))
       style = Style { reverse: state.mode == :replaying(wave) }

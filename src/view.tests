@@ -335,3 +335,14 @@ test "at any size, the screen has the essentials or says that it can't, and keys
 
   expect state.plan.moves == roomy.plan.moves and state.plan.wave_count() > 0
 }
+
+test "w and q work in a terminal that's too small" {
+  var state = App.new(samples.example())
+  var session = ui.Session.new(each((80, 6), (10, 24), (1, 1), (0, 0)))
+  session.send_keys("jj l qn")
+  _ = draw(edit session, edit state)
+  expect not session.has_quit()
+  session.send_keys("wq")
+  _ = draw(edit session, edit state)
+  expect session.has_quit() and Fs.files["runbook.txt"].contains("Move queue-1 from ash to birch")
+}
