@@ -346,3 +346,12 @@ test "w and q work in a terminal that's too small" {
   _ = draw(edit session, edit state)
   expect session.has_quit() and Fs.files["runbook.txt"].contains("Move queue-1 from ash to birch")
 }
+
+test "the cursor can be seen among workloads that are all arriving" {
+  var state = App { plan: Plan.new(samples.one_service([0, 0])), draining: Set(), lane: 0 }
+  var session = ui.Session.new((80, 24))
+  session.send_keys(" l h l ]\t")
+  highlighted = ui.highlighted_text(draw(edit session, edit state))
+  expect highlighted.contains("+w1") and not highlighted.contains("+w0")
+  expect highlighted.contains("Drain rehearsal")
+}
