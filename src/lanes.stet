@@ -185,9 +185,10 @@ fn workload_row(state: App, scene: Scene, machine: MachineId, id: WorkloadId, is
   )
 }
 
+// The labels inherit the row's style. Giving it to them again would undo its reverse video.
 fn list_row(name: Str, memory: Str, cpu: Str, style: Style) {
   ui.row(style: style, () => {
-    ui.label(name, style: style, width: :fill)
-    ui.label(" {memory.pad_start(6)} {cpu.pad_start(4)}", style: style)
+    ui.label(name, width: :fill)
+    ui.label(" {memory.pad_start(6)} {cpu.pad_start(4)}")
   })
 }

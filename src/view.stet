@@ -101,11 +101,10 @@ fn title_bar(state: App) {
     "{marked - state.unfinished().size} of {marked} drained"
   }
 
-  style = Style { bold: true, reverse: true }
-  ui.row(style: style, () => {
-    ui.label(" Drain rehearsal", style: style, width: :fill)
-    if state.has_unwritten_work() { ui.label("not written · ", style: style) }
-    ui.label("{progress} ", style: style)
+  ui.row(style: Style { bold: true, reverse: true }, () => {
+    ui.label(" Drain rehearsal", width: :fill)
+    if state.has_unwritten_work() { ui.label("not written · ") }
+    ui.label("{progress} ")
   })
 }
 
