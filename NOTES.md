@@ -1,28 +1,30 @@
 # Notes
 
 ## Open questions about the spec
-- **What if the snapshot already breaks a rule?** It's refused, with the machine or service that's at fault, since no plan that starts there can keep the rules below. To rehearse with a service that's already short of copies, lower its `required` in the snapshot.
-- **What does "keeping copies apart" cover?** Here, a service may ask that no two of its workloads share a machine, or that no two share a zone. There are no rules between different services.
-- **May a workload's old and new copies share a zone, if its service is kept apart by zone?** Here they may, since they stand for one copy. Otherwise a service with a copy in every zone could never start first.
-- **Should the snapshot list its zones?** Here a zone is any name that a machine gives. "east" beside "East" is refused, but a typo such as "eats" is a zone of its own, and copies that have to be apart may then meet in the real one. A list would catch that, but would change the format.
-- **Should names be limited to plain words?** Here they may have any printable text, and the runbook prints them as they are. So a service named "[ ] Stop db-1 on ash" makes a line that looks like a step. That matters only if the snapshot comes from someone whom she doesn't trust.
+None.
 
 ## What must always hold
 1. No machine is ever over its memory or processor capacity, even while old and new copies both exist.
-2. No wave takes a service below its required number of running copies.
+2. At no moment does a service have fewer running than `required`, or, if it's short, fewer than it had in the snapshot. One short service loosens nothing for another.
 3. Copies that have to be kept apart never meet, even for a moment.
 4. Moves share a wave only if they're safe in whatever order they start and finish.
 5. A move is refused only if it would break one of these rules, and a refused move changes nothing.
 6. The runbook has exactly the moves that I rehearsed, and never calls a machine empty while something is on it or will be.
 7. Unless I agree, nobody's file is replaced, and quitting loses none of my work.
+8. The runbook names exactly the services that are short, with their true numbers. Every number that's called required or needed is the snapshot's own `required`.
 
 ## Other rules
+- Copies are kept apart within one service only.
+- One workload's old and new copies may share a zone, since they stand for one copy.
+- Names may be any printable text, and the runbook prints them as they are, since she supplies the snapshot herself.
+- `"zones": null` is the same as leaving `zones` out, as it is for `zone` and `apart`.
+- The count of short services is in the status line of the opening screen, until a key gives that line something else to say.
 - A move can only be dropped if it's safe by itself after all the moves before it. It then joins the earliest wave that keeps the whole plan safe, and the other moves keep their waves. So the order of her moves can affect the number of waves, which isn't always the fewest possible.
 - A workload that's moved twice makes both moves, in that order. Carrying it back doesn't cancel the first move, but undo does.
 - A redone move returns to the wave that it had. Making another move leaves nothing to redo, but a refused move or a mark doesn't.
 - A copy takes its full room from when it begins to start until it's gone. Room that a wave frees can't be used until the next one.
 - A workload counts once toward its service's strength, even while both of its copies run.
-- A workload that stops first can't move if its service has no copy to spare. To accept the downtime, lower `required`.
+- A workload that stops first can't move if its service has no copy to spare, and a short service has none. To accept the downtime, lower `required`.
 - A marked machine may be used as a stop on the way, with a warning. Tab doesn't suggest one.
 - A lane's drain badge counts every copy that's shown on it, so a workload that's in hand, or leaving in the replayed wave, is still there.
 - The screen always has the title bar, the status line, and lanes with both gauges and the workload under the cursor. That takes 20 columns and 7 rows, or more rows if the status line wraps. With less, it says that the terminal is too small, above the status line, and every key still works.
@@ -30,5 +32,5 @@
 - A runbook can be written before the marked machines are empty. It then begins by listing what's left on them.
 - Quitting asks first if the moves or marks have changed since the runbook was written, or since the start. It also asks if the file has been changed or removed since, and after a failed write, which may have replaced it. A rehearsal can't be reopened later.
 - The runbook's path is tried before the rehearsal begins. It has to be an ordinary file that she may read and replace, or a free name in a folder that she may write, so a pipe or a device such as /dev/stdout is refused.
-- If the working folder can't be written, an interrupted rehearsal is printed but not saved. SIGKILL loses it.
+- An interrupted rehearsal is saved as drain-unwritten-N.txt. If the working folder can't be written, it's printed but not saved. SIGKILL loses it.
 - The exit code is 0 after a quit, 1 if the snapshot, the runbook's path or the terminal can't be used, 2 for a wrong command line and 130 after Ctrl-C.
