@@ -29,6 +29,7 @@ After Ctrl-C, a signal or a lost connection, a runbook that you haven't written 
 
 ```json
 {
+  "zones": ["east", "west"],
   "machines": [
     {"name": "ash", "zone": "east", "memory_mib": 16384, "cpu_millis": 8000, "drain": true},
     {"name": "elm", "zone": "west", "memory_mib": 16384, "cpu_millis": 8000}
@@ -44,6 +45,7 @@ After Ctrl-C, a signal or a lost connection, a runbook that you haven't written 
 - `handover` is `start_first` if the new copy starts before the old one stops, and otherwise `stop_first`.
 - `apart` is optional. It's `machine` or `zone`, which no two of the service's workloads may share.
 - `drain` is optional, and so is `zone` unless a service is kept apart by it.
+- `zones` is optional. With it, even if it's empty, every zone that a machine gives has to be in the list, exactly, though a listed zone needn't be used. **Without it, a typo such as "wets" makes a zone of its own,** and a move that puts two copies in the real west is called safe.
 - Amounts are whole numbers below 2³², in MiB and thousandths of a core.
 
 A snapshot is refused if it has an unknown field, or already breaks one of its own rules. It's also refused if two machines, zones, services or workloads have names that differ only in case, spacing or invisible characters.

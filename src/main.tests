@@ -51,6 +51,37 @@ test "it says why a snapshot can't be used" {
   expect main() == 1 and Log.lines == ["drain: can't use the snapshot: it has no machines"]
 }
 
+// Returns why main refuses a snapshot, or none if it opens.
+fn refusal_of(source: Str) -> Text? {
+  run_as_written()
+  Fs.files["cluster.json"] = copy source.bytes
+  Stdin.after(1s, "q")
+  exit_code = main()
+  if exit_code == 0 { return none }
+  expect exit_code == 1 and Log.lines.size == 1
+  Log.lines[0].trim_prefix("drain: can't use the snapshot: ")
+}
+
+test "a mistyped zone is refused if the snapshot lists its zones" {
+  typo = (`"elm", "zone": "west"`, `"elm", "zone": "wets"`)
+  list = (`"machines"`, `"zones": ["east", "west", "north", "south"], "machines"`)
+  match each(0..3) {
+    0 => expect refusal_of(samples.edited_example([list])) is none
+    1 => expect refusal_of(samples.edited_example([typo])) is none
+    else => expect refusal_of(samples.edited_example([list, typo]))
+      == `elm names the zone "wets", which isn't listed`
+  }
+}
+
+test "an empty list of zones is still a list, and its names can't look alike" {
+  (zones, reason) = each(
+    ("[]", `ash names the zone "east", which isn't listed`),
+    (`["east", "East", "west", "north"]`, `the zones "east" and "East" look like one`),
+  )
+  listed = "\"zones\": {zones}, \"machines\""
+  expect refusal_of(samples.edited_example([(`"machines"`, listed)])) == reason
+}
+
 test "it says so if the snapshot is missing" {
   Fs.files.clear()
   expect main() == 1 and Log.lines.any(line => line.contains("can't read the snapshot"))

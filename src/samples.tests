@@ -39,6 +39,17 @@ pub const example_json: [u8] = embed "../examples/cluster.json"
 // The snapshot that README.md walks through.
 pub fn example() -> Snapshot { snapshot.parse(example_json) }
 
+// Returns the example's text with each of these replacements made.
+pub fn edited_example(edits: [(Str, Str)]) -> Text {
+  var text = example_json.utf8_lossy()
+  for (from, to) in edits {
+    expect text.contains(from)
+    text = text.replace(from, to)
+  }
+
+  text
+}
+
 // Reads an amount such as "300Mi", "1.5Gi" or "0.25" as a person would. A float holds all of these
 // closely enough.
 pub fn read_amount(resource: Resource, text: Str) -> Int? {

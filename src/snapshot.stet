@@ -16,6 +16,7 @@ type Name = Text where not it.is_blank() and is_printable(it), "must be printabl
 fn is_printable(text: Str) -> Bool { not text.char_list().any(char => char.is_unsafe_to_print()) }
 
 data Document is Json {
+  zones: List<Name>?,
   machines: List<MachineEntry>,
   services: List<ServiceEntry>,
   workloads: List<WorkloadEntry>,
@@ -43,6 +44,7 @@ pub fn parse(source: [u8]) -> Snapshot {
 
 fn to_cluster(document: Document) -> Cluster {
   if document.machines.is_empty() { fail Invalid { reason: "it has no machines" } }
+  check_listed_zones(document)
   check_zones(document)
   check_names("zones", Set.of(document.machines.filter_map(entry => entry.zone)).keys())
   machine_ids = ids_by_name("machines", document.machines.map(entry => entry.name))
@@ -68,6 +70,18 @@ fn to_cluster(document: Document) -> Cluster {
       home: machine_ids.get(entry.machine) else fail unknown(entry.name, "machine", entry.machine),
       needs: Amounts { memory_mib: entry.memory_mib, cpu_millis: entry.cpu_millis },
     }),
+  }
+}
+
+// Without a list, a mistyped zone is a zone of its own.
+fn check_listed_zones(document: Document) {
+  zones = document.zones else return
+  check_names("zones", zones)
+  listed = Set.of(zones)
+  for machine in document.machines {
+    if machine.zone is some(zone) and not listed.has(zone) {
+      fail unknown(machine.name, "zone", "\"{zone}\"")  // The quotes show a stray space.
+    }
   }
 }
 

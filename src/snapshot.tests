@@ -145,3 +145,44 @@ test "names that a person can tell apart are accepted" {
   (first, second) = each(told_apart)
   expect parse(with_names(each(Named.all), first, second)).plan.cluster.workloads.size == 2
 }
+
+// Returns why a snapshot is refused once it lists these zones.
+fn reason_with_zones(zones: Str, source: Str = small) -> Text {
+  _ = parse(source.replace(`"machines"`, "\"zones\": {zones}, \"machines\"")) catch invalid {
+    return invalid.reason
+  }
+
+  "accepted"
+}
+
+test "a list of zones changes nothing about a cluster that keeps to it" {
+  zones = each(`["east", "west"]`, `["south", "west", "east"]`, "null")
+  listed = small.replace(`"machines"`, "\"zones\": {zones}, \"machines\"")
+  expect parse(listed).plan.cluster.value == parse(small).plan.cluster.value
+}
+
+test "a machine's zone has to be listed exactly, and the first that isn't is named" {
+  (listed, given) = each(look_alikes + told_apart)
+  source = with_names(:zone, listed, given)
+  expect reason_with_zones("[\"{listed}\"]", source)
+    == "elm names the zone \"{given}\", which isn't listed"
+  expect reason_with_zones(`["south"]`, source).starts_with("ash names the zone \"{listed}\"")
+}
+
+test "listed zones follow the rules for names, even if they aren't used" {
+  (first, second) = each(look_alikes)
+  expect reason_with_zones("[\"a\", \"b\", \"{first}\", \"{second}\"]", with_names(:zone, "a", "b"))
+    .ends_with("look like one")
+  expect reason_with_zones(`["east", "west", "east"]`) == "two zones are named east"
+  expect reason_with_zones("[\"east\", \"west\", \"{each("", " ", `a\nb`, `\u001b[2J`)}\"]")
+    .contains("must be printable")
+}
+
+test "with a list, a machine may still leave out its zone, unless a service needs it" {
+  source = small.replace(`"zone": "west", `, "")
+  expect reason_with_zones(`["east"]`, source) == "db is kept apart by zone, but elm has no zone"
+
+  loose = source.replace(`"apart": "zone"`, `"apart": "machine"`)
+  expect reason_with_zones(`["east"]`, loose) == "accepted"
+  expect reason_with_zones("[]", loose.replace(`"zone": "east", `, "")) == "accepted"
+}
