@@ -83,8 +83,13 @@ fn shortfall(
   claim if result is some(breach) { is_true_at_worst(cluster, before, after, breach) }
 
   running = fewest_running(cluster, before, after, service)
-  if running < cluster.services[service].required { return :below_strength(service, running) }
-  none
+  if running >= cluster.services[service].required { return none }
+
+  // It's short, but no shorter than it was.
+
+  // A service that was short to begin with is no worse off while all of its copies run.
+  if running == cluster.copy_count(service) { return none }
+  :below_strength(service, running)
 }
 
 fn clash(
@@ -148,7 +153,6 @@ pub fn breach_at_rest(cluster: Cluster) -> Breach? {
 
   overload_at_rest(cluster, :memory)
     else overload_at_rest(cluster, :cpu)
-    else shortfall_at_rest(cluster)
     else clash_at_rest(cluster)
 }
 
@@ -187,29 +191,6 @@ fn loads(cluster: Cluster, places: [MachineId], resource: Resource) -> List<Int>
   }
 
   used
-}
-
-fn shortfall_at_rest(cluster: Cluster) -> Breach? {
-  claim (result is none) == every id in 0..cluster.services.size {
-    has_strength(cluster, homes(cluster), homes(cluster), id)
-  }
-
-  claim if result is some(breach) { is_true_of_snapshot(cluster, breach) }
-
-  var running = List.filled(cluster.services.size, 0)
-  for id in 0..cluster.workloads.size {
-    invariant every service in 0..running.size {
-      running[service] == least_running(cluster, homes(cluster), homes(cluster), service, id)
-    }
-
-    running[cluster.workloads[id].service] += 1
-  }
-
-  for id, service in cluster.services {
-    if running[id] < service.required { return :below_strength(id, running[id]) }
-  }
-
-  none
 }
 
 // A place that only one of a service's workloads may be in.

@@ -46,7 +46,7 @@ test "a workload may move within its own zone, but not into another's" {
 test "a cluster can break a rule before anything moves" {
   expect breach_at_rest(one_service([0, 0], required: 2, needs: half)) is none
   expect breach_at_rest(one_service([3, 3], needs: most)) == :over_capacity(3, :memory, 2)
-  expect breach_at_rest(one_service([], required: 1)) == :below_strength(0, 0)
+  expect breach_at_rest(one_service([], required: 1)) is none
   expect breach_at_rest(one_service([0, 1, 0], apart: :machine)) == :too_close(2, 0)
   expect breach_at_rest(one_service([0, 1], apart: :zone)) == :too_close(1, 0)
 }

@@ -24,7 +24,8 @@ pub type Apart = machine | zone
 
 pub data Machine { name: Text, zone: Text?, capacity: Amounts }
 
-// `required` is how many of the service's workloads have to be running at every moment.
+// `required` is how many of the service's workloads have to be running at every moment. A
+// service is *short* if the snapshot has fewer than that, and then it has to keep all that it has.
 pub data Service { name: Text, required: Size, handover: Handover, apart: Apart? }
 
 // One copy of a service. `home` is where it runs before any move.
@@ -37,6 +38,10 @@ pub data Cluster { machines: List<Machine>, services: List<Service>, workloads: 
 
 pub fn Cluster.service_of(self, workload: WorkloadId) -> read Service {
   @services[@workloads[workload].service]
+}
+
+pub fn Cluster.copy_count(self, service: ServiceId) -> Size {
+  @workloads.count(workload => workload.service == service)
 }
 
 // A *placement* has a machine for each workload. This is the one that the snapshot has.

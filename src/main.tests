@@ -82,6 +82,20 @@ test "an empty list of zones is still a list, and its names can't look alike" {
   expect refusal_of(samples.edited_example([(`"machines"`, listed)])) == reason
 }
 
+test "a short service excuses neither an overfull machine nor copies that are too close" {
+  (change, reason) = each(
+    (
+      (`"ash", "zone": "east", "memory_mib": 16384`, `"ash", "zone": "east", "memory_mib": 11264`),
+      "it already has ash over capacity by 512Mi of memory",
+    ),
+    (
+      (`"web", "machine": "birch"`, `"web", "machine": "ash"`),
+      "it already has web-2 and web-1 on one machine",
+    ),
+  )
+  expect refusal_of(samples.edited_example([change], without: ["web-4"])) == reason
+}
+
 test "it says so if the snapshot is missing" {
   Fs.files.clear()
   expect main() == 1 and Log.lines.any(line => line.contains("can't read the snapshot"))

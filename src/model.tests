@@ -17,7 +17,8 @@ fn keeps_rules(cluster: Cluster, instances: [Instance]) -> Bool {
 
   for id, service in cluster.services {
     own = instances.filter(i => cluster.workloads[i.workload].service == id)
-    if Set.of(own.map(i => i.workload)).size < service.required { return false }
+    began_with = cluster.workloads.count(workload => workload.service == id)
+    if Set.of(own.map(i => i.workload)).size < min(service.required, began_with) { return false }
     for a in own {
       for b in own.filter(i => i.workload != a.workload) {
         shares_zone = cluster.machines[a.machine].zone == cluster.machines[b.machine].zone
@@ -85,6 +86,11 @@ pub fn earliest(cluster: Cluster, moves: [Move], workload: Size, from: Size, to:
   none
 }
 
+pub fn is_short(cluster: Cluster, service: Size) -> Bool {
+  cluster.workloads.count(workload => workload.service == service)
+    < cluster.services[service].required
+}
+
 // Four machines that are rather full, and which may break a rule already.
 pub fn crowded_cluster(edit rng: random.Rng) -> Cluster {
   aparts: List<Apart?> = [none, none, :machine, :zone]
@@ -107,6 +113,7 @@ pub fn crowded_cluster(edit rng: random.Rng) -> Cluster {
 
 test "each move joins the first wave that the model allows, or is refused if there's none" {
   var rng = random.new(1), packed = 0, delayed = 0, refused = 0
+  var short_moved = 0, short_refused = 0
   for _ in 0..1500 {
     cluster = crowded_cluster(edit rng)
     var plan = Plan.new(cluster) catch _ {
@@ -130,6 +137,10 @@ test "each move joins the first wave that the model allows, or is refused if the
 
       expected = earliest(cluster, moves, workload, from, to)
       expect is_offered == (expected is not none)
+      if is_short(cluster, cluster.workloads[workload].service) {
+        if expected is none { short_refused += 1 } else { short_moved += 1 }
+      }
+
       if expected is some(move) {
         expect plan.add(workload, to) == move
         if move.wave < wave_count(moves) { packed += 1 }
@@ -145,4 +156,5 @@ test "each move joins the first wave that the model allows, or is refused if the
   }
 
   expect packed > 200 and delayed > 200 and refused > 200
+  expect short_moved > 50 and short_refused > 50
 }

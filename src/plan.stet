@@ -6,7 +6,7 @@ part plan_proof
 import ./checks { Breach }
 import ./cluster { Cluster, MachineId, WorkloadId }
 import ./reasons { is_true_at_worst, is_true_of_move, is_true_of_snapshot }
-import ./safety { homes, is_placement, is_safe_in_any_order }
+import ./safety { Progress, can_happen, homes, is_placement, is_safe_in_any_order }
 import ./worst_case { is_safe_at_worst }
 
 pub data Move { workload: WorkloadId, from: MachineId, to: MachineId, wave: Size }
@@ -87,6 +87,25 @@ pub proof fn every_wave_is_safe(plan: Plan, wave: Size) {
     places_at(plan.cluster.value, plan.moves, wave),
     places_at(plan.cluster.value, plan.moves, wave + 1),
   )
+}
+
+// A workload is only ever down while its service has its required number without it. So a short
+// service loses no copy, and no other service becomes short.
+pub proof fn only_spares_are_stopped(
+  plan: Plan,
+  wave: Size,
+  moment: List<Progress>,
+  id: WorkloadId,
+) {
+  require id < plan.cluster.workloads.size
+  require can_happen(plan.cluster.value, plan.at(wave), plan.at(wave + 1), moment)
+  require moment[id].old_copy is not :running, moment[id].new_copy is not :running
+
+  spec service = plan.cluster.workloads[id].service
+  claim safety.running(plan.cluster.value, moment, service)
+    >= plan.cluster.services[service].required
+
+  every_wave_is_safe(plan, wave)
 }
 
 pub spec fn Plan.at(self, stage: Int) -> [MachineId] { places_at(@cluster.value, @moves, stage) }

@@ -51,6 +51,14 @@ test "a workload that stops first can't move if its service has none to spare" {
   expect plan.add(0, 1) fails :below_strength(0, 0)
 }
 
+test "a short service's workloads move together if they start first, and not at all otherwise" {
+  expect waves_of(one_service([0, 0], required: 3), [(0, 1), (1, 2)]) == [0, 0]
+
+  var plan = Plan.new(one_service([0, 0], :stop_first, required: 3))
+  expect plan.add(0, 1) fails :below_strength(0, 1)
+  expect plan.destinations(0).is_empty()
+}
+
 test "there's no plan for a cluster that breaks a rule already" {
   expect Plan.new(one_service([0, 0], needs: large)) fails :over_capacity(0, :memory, 2)
 }

@@ -1,7 +1,7 @@
 // What it means for the reason given for a refusal to be true. Only claims use this module.
 import ./checks { Breach }
 import ./cluster { Cluster, MachineId, Resource }
-import ./safety { homes, is_placement, may_not_be_on, need }
+import ./safety { copies, homes, is_placement, may_not_be_on, must_keep, need }
 import ./worst_case { is_safe_at_worst, least_running, may_meet, most_used }
 
 // The breach is what would happen if `workload` went to `to` while the others stayed in `places`.
@@ -34,9 +34,7 @@ pub spec fn is_true_of_snapshot(cluster: Cluster, breach: Breach) -> Bool {
       and excess > 0
       and load(cluster, homes(cluster), machine, resource)
         == capacity(cluster, machine, resource) + excess
-    :below_strength(service, running) => service < cluster.services.size
-      and running == copies(cluster, service)
-      and running < cluster.services[service].required
+    :below_strength(_, _) => false  // A short service is no reason to refuse a snapshot.
     :too_close(one, other) => one < cluster.workloads.size
       and other < cluster.workloads.size
       and may_not_be_on(cluster, one, homes(cluster)[one], other, homes(cluster)[other])
@@ -51,11 +49,6 @@ spec fn load(cluster: Cluster, places: [MachineId], machine: Int, resource: Reso
 spec fn capacity(cluster: Cluster, machine: Int, resource: Resource) -> Int {
   amounts = cluster.machines[machine].capacity
   if resource is :memory { amounts.memory_mib } else { amounts.cpu_millis }
-}
-
-spec fn copies(cluster: Cluster, service: Int) -> Int {
-  range_list(0, cluster.workloads.size)
-    .sum(id => if cluster.workloads[id].service == service { 1 } else { 0 })
 }
 
 // The breach is a part of a wave's worst case. This is how the checks find it.
@@ -73,7 +66,7 @@ pub spec fn is_true_at_worst(
         == capacity(cluster, machine, resource) + excess
     :below_strength(service, running) => service < cluster.services.size
       and running == least_running(cluster, before, after, service, count)
-      and running < cluster.services[service].required
+      and running < must_keep(cluster, service)
     :too_close(one, other) =>
       one < count and other < count and may_meet(cluster, before, after, one, other)
   }

@@ -58,7 +58,9 @@ pub spec fn keeps_rules(
     used(cluster, before, after, moment, id, :memory) <= machine.capacity.memory_mib
       and used(cluster, before, after, moment, id, :cpu) <= machine.capacity.cpu_millis
   })
-    and (every id, service in cluster.services { running(cluster, moment, id) >= service.required })
+    and (every id in 0..cluster.services.size {
+      running(cluster, moment, id) >= must_keep(cluster, id)
+    })
     and (every a in 0..cluster.workloads.size {
       every b in 0..cluster.workloads.size {
         every x in 0..cluster.machines.size {
@@ -109,6 +111,24 @@ pub spec fn running(cluster: Cluster, moment: [Progress], service: Int) -> Int {
         0
       }
     )
+}
+
+// A service keeps its required number running, or if it's short, as many as it began with.
+pub spec fn must_keep(cluster: Cluster, service: Int) -> Int {
+  if is_short(cluster, service) {
+    copies(cluster, service)
+  } else {
+    cluster.services[service].required
+  }
+}
+
+pub spec fn is_short(cluster: Cluster, service: Int) -> Bool {
+  copies(cluster, service) < cluster.services[service].required
+}
+
+pub spec fn copies(cluster: Cluster, service: Int) -> Int {
+  range_list(0, cluster.workloads.size)
+    .sum(id => if cluster.workloads[id].service == service { 1 } else { 0 })
 }
 
 pub spec fn need(cluster: Cluster, id: Int, resource: Resource) -> Int {

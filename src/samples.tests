@@ -39,9 +39,10 @@ pub const example_json: [u8] = embed "../examples/cluster.json"
 // The snapshot that README.md walks through.
 pub fn example() -> Snapshot { snapshot.parse(example_json) }
 
-// Returns the example's text with each of these replacements made.
-pub fn edited_example(edits: [(Str, Str)]) -> Text {
-  var text = example_json.utf8_lossy()
+// Returns the example's text with each of these replacements made, and some workloads left out.
+pub fn edited_example(edits: [(Str, Str)] = [], without: [Str] = []) -> Text {
+  whole = example_json.utf8_lossy()
+  var text = whole.lines().filter(line => not without.any(name => line.contains(name))).join("\n")
   for (from, to) in edits {
     expect text.contains(from)
     text = text.replace(from, to)

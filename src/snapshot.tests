@@ -60,8 +60,11 @@ test "a snapshot that already breaks a rule is refused" {
   expect reason_after("600", "1025") == "it already has elm over capacity by 1Mi of memory"
   expect reason_after("300", "1250") == "it already has ash over capacity by 0.25 CPU"
   expect reason_after("west", "east") == "it already has db-2 and db-1 in one zone"
-  expect reason_after(`"required": 1`, `"required": 3`)
-    == "it already has db below strength, with 2 running and 3 required"
+}
+
+test "a short service loads, with its own required number" {
+  loaded = parse(small.replace(`"required": 1`, `"required": 3`))
+  expect loaded.plan.cluster.services[0].required == 3
 }
 
 test "names have to be unique, and to refer to something" {

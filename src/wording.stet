@@ -23,7 +23,7 @@ fn thousandths(count: Int) -> Text {
 // Sums up the rules that a workload moves by.
 pub fn workload(cluster: Cluster, id: WorkloadId) -> Text {
   service = cluster.service_of(id)
-  copies = cluster.workloads.count(each => each.service == cluster.workloads[id].service)
+  copies = cluster.copy_count(cluster.workloads[id].service)
   handover = if service.handover is :stop_first { "* stops first" } else { " starts first" }
   apart = if service.apart is some(scope) { " · one per {scope.name}" } else { "" }
   "{cluster.workloads[id].name}{handover} · {service.name} needs {service.required} of {copies} running{apart}"

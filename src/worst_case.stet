@@ -3,7 +3,7 @@
 import ./cluster { Cluster, MachineId, Resource }
 import ./safety {
   Progress, can_happen, has_copy, is_placement, is_safe_in_any_order, keeps_rules, may_not_be_on,
-  need, running, used,
+  must_keep, need, running, used,
 }
 
 pub spec fn is_safe_at_worst(cluster: Cluster, before: [MachineId], after: [MachineId]) -> Bool {
@@ -48,7 +48,7 @@ pub spec fn has_strength(
   service: Int,
 ) -> Bool {
   least_running(cluster, before, after, service, cluster.workloads.size)
-    >= cluster.services[service].required
+    >= must_keep(cluster, service)
 }
 
 pub spec fn may_meet(
