@@ -4,6 +4,8 @@
 // whose heading came last.
 import ./cluster { MachineId }
 import ./plan { Move, Plan }
+import ./safety { is_short }
+import ./shortages { Shortage }
 
 // A machine that's marked for draining, and the stage from which it stays empty.
 pub data Goal { machine: MachineId, empty_from: Size? }
@@ -11,6 +13,7 @@ pub data Goal { machine: MachineId, empty_from: Size? }
 pub type Section =
   | title
   | summary(List<Goal>)
+  | below_strength(List<Shortage>)
   | instructions
   | heading(wave: Size)
   | move(Move)
@@ -30,9 +33,18 @@ pub fn of(plan: Plan, draining: Set<MachineId>) -> List<Section> {
     }
   }
 
+  // If any service is short, there's a section to list it.
+  claim every id in 0..plan.cluster.services.size {
+    if is_short(plan.cluster.value, id) {
+      any section in result { section is :below_strength(_) }
+    }
+  }
+
   goals = goals_of(plan, draining)
+  short = shortages.of(plan.cluster.value)
   var sections: List<Section> = [:title]
   if not goals.is_empty() { sections.push(:summary(goals)) }
+  if not short.is_empty() { sections.push(:below_strength(short)) }
   sections.push(:instructions)
   for wave in 0..plan.wave_count() {
     invariant every move: Move {
@@ -60,6 +72,8 @@ spec fn is_true(plan: Plan, section: Section, begun: Int) -> Bool {
   match section {
     :title | :instructions => true
     :summary(goals) => every goal in goals { is_true_goal(plan, goal) }
+    :below_strength(listed) =>
+      not listed.is_empty() and shortages.are_exact(plan.cluster.value, listed)
     :heading(wave) => wave == begun
     :move(move) => move.wave + 1 == begun
     :worst_case(wave) => wave + 1 == begun

@@ -27,7 +27,15 @@ data Rehearsal {
   events: List<Event> = [],
 }
 
-type Event = refused | undone | redone | written | written_with_second_move | written_with_emptied
+type Event =
+  | refused
+  | undone
+  | redone
+  | written
+  | written_with_second_move
+  | written_with_emptied
+  | written_with_short
+  | written_without_short
 
 fn Rehearsal.places(self, stage: Int) -> List<Size> {
   var places = @cluster.workloads.map(workload => workload.home)
@@ -176,6 +184,7 @@ fn Rehearsal.check_runbook(edit self, text: Str) {
   var expected: List<Text> = ["DRAIN RUNBOOK: {size}"]
   if not @marks.is_empty() { expected.push("Machines to empty:") }
   for machine in @marks.keys().sorted() { expected.push("m{machine}: {@outcome(machine)}") }
+  expected.append(@shortage_lines())
   for wave in 0..waves { expected.append(@wave_lines(wave)) }
 
   paragraphs = text.split_text("\n\n").filter(part => not part.starts_with("This holds only while"))
@@ -187,6 +196,21 @@ fn Rehearsal.check_runbook(edit self, text: Str) {
   }
 
   if text.contains("is empty.") { @events.push(:written_with_emptied) }
+  @events.push(
+    if text.contains("Already below") { :written_with_short } else { :written_without_short }
+  )
+}
+
+fn Rehearsal.shortage_lines(self) -> List<Text> {
+  var lines = List<Text>()
+  for id, service in @cluster.services {
+    if not model.is_short(@cluster, id) { continue }
+    running = @fewest(model.moments(@cluster, @places(0), []), id)
+    lines.push("s{id} has {running} running, with {service.required} required")
+  }
+
+  if not lines.is_empty() { lines.insert(0, "Already below strength:") }
+  lines
 }
 
 fn Rehearsal.outcome(self, machine: Size) -> Text {

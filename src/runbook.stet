@@ -1,8 +1,9 @@
 // Writes a plan out as steps for a person to follow.
 import ./checks
-import ./cluster { Cluster, MachineId, Resource }
+import ./cluster { Cluster, MachineId, Resource, ServiceId }
 import ./outline { Goal, Section }
 import ./plan { Move, Plan }
+import ./shortages { Shortage }
 import ./steps { Step, Steps }
 import ./wording
 
@@ -27,6 +28,7 @@ fn words(plan: Plan, section: Section) -> Text {
   match section {
     :title => "DRAIN RUNBOOK: {wording.plan_size(plan)}"
     :summary(goals) => summary(plan, goals)
+    :below_strength(listed) => below_strength(plan.cluster.value, listed)
     :instructions => instructions
     :heading(wave) => "WAVE {wave + 1} OF {plan.wave_count()}"
     :move(move) => checklist(plan.cluster.value, move)
@@ -58,6 +60,16 @@ fn names_on(cluster: Cluster, places: [MachineId], machine: MachineId) -> Text {
   }
 
   names.join(", ")
+}
+
+fn below_strength(cluster: Cluster, listed: [Shortage]) -> Text {
+  lines = listed.map(shortage => "  {strength(cluster, shortage.service, shortage.running)}")
+  "Already below strength:\n{lines.join("\n")}"
+}
+
+fn strength(cluster: Cluster, id: ServiceId, running: Int) -> Text {
+  service = cluster.services[id]
+  "{service.name} has {running} running, with {service.required} required"
 }
 
 fn checklist(cluster: Cluster, move: Move) -> Text {
@@ -102,9 +114,8 @@ fn worst_case(plan: Plan, wave: Size) -> Text {
   }
 
   for id in Set.of(moves.map(move => cluster.workloads[move.workload].service)) {
-    service = cluster.services[id]
     running = checks.fewest_running(cluster, before, after, id)
-    lines.push("    {service.name} has {running} running, with {service.required} required")
+    lines.push("    {strength(cluster, id, running)}")
   }
 
   lines.join("\n")

@@ -1,4 +1,5 @@
 import ./samples { one_service }
+import ./snapshot
 
 fn plan_with(take cluster: Cluster, moves: [(Size, MachineId)]) -> Plan {
   var rehearsed = Plan.new(cluster)
@@ -62,4 +63,44 @@ test "a machine that's emptied and then filled isn't called empty" {
 test "a plan with no moves and no marks has no steps" {
   expect text(plan_with(one_service([0]), []), Set())
     == "DRAIN RUNBOOK: 0 moves in 0 waves\n\n{instructions}\n"
+}
+
+test "short services are listed just before the instructions, in the snapshot's order" {
+  loaded = snapshot.parse(samples.edited_example(without: ["web-4", "api-3"]))
+
+  // These take web-1 to elm, and web-3 to fir.
+  runbook = text(plan_with(loaded.plan.cluster.value, [(3, 3), (5, 4)]), loaded.draining)
+  expect runbook.starts_with("""
+    DRAIN RUNBOOK: 2 moves in 1 wave
+
+    Machines to empty:
+      ash: NOT EMPTIED, and still has db-1, queue-1
+      cedar: NOT EMPTIED, and still has db-2, queue-2
+
+    Already below strength:
+      web has 3 running, with 4 required
+      api has 2 running, with 3 required
+
+    {instructions}
+    """)
+  expect runbook.ends_with(" CPU\n    web has 3 running, with 4 required\n")
+}
+
+test "a service with no workloads is listed, and loosens nothing for another" {
+  mail = `"services": [{"name": "mail", "required": 2, "handover": "start_first"},`
+  loaded =
+    snapshot.parse(samples.edited_example([(`"services": [`, mail), (`, "drain": true`, "")]))
+  expect text(loaded.plan, loaded.draining) == """
+    DRAIN RUNBOOK: 0 moves in 0 waves
+
+    Already below strength:
+      mail has 0 running, with 2 required
+
+    {instructions}
+
+    """
+
+  // These take queue-1 to elm, and queue-2 to fir.
+  rehearsed = plan_with(loaded.plan.cluster.value, [(10, 3), (11, 4)])
+  expect rehearsed.moves.map(move => move.wave) == [0, 1]
 }
