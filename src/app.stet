@@ -1,6 +1,7 @@
 // The state of the interface, and what the operator can do to it. It knows nothing of the screen.
 import ./cluster { MachineId, WorkloadId }
 import ./plan { Move, Plan }
+import ./shortages
 import ./snapshot { Snapshot }
 import ./wording
 
@@ -9,8 +10,8 @@ pub type Mode =
   | carrying(WorkloadId)   // The workload hovers over the cursor's lane, and isn't in the plan yet.
   | replaying(wave: Size)  // The lanes show this wave at its fullest.
 
-// How the last key turned out.
-pub type Notice = done(Text) | refused(Text)
+// How the last key turned out, or what she should know before the first.
+pub type Notice = done(Text) | refused(Text) | warning(Text)
 
 pub type Dialog = help | confirm_replace | confirm_quit
 
@@ -47,10 +48,13 @@ pub fn Scene.workloads_on(self, machine: MachineId) -> List<WorkloadId> {
 }
 
 pub fn App.new(take loaded: Snapshot) -> App {
+  short = shortages.of(loaded.plan.cluster.value).size
+  warning = "{short.with_noun("service is", "services are")} already below strength."
   App {
     lane: loaded.draining.keys().min() else 0,
     plan: loaded.plan,
     draining: loaded.draining,
+    notice: if short > 0 { :warning(warning) } else { none },
     kept: Work { draining: loaded.draining },
   }
 }

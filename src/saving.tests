@@ -111,6 +111,6 @@ test "wherever a write fails, the notice doesn't deny that the file has changed"
   expect match state.notice {
     some(:done(_)) => is_on_disk(state)
     some(:refused(words)) => words.starts_with("The write failed, so don't rely on the runbook")
-    none => false
+    some(:warning(_)) | none => false
   }
 }

@@ -127,6 +127,7 @@ fn status(state: App) -> Run {
   match state.notice {
     some(:done(text)) => Run { text, style: Style { color: :green } }
     some(:refused(text)) => Run { text, style: Style { color: :red, bold: true } }
+    some(:warning(text)) => Run { text, style: Style { color: :yellow, bold: true } }
     none => match state.mode {
       :browsing => hint("The arrows choose a workload to carry to another lane.")
       :carrying(workload) => forecast(state, workload)

@@ -25,8 +25,9 @@ pub fn workload(cluster: Cluster, id: WorkloadId) -> Text {
   service = cluster.service_of(id)
   copies = cluster.copy_count(cluster.workloads[id].service)
   handover = if service.handover is :stop_first { "* stops first" } else { " starts first" }
+  short = if copies < service.required { " · already below strength" } else { "" }
   apart = if service.apart is some(scope) { " · one per {scope.name}" } else { "" }
-  "{cluster.workloads[id].name}{handover} · {service.name} needs {service.required} of {copies} running{apart}"
+  "{cluster.workloads[id].name}{handover} · {service.name} needs {service.required} of {copies} running{short}{apart}"
 }
 
 pub fn move(cluster: Cluster, made: Move) -> Text {

@@ -21,14 +21,15 @@ COPIES = 5
 
 
 def make_snapshot():
-    """Each machine has room for two more workloads. A service's copies are on neighbors."""
+    """Each machine has room for two more workloads. A service's copies are on neighbors, and every
+    tenth service is one short."""
     machines = [
         {"name": f"m{i}", "zone": f"z{i % 8}", "memory_mib": 32768, "cpu_millis": 16000,
          "drain": i < DRAINED}
         for i in range(MACHINES)
     ]
     services = [
-        {"name": f"s{i}", "required": COPIES - i % 2,
+        {"name": f"s{i}", "required": COPIES + 1 if i % 10 == 0 else COPIES - i % 2,
          "handover": ["start_first", "stop_first"][i % 2], "apart": [None, "machine", "zone"][i % 3]}
         for i in range(MACHINES * PER_MACHINE // COPIES)
     ]
@@ -71,6 +72,13 @@ def follow(runbook, snapshot):
         for kind in ("machines", "services", "workloads")
     )
     places = {name: workload["machine"] for name, workload in workloads.items()}
+    began = collections.Counter(workload["service"] for workload in workloads.values())
+    listed = runbook.split("Already below strength:\n")[1].split("\n\nThis holds only while")[0]
+    assert listed.splitlines() == [
+        f"  {name} has {began[name]} running, with {service['required']} required"
+        for name, service in services.items() if began[name] < service["required"]
+    ]
+
     for wave in runbook.split("\nWAVE ")[1:]:
         steps = re.findall(r"\[ \] (Start|Stop) (\S+) on (\S+),", wave)
         copies, down = set(places.items()), set()
@@ -95,7 +103,8 @@ def follow(runbook, snapshot):
                 assert holders.setdefault((service["name"], spot), name) == name
 
         running = collections.Counter(workloads[name]["service"] for name in places.keys() - down)
-        assert all(running[name] >= service["required"] for name, service in services.items())
+        for name, service in services.items():
+            assert running[name] >= min(service["required"], began[name])
         assert set(re.findall(r"over, (\S+) is empty", wave)).isdisjoint(places.values())
 
     return places
