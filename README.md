@@ -23,6 +23,8 @@ The example has to empty ash and cedar. To begin:
 | `w` | Write the runbook. It asks before replacing anything but its own last write, unchanged |
 | `?`, `q` | Explain the keys and signs, or quit |
 
+In a short terminal, the list of waves is the first thing to go. Below 20 columns or 7 rows, or more rows if the status line wraps, the screen says that it's too small. The keys work at any size.
+
 After Ctrl-C, a signal or a lost connection, a runbook that you haven't written is printed, and saved in the working folder as drain-unwritten-1.txt, or under the next free number.
 
 ## The snapshot
@@ -48,14 +50,18 @@ After Ctrl-C, a signal or a lost connection, a runbook that you haven't written 
 - `zones` is optional. With it, even if it's empty, every zone that a machine gives has to be in the list, exactly, though a listed zone needn't be used. **Without it, a typo such as "wets" makes a zone of its own,** and a move that puts two copies in the real west is called safe.
 - Amounts are whole numbers below 2³², in MiB and thousandths of a core.
 
-A snapshot is refused if it has an unknown field, or already breaks one of its own rules. It's also refused if two machines, zones, services or workloads have names that differ only in case, spacing or invisible characters.
+A snapshot is refused if it has an unknown field, a machine over capacity, or copies that are too close. It's also refused if two machines, zones, services or workloads have names that differ only in case, spacing or invisible characters.
+
+A service is *short* if the snapshot has fewer of its workloads than `required`, even none. Such a snapshot loads, but the service may lose no more, so its workloads can move only if they start first. The opening screen counts the short services, and the runbook lists them under "Already below strength:".
 
 ## What's proved
 
 For any cluster, and any moves that are made, undone or redone:
 
-- At every moment of every wave, in whatever order its moves start and finish, no machine is over its memory or processor capacity, no service is below its required number of running copies, and copies that have to be apart don't meet.
+- At every moment of every wave, in whatever order its moves start and finish, no machine is over its memory or processor capacity, no service has fewer running copies than it requires (or, if it's short, than it began with), and copies that have to be apart don't meet.
+- A workload is only ever down while its own service has its required number running without it.
 - A move is refused exactly when making it by itself, after the last wave, could break one of those rules. A refused move changes nothing. An accepted one adds just that move to the plan, and leaves nothing to redo.
+- A short service is never the reason for refusing a snapshot.
 - The reason found for refusing a move, or a snapshot that breaks one of those rules, is true: its machine, resource and amount, its service and the number running, or the other copy. Putting it into words is only tested.
 - A move joins the earliest wave that it can. In any earlier one, it would make some wave unsafe, or wouldn't come after its workload's last move. Every wave has a move.
 - The machines that Tab chooses among, for a workload in hand, are exactly those where it wouldn't be refused.
@@ -66,16 +72,18 @@ The runbook is laid out as a list of sections, and then put into words. For any 
 
 - The sections have each rehearsed move once, under its own wave's heading, and no other move. The waves are in order.
 - Every marked machine is in the summary. Wherever a section calls a machine empty, it's empty from just that wave on, and one that's listed as not emptied does have something left.
-- The text has every move's two steps, with the right workload and machines, in the order that its service asks for. Someone who takes each move's steps in that order keeps the rules above, however she interleaves a wave's moves.
+- There's a list of short services exactly when some service is short. It has all of them and no other, in the snapshot's order, each with the number of workloads that it has.
+ move's two steps, with the right workload and machines, in the order that its service asks for. Someone who takes each move's steps in that order keeps the rules above, however she interleaves a wave's moves.
 - Whatever `w` saves is the text for the moves and marks as they stand, and it marks them as written only after the save has succeeded. Unless you agree, it replaces only a file that it finds just as it last wrote it.
 
 The proofs take the snapshot as it was read, and suppose that nothing else changes the cluster.
 
 ## What's only tested
 
-- The rest of the runbook's text: that joining its sections adds and reorders nothing, the words for empty machines, and the "At worst" lines.
+- The rest of the runbook's text: that joining its sections adds and reorders nothing, the words for empty machines, the words for short services and where they stand, and the "At worst" lines.
 - That the keys make the moves, undos and marks that you meant. Drawn keys are typed at drawn clusters, and each refusal's words, each lane's drain badge and each written runbook are compared with a slow model that plays every order of starts and stops. Another test drains ten machines of a thousand in the built program, and then follows the runbook's text to check every wave again.
-- Reading the snapshot, trying the runbook's path, and the screen.
+- Reading the snapshot and its list of zones, and trying the runbook's path.
+- The screen. At drawn sizes, and after drawn keys, it has to show the gauges, the workload under the cursor and the status line, or else say that it's too small.
 - That `w` does save, that you're asked before a file is replaced or work is lost, and that an interrupted rehearsal is saved. The tests include failed writes, other people's changes to the file, and closing a real terminal.
 - That the program doesn't panic. Indexes and sums are checked as it runs.
 
