@@ -12,6 +12,10 @@ None.
 6. The runbook has exactly the moves that I rehearsed, and never calls a machine empty while something is on it or will be.
 7. Unless I agree, nobody's file is replaced, and quitting loses none of my work.
 8. The runbook names exactly the services that are short, with their true numbers. Every number that's called required or needed is the snapshot's own `required`.
+9. A pinned workload never moves.
+10. When `a` ends, no stuck workload could go to an unmarked machine, directly or once one other workload has made room as README.md describes. So a second press adds nothing.
+11. `a` leaves earlier moves and their waves alone, moves nothing onto a marked machine, and never makes room that it doesn't use.
+12. However long `a` takes, Ctrl-C or a signal saves the work that came before it.
 
 ## Other rules
 - Copies are kept apart within one service only.
@@ -21,7 +25,12 @@ None.
 - The count of short services is in the status line of the opening screen, until a key gives that line something else to say.
 - A move can only be dropped if it's safe by itself after all the moves before it. It then joins the earliest wave that keeps the whole plan safe, and the other moves keep their waves. So the order of her moves can affect the number of waves, which isn't always the fewest possible.
 - A workload that's moved twice makes both moves, in that order. Carrying it back doesn't cancel the first move, but undo does.
-- A redone move returns to the wave that it had. Making another move leaves nothing to redo, but a refused move or a mark doesn't.
+- A redone move returns to the wave that it had. Making another move leaves nothing to redo, but a refused move, a mark or an `a` that moves nothing doesn't.
+- Undoing a press of `a` says "Undid 9 moves.", and puts the cursor on the workload that the press moved first. Redoing it says "Redid 9 moves.", and puts the cursor on the last. It's restored as it was, even if the marks have changed since.
+- If `a` finds nothing on the marked machines, the cursor stays where it is.
+- A workload whose only moves have been undone has no move in the plan, so it may make room.
+- With 200 machines, 20 of them marked, and 3,000 workloads, `a` takes under two seconds, even if many are stuck.
+- Keys that are typed while `a` is planning wait their turn. A signal abandons the press at once, and so does Ctrl-C or the end of input once the press has had a second. An abandoned press adds no moves, and the keys that were typed after it are dropped.
 - A copy takes its full room from when it begins to start until it's gone. Room that a wave frees can't be used until the next one.
 - A workload counts once toward its service's strength, even while both of its copies run.
 - A workload that stops first can't move if its service has no copy to spare, and a short service has none. To accept the downtime, lower `required`.
