@@ -73,7 +73,7 @@ The runbook is laid out as a list of sections, and then put into words. For any 
 - The sections have each rehearsed move once, under its own wave's heading, and no other move. The waves are in order.
 - Every marked machine is in the summary. Wherever a section calls a machine empty, it's empty from just that wave on, and one that's listed as not emptied does have something left.
 - There's a list of short services exactly when some service is short. It has all of them and no other, in the snapshot's order, each with the number of workloads that it has.
- move's two steps, with the right workload and machines, in the order that its service asks for. Someone who takes each move's steps in that order keeps the rules above, however she interleaves a wave's moves.
+- The text has every move's two steps, with the right workload and machines, in the order that its service asks for. Someone who takes each move's steps in that order keeps the rules above, however she interleaves a wave's moves.
 - Whatever `w` saves is the text for the moves and marks as they stand, and it marks them as written only after the save has succeeded. Unless you agree, it replaces only a file that it finds just as it last wrote it.
 
 The proofs take the snapshot as it was read, and suppose that nothing else changes the cluster.
