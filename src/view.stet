@@ -118,7 +118,8 @@ fn wave_list(state: App, room: Size) {
     for wave in first..end {
       moves = plan.moves_in(wave).map(move => wording.short_move(plan.cluster.value, move))
       style = Style { reverse: state.mode == :replaying(wave) }
-      ui.label(" Wave {wave + 1}: {moves.join(", ")}", style: style)
+      size = moves.size.with_noun("move", "moves")
+      ui.label(" Wave {wave + 1} ({size}): {moves.join(", ")}", style: style)
     }
   })
 }

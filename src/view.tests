@@ -122,8 +122,8 @@ const three_moves = "jj \t \tjj \t \tj \t "
 test "the waves are listed as the moves are made" {
   screen = screen_after(three_moves)
   expect screen.contains("3 moves in 2 waves")
-  expect screen.contains("Wave 1: queue-1 → birch, web-1 → elm")
-  expect screen.contains("Wave 2: queue-2 → elm")
+  expect screen.contains("Wave 1 (2 moves): queue-1 → birch, web-1 → elm")
+  expect screen.contains("Wave 2 (1 move): queue-2 → elm")
 }
 
 test "a wave can be replayed, with its old and new copies on the lanes" {
@@ -370,9 +370,9 @@ test "the opening screen counts the short services, if there are any" {
 test "a short service's workloads say so, and can move together if they start first" {
   var state = App.new(snapshot.parse(samples.edited_example(without: ["web-4", "api-3"])))
   expect screen_of(edit state, "").contains("db needs 2 of 3 running · one per zone")
-  expect screen_of(edit state, "j").contains("web needs 4 of 3 running · already below strength")
+  expect screen_of(edit state, "j").contains("web needs 4, has 3 · already below strength")
   expect screen_of(edit state, " \t").contains(" fits ")
-  expect screen_of(edit state, " hkkj ll ").contains("Wave 1: web-1 → elm, web-3 → fir")
+  expect screen_of(edit state, " hkkj ll ").contains("Wave 1 (2 moves): web-1 → elm, web-3 → fir")
 }
 
 test "a short service's workloads can't move if they stop first, but another's can" {

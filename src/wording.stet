@@ -25,9 +25,14 @@ pub fn workload(cluster: Cluster, id: WorkloadId) -> Text {
   service = cluster.service_of(id)
   copies = cluster.copy_count(cluster.workloads[id].service)
   handover = if service.handover is :stop_first { "* stops first" } else { " starts first" }
-  short = if copies < service.required { " · already below strength" } else { "" }
+  strength = if copies < service.required {
+    "needs {service.required}, has {copies} · already below strength"
+  } else {
+    "needs {service.required} of {copies} running"
+  }
+
   apart = if service.apart is some(scope) { " · one per {scope.name}" } else { "" }
-  "{cluster.workloads[id].name}{handover} · {service.name} needs {service.required} of {copies} running{short}{apart}"
+  "{cluster.workloads[id].name}{handover} · {service.name} {strength}{apart}"
 }
 
 pub fn move(cluster: Cluster, made: Move) -> Text {
