@@ -124,7 +124,13 @@ fn App.next_lane(self, matches: fn(MachineId) -> Bool) -> MachineId? {
 
 pub fn App.pick_up(edit self) {
   @notice = none
-  if @selected() is some(workload) { @mode = :carrying(workload) }
+  id = @selected() else return
+  workload = @plan.cluster.workloads[id]
+  if workload.is_pinned {
+    @notice = :refused("{workload.name} is pinned.")
+  } else {
+    @mode = :carrying(id)
+  }
 }
 
 pub fn App.put_back(edit self, workload: WorkloadId) {

@@ -28,8 +28,14 @@ pub data Machine { name: Text, zone: Text?, capacity: Amounts }
 // service is *short* if the snapshot has fewer than that, and then it has to keep all that it has.
 pub data Service { name: Text, required: Size, handover: Handover, apart: Apart? }
 
-// One copy of a service. `home` is where it runs before any move.
-pub data Workload { name: Text, service: ServiceId, home: MachineId, needs: Amounts }
+// One copy of a service. `home` is where it runs before any move, and for good if it's pinned.
+pub data Workload {
+  name: Text,
+  service: ServiceId,
+  home: MachineId,
+  needs: Amounts,
+  is_pinned: Bool = false,
+}
 
 pub data Cluster { machines: List<Machine>, services: List<Service>, workloads: List<Workload> }
   where every workload in workloads {

@@ -182,13 +182,15 @@ fn workload_row(state: App, scene: Scene, machine: MachineId, id: WorkloadId, is
       dim: is_leaving,
       reverse: is_selected,
     },
+    sign: if workload.is_pinned { "@" } else { " " },
   )
 }
 
 // The labels inherit the row's style. Giving it to them again would undo its reverse video.
-fn list_row(name: Str, memory: Str, cpu: Str, style: Style) {
+// The sign has a column of its own, so that it isn't cut off with a long name.
+fn list_row(name: Str, memory: Str, cpu: Str, style: Style, sign: Str = " ") {
   ui.row(style: style, () => {
     ui.label(name, width: :fill)
-    ui.label(" {memory.pad_start(6)} {cpu.pad_start(4)}")
+    ui.label("{sign}{memory.pad_start(6)} {cpu.pad_start(4)}")
   })
 }

@@ -96,6 +96,12 @@ test "a short service excuses neither an overfull machine nor copies that are to
   expect refusal_of(samples.edited_example([change], without: ["web-4"])) == reason
 }
 
+test "a pin that isn't true, false or null is refused" {
+  value = each(`"yes"`, `"true"`, `""`, "1", "0", "[]", `{}`)
+  reason = refusal_of(samples.pinned_example(["db-1"], value))
+  expect reason is some(text) and text.contains("workloads[0].pinned")
+}
+
 test "it says so if the snapshot is missing" {
   Fs.files.clear()
   expect main() == 1 and Log.lines.any(line => line.contains("can't read the snapshot"))

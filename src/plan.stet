@@ -24,6 +24,7 @@ pub type Plan {
 
   // Undoing or redoing any number of moves keeps all of that true.
   claim is_sound_throughout(@cluster.value, @moves + @undone.reversed())
+  claim respects_pins(@cluster.value, @moves) and respects_pins(@cluster.value, @undone)
 
 // Where the workloads are once all of the waves before `stage` have run.
 pub spec fn places_at(cluster: Cluster, moves: [Move], stage: Int) -> [MachineId] {
@@ -72,6 +73,17 @@ spec fn is_sound_throughout(cluster: Cluster, history: [Move]) -> Bool {
   (every count in 0..=history.size { is_sound(cluster, history[..count]) })
     and skips_no_wave(history)
     and every at, move in history { move.wave <= at }
+}
+
+spec fn respects_pins(cluster: Cluster, moves: [Move]) -> Bool {
+  every move in moves {
+    move.workload < cluster.workloads.size and not cluster.workloads[move.workload].is_pinned
+  }
+}
+
+pub proof fn pinned_workloads_stay_home(plan: Plan, id: WorkloadId, stage: Size) {
+  require id < plan.cluster.workloads.size, plan.cluster.workloads[id].is_pinned
+  claim plan.at(stage)[id] == plan.cluster.workloads[id].home
 }
 
 // Whatever moves were made, undone and redone, every wave is safe in any order.
@@ -303,7 +315,7 @@ pub fn Plan.wave_for(self, workload: WorkloadId, to: MachineId) -> Size {
 // Moves a workload on from where the plan leaves it. Fails with the rule that this would break.
 pub fn Plan.add(edit self, workload: WorkloadId, to: MachineId) -> Move {
   require workload < @cluster.workloads.size and to < @cluster.machines.size
-  require to != @final_placement()[workload]
+  require to != @final_placement()[workload] and not @cluster.workloads[workload].is_pinned
   claim fails == not is_safe_in_any_order(
     (old self).cluster.value,
     (old self).final_placement(),

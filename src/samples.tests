@@ -51,6 +51,16 @@ pub fn edited_example(edits: [(Str, Str)] = [], without: [Str] = []) -> Text {
   text
 }
 
+// Returns the example's text, with `pinned` set to this value for some workloads.
+pub fn pinned_example(names: [Str], value: Str = "true") -> Text {
+  var text = edited_example()
+  for name in names {
+    text = text.replace("\"{name}\",", "\"{name}\", \"pinned\": {value},")
+  }
+
+  text
+}
+
 // Reads an amount such as "300Mi", "1.5Gi" or "0.25" as a person would. A float holds all of these
 // closely enough.
 pub fn read_amount(resource: Resource, text: Str) -> Int? {

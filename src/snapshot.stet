@@ -24,7 +24,15 @@ data Document is Json {
 
 data MachineEntry { name: Name, zone: Name?, memory_mib: u32, cpu_millis: u32, drain: Bool = false }
 data ServiceEntry { name: Name, required: Size, handover: Handover, apart: Apart? }
-data WorkloadEntry { name: Name, service: Name, machine: Name, memory_mib: u32, cpu_millis: u32 }
+
+data WorkloadEntry {
+  name: Name,
+  service: Name,
+  machine: Name,
+  memory_mib: u32,
+  cpu_millis: u32,
+  pinned: Bool?,
+}
 
 pub fn parse(source: [u8]) -> Snapshot {
   // Reading is strict, so that a misspelled rule isn't silently dropped.
@@ -69,6 +77,7 @@ fn to_cluster(document: Document) -> Cluster {
         else fail unknown(entry.name, "service", entry.service),
       home: machine_ids.get(entry.machine) else fail unknown(entry.name, "machine", entry.machine),
       needs: Amounts { memory_mib: entry.memory_mib, cpu_millis: entry.cpu_millis },
+      is_pinned: entry.pinned == true,
     }),
   }
 }

@@ -189,3 +189,10 @@ test "with a list, a machine may still leave out its zone, unless a service need
   expect reason_with_zones(`["east"]`, loose) == "accepted"
   expect reason_with_zones("[]", loose.replace(`"zone": "east", `, "")) == "accepted"
 }
+
+test "only true pins a workload" {
+  value = each("true", "false", "null")
+  loaded = parse(samples.pinned_example(["db-1"], value))
+  expect loaded.plan.cluster.workloads[0].is_pinned == (value == "true")
+  expect not loaded.plan.cluster.workloads[1].is_pinned
+}

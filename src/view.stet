@@ -26,6 +26,7 @@ const help_rows: List<(Text, Text)> = [
   ("w, q", "write the runbook, or quit"),
   ("", ""),
   ("*", "stops its old copy before it starts the new one"),
+  ("@", "is pinned to its machine, and can't move"),
   ("+, -", "is arriving or leaving, and takes room on both lanes"),
   ("full", "the machine has too little memory or CPU"),
   ("clash", "another copy of the service would be too close"),

@@ -387,3 +387,31 @@ test "a short service's workloads can't move if they stop first, but another's c
   expect screen_of(edit state, "{escape}{end}jj h ")
     .contains("Moved batch-1 from oak to fir, in wave 1.")
 }
+
+test "a pinned workload can't be picked up, and its row and its rules say so" {
+  var state = App.new(snapshot.parse(samples.pinned_example(["web-1", "web-2"])))
+  screen = screen_of(edit state, each("j ", "j\r"))
+  expect screen.contains("web-1 is pinned.") and state.mode is :browsing
+  expect screen.contains("web-1 starts first · pinned · web needs 4 of 4 running")
+  expect lane_rows(screen, 0).has(unspaced("›web-1 @ 2Gi 1")) and screen.count("@") == 2
+  expect not screen_of(edit state, "j").contains("pinned")
+  expect unspaced(screen_of(edit state, "?")).contains(unspaced("@ is pinned"))
+}
+
+test "a pinned workload still takes room, keeps others away and adds to its service's strength" {
+  var state = App.new(snapshot.parse(samples.pinned_example(["web-2", "queue-2"])))
+  (keys, outcome) = each(
+    (" l ", "birch over capacity by 1Gi of memory"),
+    ("j l ", "web-1 and web-2 on one machine"),
+    ("jj l ", "Moved queue-1"),
+  )
+  expect screen_of(edit state, keys).contains(outcome)
+}
+
+test "a long name doesn't hide the sign of a pin" {
+  var cluster = samples.one_service([0])
+  cluster.workloads[0].name = "w".repeat(60)
+  cluster.workloads[0].is_pinned = true
+  var state = App { plan: Plan.new(cluster), draining: Set(), lane: 0 }
+  expect first_lane(screen_of(edit state, "", (each(20, 80), 24))).contains("@")
+}

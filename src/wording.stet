@@ -32,7 +32,8 @@ pub fn workload(cluster: Cluster, id: WorkloadId) -> Text {
   }
 
   apart = if service.apart is some(scope) { " · one per {scope.name}" } else { "" }
-  "{cluster.workloads[id].name}{handover} · {service.name} {strength}{apart}"
+  pinned = if cluster.workloads[id].is_pinned { " · pinned" } else { "" }
+  "{cluster.workloads[id].name}{handover}{pinned} · {service.name} {strength}{apart}"
 }
 
 pub fn move(cluster: Cluster, made: Move) -> Text {
