@@ -174,7 +174,7 @@ fn overload_at_rest(cluster: Cluster, resource: Resource) -> Breach? {
 }
 
 // Returns how much of a resource each machine has in use while nothing moves.
-fn loads(cluster: Cluster, places: [MachineId], resource: Resource) -> List<Int> {
+pub fn loads(cluster: Cluster, places: [MachineId], resource: Resource) -> List<Int> {
   proved require is_placement(cluster, places)
   claim result.size == cluster.machines.size
   claim every machine in 0..result.size {

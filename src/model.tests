@@ -51,7 +51,7 @@ pub fn moments(cluster: Cluster, places: [Size], moves: [Move]) -> List<List<Ins
   })
 }
 
-fn is_safe_wave(cluster: Cluster, places: [Size], moves: [Move]) -> Bool {
+pub fn is_safe_wave(cluster: Cluster, places: [Size], moves: [Move]) -> Bool {
   if Set.of(moves.map(move => move.workload)).size < moves.size { return false }
   if moves.any(move => places[move.workload] != move.from) { return false }
   moments(cluster, places, moves).all(instances => keeps_rules(cluster, instances))
