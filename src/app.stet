@@ -1,6 +1,7 @@
 // The state of the interface, and what the operator can do to it. It knows nothing of the screen.
 import ./cluster { MachineId, WorkloadId }
 import ./plan { Move, Plan }
+import ./planner { Outcome }
 import ./shortages
 import ./snapshot { Snapshot }
 import ./wording
@@ -18,8 +19,15 @@ pub type Dialog = help | confirm_replace | confirm_quit
 // All of the operator's work that goes into a runbook.
 pub data Work { moves: List<Move> = [], draining: Set<MachineId> = Set() }
 
+// The moves that one press of `a` added, as positions in the plan's list.
+pub data Press { first: Size, end: Size }
+
+const nothing_left = "No marked machine has anything left on it."
+
 pub data App {
   plan: Plan,
+  // Each of these is undone and redone whole. Those past the plan's last move have been undone.
+  presses: List<Press> = [],
   // The machines that are marked to be emptied.
   draining: Set<MachineId>,
   // The cursor. `row` counts the lane's workloads, and is 0 in an empty lane.
@@ -90,10 +98,7 @@ fn App.point_at(edit self, workload: WorkloadId) {
 
 pub fn App.find_unfinished(edit self) {
   unfinished = @unfinished()
-  @jump_to(
-    @next_lane(machine => unfinished.has(machine)),
-    otherwise: "No marked machine has anything left on it.",
-  )
+  @jump_to(@next_lane(machine => unfinished.has(machine)), otherwise: nothing_left)
 }
 
 pub fn App.find_room(edit self, workload: WorkloadId) {
@@ -147,11 +152,44 @@ pub fn App.drop(edit self, workload: WorkloadId) {
     return
   }
 
+  @forget_undone_presses(@plan.moves.size - 1)
   @mode = :browsing
   @announce("Moved", move)
 }
 
+// Takes on what the planner has made of the plan and the marks as they stand.
+pub fn App.adopt(edit self, outcome: Outcome) {
+  (first, end) = (@plan.moves.size, outcome.plan.moves.size)
+  var sentences = List<Text>()
+  if end > first {
+    @plan = outcome.plan
+    @forget_undone_presses(first)
+    @presses.push(Press { first, end })
+    @point_at(@plan.moves[end - 1].workload)
+    sentences.push(wording.planned(end - first, outcome.room_moves))
+  }
+
+  if outcome.stuck.first() is some(largest) {
+    @point_at(largest.workload)
+    sentences.push(wording.stuck(@plan.cluster.value, outcome.stuck.size, largest))
+    @notice = :warning(sentences.join(" "))
+  } else {
+    @notice = if sentences is [planned] { :done(planned) } else { :refused(nothing_left) }
+  }
+}
+
+// A new move leaves nothing to redo. `position` is where it stands in the plan's list.
+fn App.forget_undone_presses(edit self, position: Size) {
+  @presses.retain(press => press.end <= position)
+}
+
 pub fn App.undo(edit self) {
+  if @presses.first_where(made => made.end == @plan.moves.size) is some(press) {
+    workload = @plan.moves[press.first].workload
+    for _ in press.first..press.end { _ = @plan.undo() }
+    return @announce_press("Undid", press, workload)
+  }
+
   move = @plan.undo() else {
     @notice = :refused("There's nothing to undo.")
     return
@@ -161,6 +199,11 @@ pub fn App.undo(edit self) {
 }
 
 pub fn App.redo(edit self) {
+  if @presses.first_where(undone => undone.first == @plan.moves.size) is some(press) {
+    for _ in press.first..press.end { _ = @plan.redo() }
+    return @announce_press("Redid", press, @plan.moves[press.end - 1].workload)
+  }
+
   move = @plan.redo() else {
     @notice = :refused("There's nothing to redo.")
     return
@@ -172,6 +215,11 @@ pub fn App.redo(edit self) {
 fn App.announce(edit self, verb: Str, move: Move) {
   @point_at(move.workload)
   @notice = :done("{verb} {wording.move(@plan.cluster.value, move)}, in wave {move.wave + 1}.")
+}
+
+fn App.announce_press(edit self, verb: Str, press: Press, workload: WorkloadId) {
+  @point_at(workload)
+  @notice = :done("{verb} {(press.end - press.first).with_noun("move", "moves")}.")
 }
 
 // Shows a wave, or goes back to browsing if it's past either end.

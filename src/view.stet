@@ -4,6 +4,7 @@ import extra/tui { Run, Style }
 import ./app { App }
 import ./cluster { WorkloadId }
 import ./lanes
+import ./planner
 import ./saving
 import ./wording
 
@@ -20,7 +21,8 @@ const help_rows: List<(Text, Text)> = [
   ("Space, Enter", "pick a workload up, or drop it"),
   ("Esc", "put it back, or stop replaying"),
   ("Tab", "find the next machine to empty, or a lane that fits"),
-  ("u, U", "undo or redo a move"),
+  ("a", "plan the moves that empty the marked machines"),
+  ("u, U", "undo or redo a move, or a whole press of a"),
   ("d", "mark a machine for draining, or take the mark away"),
   ("], [", "replay the waves, forward or backward"),
   ("w, q", "write the runbook, or quit"),
@@ -165,8 +167,12 @@ fn forecast(state: App, workload: WorkloadId) -> Run {
 fn hint(text: Str) -> Run { Run { text, style: ui.theme().muted } }
 
 fn browsing_keys(edit state: App) {
-  if ui.is_pressed(:char(' '), help: "carry") or ui.is_pressed(:enter) { state.pick_up() }
+  if ui.is_pressed(:char(' '), help: "lift") or ui.is_pressed(:enter) { state.pick_up() }
   if ui.is_pressed(:tab, help: "next") { state.find_unfinished() }
+  if ui.is_pressed(:char('a'), help: "plan") {
+    state.adopt(planner.drain(state.plan, state.draining))
+  }
+
   if ui.is_pressed(:char('u'), help: "undo") { state.undo() }
   if ui.is_pressed(:char('U')) { state.redo() }
   if ui.is_pressed(:char('d'), help: "drain") { state.toggle_drain() }

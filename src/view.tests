@@ -169,7 +169,7 @@ test "? explains the keys and signs" {
 
 // In a real run the library would hide a panic, by undoing the key that caused it.
 test "no keys make the view panic or lose the cursor, whatever the size of the screen" {
-  keys = "hhjjklll    \t\t\tuUd[]]{escape}{escape}wqn?"
+  keys = "hhjjklll    \t\t\tuUda[]]{escape}{escape}wqn?"
   size = each((80, 24), (200, 50), (30, 12), (1, 1))
   var rng = random.new(7), state = App.new(samples.example()), most_waves = 0
   for _ in 0..1500 {
@@ -317,7 +317,7 @@ fn status_text(state: App) -> Text {
 
 test "at any size, the screen has the essentials or says that it can't, and keys do the same" {
   set_time_limit(120s)
-  keys = "hhjjklll    \t\t\tuUd[]]{escape}{escape}"
+  keys = "hhjjklll    \t\t\tuUda[]]{escape}{escape}"
   var state = if each(true, false) { App.new(samples.example()) } else { with_long_names() }
   var roomy = copy state, rng = random.new(11), session = ui.Session.new((80, 24))
   for columns in [80, 19, 20, 24, 33, 50, 72, 80, 101, 200] {
@@ -414,4 +414,154 @@ test "a long name doesn't hide the sign of a pin" {
   cluster.workloads[0].is_pinned = true
   var state = App { plan: Plan.new(cluster), draining: Set(), lane: 0 }
   expect first_lane(screen_of(edit state, "", (each(20, 80), 24))).contains("@")
+}
+
+// Returns the plan's moves in the order that they were made, as in "db-1 to birch (2)".
+fn listed_moves(state: App) -> List<Text> {
+  cluster = state.plan.cluster.value
+  state.plan.moves.map(move => {
+    "{cluster.workloads[move.workload].name} to {cluster.machines[move.to].name} ({move.wave + 1})"
+  })
+}
+
+const planned_example: List<Text> = [
+  "web-2 to elm (1)", "db-1 to birch (2)", "cache-2 to oak (1)", "db-2 to elm (3)",
+  "web-1 to fir (1)", "cache-1 to fir (1)", "web-3 to birch (2)", "queue-1 to oak (1)",
+  "queue-2 to fir (2)",
+]
+
+test "a drains the example, with the same runbook as if its moves were made by hand" {
+  var state = App.new(samples.example())
+  screen = screen_of(edit state, "a")
+  expect screen.lines().has("Planned 9 moves, 3 of them to make room.")
+  expect listed_moves(state) == planned_example
+  for text in ["›queue-2", "Wave 1 (5 moves):", "Wave 3 (1 move):"] { expect screen.contains(text) }
+
+  _ = screen_of(edit state, "w")
+  written = Fs.files.swap_remove("runbook.txt")
+  var by_hand = App.new(samples.example())
+  for move in state.plan.moves {
+    row = by_hand.scene().workloads_on(move.from).find(move.workload) else panic("it isn't there")
+    select = "{home}{"l".repeat(move.from)}kkkkk{"j".repeat(row)}"
+    _ = screen_of(edit by_hand, "{select} {home}{"l".repeat(move.to)} ")
+  }
+
+  _ = screen_of(edit by_hand, "w")
+  expect written == Fs.files["runbook.txt"]
+}
+
+const cache_to_fir = "ljj lll "
+
+test "a goes on from her moves, and is undone and redone whole" {
+  var state = App.new(samples.example())
+  expect screen_of(edit state, "{cache_to_fir}a")
+    .lines()
+    .has("Planned 7 moves, 1 of them to make room.")
+  planned = listed_moves(state)
+  expect planned == [
+    "cache-1 to fir (1)", "db-1 to birch (2)", "db-2 to elm (1)", "web-1 to fir (1)",
+    "cache-2 to oak (1)", "web-3 to elm (2)", "queue-1 to oak (1)", "queue-2 to fir (2)",
+  ]
+
+  expect screen_of(edit state, "a").lines().has("No marked machine has anything left on it.")
+  undone = screen_of(edit state, "u")
+  expect undone.contains("1 move in 1 wave") and undone.lines().has("Undid 7 moves.")
+  expect undone.contains("›db-1")
+  expect screen_of(edit state, "u").contains("0 moves in 0 waves")
+  redone = screen_of(edit state, "UU")
+  expect redone.contains("8 moves in 2 waves") and redone.lines().has("Redid 7 moves.")
+  expect redone.contains("›queue-2") and listed_moves(state) == planned
+}
+
+test "a leaves a pinned workload where it is" {
+  var state = App.new(snapshot.parse(samples.pinned_example(["web-1", "web-2"])))
+  expect screen_of(edit state, "j a")
+    .lines()
+    .has("Planned 6 moves, 1 of them to make room. 1 stuck, first web-1: pinned.")
+  expect listed_moves(state) == [
+    "cache-1 to oak (1)", "db-1 to birch (2)", "db-2 to elm (1)", "web-3 to fir (1)",
+    "queue-1 to oak (1)", "queue-2 to fir (2)",
+  ]
+
+  _ = screen_of(edit state, "w")
+  expect Fs.files["runbook.txt"].contains("ash: NOT EMPTIED, and still has web-1\n")
+  expect Fs.files["runbook.txt"].contains("cedar: empty after wave 2")
+}
+
+test "a pinned workload doesn't make room, and a press that moves nothing isn't one to undo" {
+  var state = App.new(snapshot.parse(samples.pinned_example(["web-2", "api-1", "cache-1"])))
+  screen = screen_of(edit state, "a")
+  expect screen.lines().has("Planned 6 moves, 1 of them to make room. 1 stuck, first db-1: full.")
+  expect screen.contains("›db-1")
+  expect listed_moves(state) == [
+    "db-2 to elm (1)",
+    "web-1 to fir (1)",
+    "cache-2 to oak (1)",
+    "web-3 to elm (2)",
+    "queue-1 to birch (1)",
+    "queue-2 to oak (2)",
+  ]
+
+  again = screen_of(edit state, "la")
+  expect again.lines().has("1 stuck, first db-1: full.") and again.contains("›db-1")
+  expect screen_of(edit state, "u").contains("0 moves in 0 waves")
+}
+
+test "room is made by a workload that starts first, even if another is smaller" {
+  rule = (`"required": 4, "handover": "start_first"`, `"required": 3, "handover": "stop_first"`)
+  var state = App.new(snapshot.parse(samples.edited_example([rule])))
+  expect screen_of(edit state, "a").lines().has("Planned 8 moves, 2 of them to make room.")
+  expect listed_moves(state)[..2] == ["cache-1 to oak (1)", "db-1 to birch (2)"]
+  expect not listed_moves(state).any(move => move.starts_with("web-2"))
+}
+
+test "a says that a workload is needed if its service can't spare it" {
+  source = samples.edited_example([(`"queue", "required": 1`, `"queue", "required": 3`)])
+  var state = App.new(snapshot.parse(source))
+  screen = screen_of(edit state, "a")
+  expect screen.lines()
+    .has("Planned 7 moves, 3 of them to make room. 2 stuck, first queue-1: needed.")
+  expect screen.contains("queue-1* stops first · queue needs 3, has 2")
+  expect listed_moves(state) == planned_example[..7]
+}
+
+test "a says that a workload clashes if every unmarked machine is too close to another copy" {
+  var state = App.new(samples.example())
+  expect screen_of(edit state, "lda")
+    .lines()
+    .has("Planned 8 moves, 1 of them to make room. 2 stuck, first db-1: clash.")
+  expect listed_moves(state) == [
+    "db-2 to elm (1)", "api-1 to oak (1)", "cache-1 to fir (1)", "web-1 to fir (1)",
+    "cache-2 to oak (1)", "web-2 to elm (2)", "queue-1 to fir (1)", "queue-2 to elm (2)",
+  ]
+  expect state.unfinished() == Set.of([0, 2])
+}
+
+test "a does nothing with a workload in hand, or during a replay" {
+  keys = each(" ", " l", "{three_moves}]")
+  expect screen_after("{keys}a") == screen_after(keys)
+    and moves_after("{keys}a") == moves_after(keys)
+}
+
+test "a press of one move is counted too" {
+  var state = App { plan: Plan.new(samples.one_service([0])), draining: Set.of([0]), lane: 0 }
+  expect screen_of(edit state, "a").lines().has("Planned 1 move.")
+  expect screen_of(edit state, "u").lines().has("Undid 1 move.")
+  expect screen_of(edit state, "U").lines().has("Redid 1 move.")
+}
+
+test "only a press that moves something changes the work, or leaves nothing to redo" {
+  expect moves_after("au{home}dlldaU") == moves_after("a")
+  expect screen_after("{cache_to_fir}uaU").contains("There's nothing to redo.")
+  expect screen_after("aq").contains("Quit without writing?")
+  expect not screen_after("awaq").contains("Quit without writing?")
+}
+
+test "her moves are undone and redone singly, where a press used to be" {
+  expect moves_after("au{home}kkk{three_moves}uuuU") == ["queue-1 from ash to birch"]
+}
+
+test "the list of keys and the help have a, and all of the list fits in 80 columns" {
+  expect screen_after("").lines().any(line => line.contains("a plan") and line.contains("? help"))
+  expect screen_after("?").contains("plan the moves that empty the marked machines")
 }

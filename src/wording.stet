@@ -3,6 +3,7 @@
 import ./checks { Breach }
 import ./cluster { Cluster, Resource, WorkloadId }
 import ./plan { Move, Plan }
+import ./planner { Stuck }
 
 // Writes memory as in "1.5Gi" or "300Mi", and processor time in cores, as in "0.25".
 pub fn amount(resource: Resource, units: Int) -> Text {
@@ -47,6 +48,15 @@ pub fn short_move(cluster: Cluster, made: Move) -> Text {
 
 pub fn plan_size(plan: Plan) -> Text {
   "{plan.moves.size.with_noun("move", "moves")} in {plan.wave_count().with_noun("wave", "waves")}"
+}
+
+pub fn planned(moves: Size, room_moves: Size) -> Text {
+  room = if room_moves > 0 { ", {room_moves} of them to make room" } else { "" }
+  "Planned {moves.with_noun("move", "moves")}{room}."
+}
+
+pub fn stuck(cluster: Cluster, count: Size, first: Stuck) -> Text {
+  "{count} stuck, first {cluster.workloads[first.workload].name}: {first.obstacle.name}."
 }
 
 // Returns a phrase such as "ash over capacity by 2Gi of memory", to follow "has" or "would leave".
