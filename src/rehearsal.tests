@@ -9,6 +9,7 @@ import ./app { App }
 import ./cluster { Amounts, Cluster, Resource }
 import ./model { Instance }
 import ./plan { Move }
+import ./planner_model
 import ./snapshot
 import ./view
 import ./wording { amount }
@@ -20,7 +21,9 @@ data Rehearsal {
   cluster: Cluster,
   marks: Set<Size>,
   moves: List<Move> = [],
-  undone: List<Move> = [],
+  // How many moves each drop or press of `a` added.
+  steps: List<Size> = [],
+  undone: List<List<Move>> = [],
   in_hand: Size? = none,
   replayed: Int? = none,
   // Each refusal, redo and so on, to show that the keys reach them.
@@ -31,6 +34,9 @@ type Event =
   | refused
   | undone
   | redone
+  | planned
+  | stuck
+  | pinned
   | written
   | written_with_second_move
   | written_with_emptied
@@ -66,15 +72,25 @@ fn Rehearsal.press(edit self, key: Char, lane: Size, selected: Size?, screen: St
           not @last_places().has(lane)
         }
 
-        @in_hand = selected
+        if selected is some(id) and @cluster.workloads[id].is_pinned {
+          expect screen.contains("w{id} is pinned.")
+          @events.push(:pinned)
+        } else {
+          @in_hand = selected
+        }
       }
-      'u' => if @moves.pop() is some(move) {
-        @undone.push(move)
+      'a' => @plan_rest(screen)
+      'u' => if @steps.pop() is some(count) {
+        @undone.push(@moves.split_off(@moves.size - count))
         @events.push(:undone)
       }
-      'U' => if @undone.pop() is some(move) {
-        expect model.earliest(@cluster, @moves, move.workload, move.from, move.to) == move
-        @moves.push(move)
+      'U' => if @undone.pop() is some(moves) {
+        for move in moves {
+          expect model.earliest(@cluster, @moves, move.workload, move.from, move.to) == move
+          @moves.push(move)
+        }
+
+        @steps.push(moves.size)
         @events.push(:redone)
       }
       'd' => if @marks.has(lane) { _ = @marks.swap_remove(lane) } else { @marks.add(lane) }
@@ -116,11 +132,31 @@ fn Rehearsal.drop(edit self, workload: Size, to: Size, screen: Str) {
     }
 
     expect screen.contains("Moved w{workload} from m{from} to m{to}, in wave {move.wave + 1}.")
-    @moves.push(move)
-    @undone.clear()
+    @add_step([move])
   }
 
   @in_hand = none
+}
+
+fn Rehearsal.add_step(edit self, moves: [Move]) {
+  @moves.extend(moves)
+  @steps.push(moves.size)
+  @undone.clear()
+}
+
+fn Rehearsal.plan_rest(edit self, screen: Str) {
+  expected = planner_model.press(@cluster, @marks, @moves)
+  added = expected.moves[@moves.size..]
+  if not added.is_empty() {
+    expect screen.contains("Planned {added.size} move")
+    @add_step(added)
+    @events.push(:planned)
+  }
+
+  if expected.stuck.first() is some((id, reason)) {
+    expect screen.contains("{expected.stuck.size} stuck, first w{id}: {reason}.")
+    @events.push(:stuck)
+  }
 }
 
 // Returns every true reason for refusing a move that comes after the last wave.
@@ -272,6 +308,7 @@ fn draw_start(edit rng: random.Rng) -> Rehearsal {
       }
     }
 
+    for edit workload in cluster.workloads { workload.is_pinned = rng.below(6) == 0 }
     var marks = Set<Size>()
     for _ in 0..rng.below(5) { marks.add(rng.below(4)) }
     if model.is_safe_plan(cluster, []) { return Rehearsal { cluster, marks } }
@@ -293,7 +330,7 @@ fn Rehearsal.snapshot_json(self) -> Text {
     """)
   workloads = @cluster.workloads.map(workload => """
     \{"name": "{workload.name}", "service": "s{workload.service}", "machine": "m{workload.home}",
-    {amounts_json(workload.needs)}}
+    {amounts_json(workload.needs)}, "pinned": {workload.is_pinned}}
     """)
   """
     \{"machines": [{machines.join(",")}], "services": [{services.join(",")}],
@@ -308,7 +345,7 @@ fn amounts_json(amounts: Amounts) -> Text {
 // Short runs of keys make a move likelier than single ones would.
 const phrases: List<Text> = [
   "h", "l", "j", "k", "\t", " ", "\x1b", " l ", " h ", " ll ", " hh ", " \t ", " \t ", "\t \t ",
-  "u", "uu", "U", "uU", "uuUU", "d", "]", "[", "\x1b", "\x1b", "w",
+  "u", "uu", "U", "uU", "uuUU", "d", "]", "[", "\x1b", "\x1b", "w", "a", "da",
 ]
 
 // Returns what happened in one rehearsal, which ends by writing the runbook.
