@@ -119,7 +119,12 @@ fn clash(
   none
 }
 
-fn are_too_close(cluster: Cluster, service: ServiceId, one: MachineId, other: MachineId) -> Bool {
+pub fn are_too_close(
+  cluster: Cluster,
+  service: ServiceId,
+  one: MachineId,
+  other: MachineId,
+) -> Bool {
   match cluster.services[service].apart {
     none => false
     some(:machine) => one == other

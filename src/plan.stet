@@ -1,10 +1,10 @@
 // The operator's moves, packed into waves.
 //
 // Waves count from 0. *Stage* n is the quiet time just before wave n, so stage 0 is the snapshot.
-part plan_proof
+part plan_proof, plan_waves
 
 import ./checks { Breach }
-import ./cluster { Cluster, MachineId, WorkloadId }
+import ./cluster { Cluster, MachineId, Resource, ServiceId, WorkloadId }
 import ./reasons { is_true_at_worst, is_true_of_move, is_true_of_snapshot }
 import ./safety { Progress, can_happen, homes, is_placement, is_safe_in_any_order }
 import ./worst_case { is_safe_at_worst }
@@ -276,6 +276,7 @@ pub fn Plan.destinations(self, workload: WorkloadId) -> Set<MachineId> {
 pub fn Plan.wave_for(self, workload: WorkloadId, to: MachineId) -> Size {
   proved require workload < @cluster.workloads.size and to < @cluster.machines.size
   proved require @allows(@wave_count(), workload, @at(@wave_count())[workload], to)
+  proved require to != @at(@wave_count())[workload]
   claim result <= @wave_count()
   claim every move in @moves {
     if move.workload == workload { move.wave < result }
@@ -287,8 +288,12 @@ pub fn Plan.wave_for(self, workload: WorkloadId, to: MachineId) -> Size {
     @is_too_soon(Move { workload, from: @at(@wave_count())[workload], to, wave })
   }
 
-  from = @final_placement()[workload]
-  settled = first_wave_after(@moves, move => move.workload == workload)
+  spec from = @at(@wave_count())[workload]
+  (needs, capacity) = (@cluster.workloads[workload].needs, @cluster.machines[to].capacity)
+  service = @cluster.service_of(workload)
+  (memory, cpu) = (@peak_by_wave(to, :memory), @peak_by_wave(to, :cpu))
+  staying = @staying_by_wave(@cluster.workloads[workload].service)
+  settled = first_wave_after(@moves, move => holds_up(@cluster.value, move, workload, to))
   var earliest = @wave_count()
   for wave in reverse settled..@wave_count() {
     // The search can pass over a wave that the move doesn't fit in, but not one that has no place
@@ -300,13 +305,10 @@ pub fn Plan.wave_for(self, workload: WorkloadId, to: MachineId) -> Size {
       @is_too_soon(Move { workload, from, to, wave: passed })
     }
 
-    proof staying_is_safer(self, wave, workload, from, to)
     proof blocked_wave_rules_out(self, Move { workload, from, to, wave }, @wave_count())
-    if @breach_if(wave, workload, from, to) is none {
-      earliest = wave
-    } else if @breach_if(wave, workload, to, to) is not none {
-      break
-    }
+    if memory[wave] + needs.memory_mib > capacity.memory_mib { break }
+    if cpu[wave] + needs.cpu_millis > capacity.cpu_millis { break }
+    if service.handover is :start_first or staying[wave] > service.required { earliest = wave }
   }
 
   earliest
@@ -315,7 +317,8 @@ pub fn Plan.wave_for(self, workload: WorkloadId, to: MachineId) -> Size {
 // Moves a workload on from where the plan leaves it. Fails with the rule that this would break.
 pub fn Plan.add(edit self, workload: WorkloadId, to: MachineId) -> Move {
   require workload < @cluster.workloads.size and to < @cluster.machines.size
-  require to != @final_placement()[workload] and not @cluster.workloads[workload].is_pinned
+  require to != @final_placement()[workload]
+  require not @cluster.workloads[workload].is_pinned
   claim fails == not is_safe_in_any_order(
     (old self).cluster.value,
     (old self).final_placement(),

@@ -78,15 +78,6 @@ proof fn adding_keeps_it_sound(plan: Plan, move: Move, end: Size) {
   stays_put(cluster, plan.moves, move.workload, move.wave, end)
 }
 
-// If a workload can move to a machine during a wave, it could have been there all along.
-proof fn staying_is_safer(plan: Plan, wave: Int, workload: Int, from: MachineId, to: MachineId) {
-  require 0 <= workload < plan.cluster.workloads.size
-  claim if plan.allows(wave, workload, from, to) { plan.allows(wave, workload, to, to) }
-
-  unfold plan.allows(wave, workload, from, to)
-  unfold plan.allows(wave, workload, to, to)
-}
-
 // A move that comes after the last wave has a wave to itself.
 proof fn last_wave_is_alone(plan: Plan, workload: Int, to: MachineId, end: Size) {
   require 0 <= workload < plan.cluster.workloads.size, to < plan.cluster.machines.size

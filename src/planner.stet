@@ -19,8 +19,8 @@ type Planner {
   survey: Survey,
   // The workloads that may move to make room, with the best first.
   helpers: List<WorkloadId>,
-  // For each workload, whether it's been found to have nowhere to go since the last move. Without
-  // this, every stuck workload would search again for each helper.
+  // For each workload, whether it's known to have nowhere to go. Without this, every stuck workload
+  // would search again for each helper.
   is_cornered: List<Bool>,
   room_moves: Size = 0,
 }
@@ -80,7 +80,7 @@ fn Planner.go_round(edit self, workloads: [WorkloadId]) -> List<WorkloadId> {
 
 // Returns false if there's no way to move a workload to an unmarked machine.
 fn Planner.move_off(edit self, id: WorkloadId) -> Bool {
-  if @survey.roomiest(id, _ => true) is some(to) {
+  if @survey.roomiest(id) is some(to) {
     @add(id, to)
     return true
   }
@@ -102,19 +102,16 @@ fn find_helper(
   id: WorkloadId,
 ) -> (WorkloadId, MachineId)? {
   if not survey.can_leave(id) { return none }
-  rivals = survey.rivals(id)
+  (rivals, apart) = (survey.rivals(id), survey.cluster.service_of(id).apart)
   for helper in helpers {
-    if is_cornered[helper] { continue }
-    machine = survey.places[helper]
-    if not survey.fits(id, machine, freed: survey.cluster.workloads[helper].needs) { continue }
-
-    spot = survey.spot(id, machine)
-    if rivals[spot] is none {
-      if survey.roomiest(helper, _ => true) is some(refuge) { return (helper, refuge) }
+    if is_cornered[helper] or not survey.could_replace(id, helper) { continue }
+    rival = rivals[survey.spot(apart, survey.places[helper])]
+    if rival is none {
+      if survey.roomiest(helper) is some(refuge) { return (helper, refuge) }
       is_cornered[helper] = true
-    } else if rivals[spot] == helper {
+    } else if rival == helper {
       // Another machine in the same zone would accept it, but it would still be in the way.
-      refuge = survey.roomiest(helper, to => survey.spot(id, to) != spot) else continue
+      refuge = survey.roomiest(helper, leaves_spot: true) else continue
       return (helper, refuge)
     }
   }
@@ -124,7 +121,13 @@ fn find_helper(
 
 fn Planner.add(edit self, id: WorkloadId, to: MachineId) {
   // allow(slow-guard): adding a move reads every workload anyway.
-  _ = @plan.add(id, to) catch _ { panic("a survey only proposes moves that are accepted") }
+  move = @plan.add(id, to) catch _ { panic("a survey only proposes moves that are accepted") }
   @survey.record(id, to)
-  @is_cornered = List.filled(@is_cornered.size, false)
+  frees_room = @survey.unmarked.has(move.from)
+  for other in 0..@is_cornered.size {
+    if not @is_cornered[other] { continue }
+    if (frees_room and @survey.fits(other, move.from)) or @survey.are_kept_apart(id, other) {
+      @is_cornered[other] = false
+    }
+  }
 }

@@ -51,12 +51,12 @@ pub fn plan_size(plan: Plan) -> Text {
 }
 
 pub fn planned(moves: Size, room_moves: Size) -> Text {
-  room = if room_moves > 0 { ", {room_moves} of them to make room" } else { "" }
+  room = if room_moves > 0 { ", {room_moves.with_commas()} of them to make room" } else { "" }
   "Planned {moves.with_noun("move", "moves")}{room}."
 }
 
 pub fn stuck(cluster: Cluster, count: Size, first: Stuck) -> Text {
-  "{count} stuck, first {cluster.workloads[first.workload].name}: {first.obstacle.name}."
+  "{count.with_commas()} stuck, first {cluster.workloads[first.workload].name}: {first.obstacle.name}."
 }
 
 // Returns a phrase such as "ash over capacity by 2Gi of memory", to follow "has" or "would leave".
