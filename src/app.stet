@@ -41,6 +41,8 @@ pub data App {
   kept: Work? = Work {},
   // What the last successful write put in the file.
   last_written: Frozen<List<u8>>? = none,
+  // Whether the view has quit because a press of `a` was interrupted, and not because she asked to.
+  is_interrupted: Bool = false,
 }
 
 // What the lanes show: where each workload is coming from, and where it's going.

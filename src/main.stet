@@ -8,6 +8,7 @@ import system
 import terminal
 import extra/term_ui as ui
 import ./app { App }
+import ./keyboard { Backlog, Keyboard, ReadAhead, TypedAhead }
 import ./runbook
 import ./saving
 import ./snapshot
@@ -36,15 +37,20 @@ fn run_on_screen(edit app: App, runbook_path: Path) -> ui.Ending {
   // Without the mouse, the terminal can select names. Without Alt, Esc and a quick key are two
   // keys.
   options = ui.Options { uses_mouse: false, uses_alt: false }
-  (ending, received) = terminal.full_screen(time_to_stop, screen => with ScreenIo = screen.io() {
-    ui.run(edit app, options, (edit draft, edit provider) => with ui.View = edit provider {
-      view.show(edit draft, runbook_path)
-    })
+  (ending, received) = terminal.full_screen(time_to_stop, screen => {
+    with ScreenIo = screen.io(),
+        TypedAhead = Backlog {},
+        Keyboard = ReadAhead {},
+        ScreenIo = ReadAhead {} {
+      ui.run(edit app, options, (edit draft, edit provider) => with ui.View = edit provider {
+        view.show(edit draft, runbook_path)
+      })
+    }
   })
 
   // If a signal stopped the program, it exits by that signal once main has returned.
   if received is some(signal) { Signals.exit_with_signal(signal) }
-  ending
+  if app.is_interrupted { :interrupted } else { ending }
 }
 
 fn rehearse(snapshot_path: Path, runbook_path: Path) -> ui.Ending {

@@ -276,3 +276,9 @@ test "after Ctrl-C it says where the work is, or prints it anyway if the disk is
   outcome = if is_full { "saving it failed" } else { "it's in ./drain-unwritten-1.txt" }
   expect Log.lines.any(line => line.contains(outcome))
 }
+
+test "a quick press of a is finished first, as are the keys between it and Ctrl-C" {
+  run_as_written()
+  Stdin.after(1s, "aw\x03")
+  expect main() == 130 and saved_runbook().starts_with("DRAIN RUNBOOK: 9 moves in 3 waves")
+}

@@ -7,14 +7,16 @@ import system { FakeDisk }
 import extra/term_ui as ui
 import ./app { App }
 import ./cluster { Amounts, Cluster, Resource }
+import ./keyboard { Keyboard }
 import ./model { Instance }
 import ./plan { Move }
 import ./planner_model
+import ./samples
 import ./snapshot
 import ./view
 import ./wording { amount }
 
-with Fs, Disk, FileInfo, FileControl = FakeDisk.new()
+with Fs, Disk, FileInfo, FileControl = FakeDisk.new(), Keyboard = samples.Undisturbed {}
 
 // What the operator has done so far, going by her keys.
 data Rehearsal {

@@ -1,7 +1,9 @@
 // Small clusters for tests.
+import tasks
 import ./cluster {
   Amounts, Apart, Cluster, Handover, Machine, MachineId, Resource, Service, Workload,
 }
+import ./keyboard { Keyboard }
 import ./snapshot { Snapshot }
 
 // Makes machines m0, m1 and so on, each with this much memory and processor. The first two are in
@@ -68,4 +70,14 @@ pub fn read_amount(resource: Resource, text: Str) -> Int? {
   if text.strip_suffix("Mi") is some(mib) { return mib.to_int() }
   gib = try (try text.strip_suffix("Gi")).to_float()
   (gib * 1024.0).round().to_int()
+}
+
+// A keyboard on which nobody presses Ctrl-C.
+pub data Undisturbed {}
+
+pub Undisturbed is Keyboard {
+  fn wait_for_interruption(self) -> Keyboard.wait_for_interruption {
+    _ = tasks.sleep(forever)
+    :canceled
+  }
 }

@@ -3,6 +3,7 @@ import extra/term_ui as ui
 import extra/tui { Run, Style }
 import ./app { App }
 import ./cluster { WorkloadId }
+import ./keyboard
 import ./lanes
 import ./planner
 import ./saving
@@ -169,15 +170,22 @@ fn hint(text: Str) -> Run { Run { text, style: ui.theme().muted } }
 fn browsing_keys(edit state: App) {
   if ui.is_pressed(:char(' '), help: "lift") or ui.is_pressed(:enter) { state.pick_up() }
   if ui.is_pressed(:tab, help: "next") { state.find_unfinished() }
-  if ui.is_pressed(:char('a'), help: "plan") {
-    state.adopt(planner.drain(state.plan, state.draining))
-  }
-
+  if ui.is_pressed(:char('a'), help: "plan") { plan_rest(edit state) }
   if ui.is_pressed(:char('u'), help: "undo") { state.undo() }
   if ui.is_pressed(:char('U')) { state.redo() }
   if ui.is_pressed(:char('d'), help: "drain") { state.toggle_drain() }
   if ui.is_pressed(:char(']'), help: "replay") { state.replay(0) }
   if ui.is_pressed(:char('[')) { state.replay(state.plan.wave_count() - 1) }
+}
+
+fn plan_rest(edit state: App) {
+  outcome = keyboard.unless_interrupted(() => planner.drain(state.plan, state.draining)) else {
+    // Quitting drops any keys that were typed ahead. A `u` among them would undo her own work.
+    state.is_interrupted = true
+    return ui.quit()
+  }
+
+  state.adopt(outcome)
 }
 
 fn carrying_keys(edit state: App, workload: WorkloadId) {

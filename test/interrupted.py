@@ -60,6 +60,22 @@ class Rehearsal:
         """Closes the terminal, as a dropped SSH connection does."""
         os.close(self.keyboard)
         os.waitpid(self.pid, 0)
+        self.check_saved()
+
+    def wait(self):
+        """Returns the exit code, or minus the signal, of a program that has been told to stop."""
+        try:
+            while os.read(self.keyboard, 65536):
+                pass
+        except OSError:
+            pass  # On Linux, this is how a read says that the program has closed the terminal.
+
+        _, status = os.waitpid(self.pid, 0)
+        os.close(self.keyboard)
+        self.check_saved()
+        return os.waitstatus_to_exitcode(status)
+
+    def check_saved(self):
         assert RUNBOOK.read_text() == "last week's"
         texts = [path.read_text() for path in pathlib.Path().glob("*.txt")]
         assert any("Start web-1 on m1" in text for text in texts), "the move was lost"
@@ -89,3 +105,40 @@ for rule in ({}, {"required": 5000}, {"apart": "machine"}):
     seconds = time.monotonic() - started
     rehearsal.hang_up()
     assert seconds < 2, f"Tab took {seconds:.1f} s with {rule}"
+
+
+def half_marked(count):
+    snapshot = make_snapshot(count)
+    for i, machine in enumerate(snapshot["machines"]):
+        machine.update(amounts(1000), drain=i % 2 == 0)
+    return snapshot
+
+
+# This press of `a` would take minutes. The `u` that's typed after it mustn't undo the earlier move.
+for stop in ("Ctrl-C with the a", "Ctrl-C later", "hang up", signal.SIGTERM, signal.SIGINT):
+    rehearsal = Rehearsal(half_marked(5000))
+    rehearsal.type(b"au\x03" if stop == "Ctrl-C with the a" else b"au")
+    time.sleep(1.5)
+    started = time.monotonic()
+    if stop == "hang up":
+        rehearsal.hang_up()
+    elif isinstance(stop, signal.Signals):
+        os.kill(rehearsal.pid, stop)
+        assert rehearsal.wait() == -stop
+    else:
+        if stop == "Ctrl-C later":
+            rehearsal.type(b"u\x03")
+        assert rehearsal.wait() == 130
+
+    seconds = time.monotonic() - started
+    assert seconds < 10, f"stopping took {seconds:.1f} s after {stop}"
+    assert pathlib.Path("drain-unwritten-1.txt").read_text().startswith("DRAIN RUNBOOK: 1 move in")
+
+# This one takes a second or two, and no key that's typed meanwhile is lost.
+rehearsal = Rehearsal(half_marked(600))
+for key in b"auuU":
+    rehearsal.type(bytes([key]))
+    time.sleep(0.4)
+rehearsal.type(b"w", until=b"Replace the runbook?")
+rehearsal.hang_up()
+assert pathlib.Path("drain-unwritten-1.txt").read_text().startswith("DRAIN RUNBOOK: 1 move in")
