@@ -114,15 +114,18 @@ snapshot = make_snapshot()
 with open("large.json", "w") as file:
     json.dump(snapshot, file)
 
-# Pick a workload up, find room, drop it, and find the next one. Then write and quit.
+# By hand, pick a workload up, find room, drop it, and find the next one. Then write and quit.
 moves = DRAINED * PER_MACHINE
-started = time.monotonic()
-type_into_program(b" \t \t" * moves + b"wq")
-print(f"{moves} moves among {MACHINES * PER_MACHINE} workloads: {time.monotonic() - started:.1f} s")
+for way, keys in (("by hand", b" \t \t" * moves), ("planned", b"a")):
+    started = time.monotonic()
+    type_into_program(keys + b"wq")
+    seconds = time.monotonic() - started
+    print(f"{moves} moves among {MACHINES * PER_MACHINE} workloads, {way}: {seconds:.1f} s")
 
-with open("runbook.txt") as file:
-    runbook = file.read()
+    with open("runbook.txt") as file:
+        runbook = file.read()
 
-assert runbook.startswith(f"DRAIN RUNBOOK: {moves} moves in "), runbook[:80]
-assert runbook.count(" is empty.") == DRAINED
-assert not {f"m{i}" for i in range(DRAINED)} & set(follow(runbook, snapshot).values())
+    os.remove("runbook.txt")
+    assert runbook.startswith(f"DRAIN RUNBOOK: {moves:,} moves in "), runbook[:80]
+    assert runbook.count(" is empty.") == DRAINED
+    assert not {f"m{i}" for i in range(DRAINED)} & set(follow(runbook, snapshot).values())
