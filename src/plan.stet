@@ -1,13 +1,15 @@
 // The operator's moves, packed into waves.
 //
 // Waves count from 0. *Stage* n is the quiet time just before wave n, so stage 0 is the snapshot.
-part plan_proof, plan_waves
+part plan_proof, plan_waves, plan_waves_proof
 
 import ./checks { Breach }
 import ./cluster { Cluster, MachineId, Resource, ServiceId, WorkloadId }
 import ./reasons { is_true_at_worst, is_true_of_move, is_true_of_snapshot }
-import ./safety { Progress, can_happen, homes, is_placement, is_safe_in_any_order }
-import ./worst_case { is_safe_at_worst }
+import ./safety {
+  Progress, can_happen, copies, homes, is_placement, is_safe_in_any_order, may_not_be_on, need,
+}
+import ./worst_case { is_safe_at_worst, least_running, most_used }
 
 pub data Move { workload: WorkloadId, from: MachineId, to: MachineId, wave: Size }
 
@@ -84,6 +86,8 @@ spec fn respects_pins(cluster: Cluster, moves: [Move]) -> Bool {
 pub proof fn pinned_workloads_stay_home(plan: Plan, id: WorkloadId, stage: Size) {
   require id < plan.cluster.workloads.size, plan.cluster.workloads[id].is_pinned
   claim plan.at(stage)[id] == plan.cluster.workloads[id].home
+
+  stays_home(plan.cluster.value, plan.moves, id, stage)
 }
 
 // Whatever moves were made, undone and redone, every wave is safe in any order.
@@ -294,6 +298,7 @@ pub fn Plan.wave_for(self, workload: WorkloadId, to: MachineId) -> Size {
   (memory, cpu) = (@peak_by_wave(to, :memory), @peak_by_wave(to, :cpu))
   staying = @staying_by_wave(@cluster.workloads[workload].service)
   settled = first_wave_after(@moves, move => holds_up(@cluster.value, move, workload, to))
+  proof held_up_until(self, workload, to, settled, @wave_count())
   var earliest = @wave_count()
   for wave in reverse settled..@wave_count() {
     // The search can pass over a wave that the move doesn't fit in, but not one that has no place
@@ -305,6 +310,7 @@ pub fn Plan.wave_for(self, workload: WorkloadId, to: MachineId) -> Size {
       @is_too_soon(Move { workload, from, to, wave: passed })
     }
 
+    proof room_and_strength_decide(self, Move { workload, from, to, wave }, @wave_count())
     proof blocked_wave_rules_out(self, Move { workload, from, to, wave }, @wave_count())
     if memory[wave] + needs.memory_mib > capacity.memory_mib { break }
     if cpu[wave] + needs.cpu_millis > capacity.cpu_millis { break }

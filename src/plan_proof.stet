@@ -11,6 +11,16 @@ proof fn stays_put(cluster: Cluster, moves: [Move], workload: Int, first: Int, l
   claim places_at(cluster, moves, first)[workload] == places_at(cluster, moves, last)[workload]
 }
 
+proof fn stays_home(cluster: Cluster, moves: [Move], workload: Int, stage: Int) {
+  require 0 <= workload < cluster.workloads.size
+  require every move in moves { move.workload != workload }
+  claim places_at(cluster, moves, stage)[workload] == cluster.workloads[workload].home
+}
+
+proof fn begins_at_home(cluster: Cluster, moves: [Move]) {
+  claim places_at(cluster, moves, 0) == homes(cluster)
+}
+
 // Nothing happens after the last wave.
 proof fn all_stay_put(cluster: Cluster, moves: [Move], first: Int, last: Int) {
   require every move in moves { move.wave < first and move.wave < last }

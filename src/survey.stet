@@ -5,6 +5,7 @@
 import ./checks
 import ./cluster { Apart, Cluster, MachineId, WorkloadId }
 import ./plan { Plan }
+import ./safety { is_placement }
 
 data Room { memory_mib: Int, cpu_millis: Int }
 
@@ -18,6 +19,7 @@ pub type Survey {
   // Each service's workloads.
   copies: List<List<WorkloadId>>,
 }
+  claim is_placement(@cluster.value, @places)
 
 // Why a workload can't go to any unmarked machine.
 pub type Obstacle = pinned | needed | clash | full
@@ -38,6 +40,8 @@ pub fn Survey.new(plan: Plan, draining: Set<MachineId>) -> Survey {
 }
 
 fn free_room(cluster: Cluster, places: [MachineId]) -> List<Room> {
+  proved require is_placement(cluster, places)
+
   (memory, cpu) = (checks.loads(cluster, places, :memory), checks.loads(cluster, places, :cpu))
   List.filled_by(cluster.machines.size, id => Room {
     memory_mib: cluster.machines[id].capacity.memory_mib - memory[id],
@@ -59,6 +63,8 @@ fn copies_of(cluster: Cluster) -> List<List<WorkloadId>> {
 
 // Keeps up with a move that the plan has accepted.
 pub fn Survey.record(edit self, id: WorkloadId, to: MachineId) {
+  require to < @cluster.machines.size
+
   @places[id] = to
   @free = free_room(@cluster.value, @places)
 }

@@ -137,6 +137,55 @@ pub proof fn lone_move_decides(cluster: Cluster, places: [MachineId], id: Int, t
   }
 }
 
+// What it takes for a workload that's still during a safe wave to move in it, or to have moved
+// before it, if it would meet no other copy.
+pub proof fn joining_decides(
+  cluster: Cluster,
+  before: [MachineId],
+  after: [MachineId],
+  id: Int,
+  to: MachineId,
+) {
+  require is_safe_at_worst(cluster, before, after)
+  require 0 <= id < cluster.workloads.size, to < cluster.machines.size
+  require before[id] == after[id], to != before[id]
+  require every other in 0..cluster.workloads.size {
+    not may_not_be_on(cluster, id, to, other, before[other])
+      and not may_not_be_on(cluster, id, to, other, after[other])
+  }
+
+  spec count = cluster.workloads.size
+  spec service = cluster.workloads[id].service
+  spec early = before.with_item_at(id, to)
+  spec moved = after.with_item_at(id, to)
+  spec capacity = cluster.machines[to].capacity
+  spec fits = most_used(cluster, before, after, to, :memory, count) + need(cluster, id, :memory)
+      <= capacity.memory_mib
+    and most_used(cluster, before, after, to, :cpu, count) + need(cluster, id, :cpu)
+      <= capacity.cpu_millis
+  spec is_spare = cluster.services[service].handover is :start_first
+    or least_running(cluster, before, after, service, count) > cluster.services[service].required
+  claim is_harmless(cluster, early, moved, id) == fits
+  claim is_harmless(cluster, before, moved, id) == (fits and is_spare)
+
+  prove every resource: Resource {
+    most_used(cluster, before, moved, to, resource, count)
+      == most_used(cluster, before, after, to, resource, count) + need(cluster, id, resource)
+  }
+
+  prove every resource: Resource {
+    most_used(cluster, early, moved, to, resource, count)
+      == most_used(cluster, before, moved, to, resource, count)
+  }
+
+  prove has_room(cluster, before, moved, before[id])
+  prove has_strength(cluster, early, moved, service)
+  prove least_running(cluster, before, after, service, count) <= safety.copies(cluster, service)
+  prove has_strength(cluster, before, moved, service) == is_spare
+  prove every other in 0..count { not may_meet(cluster, early, moved, id, other) }
+  prove every other in 0..count { not may_meet(cluster, before, moved, id, other) }
+}
+
 pub proof fn worst_case_decides(cluster: Cluster, before: [MachineId], after: [MachineId]) {
   require is_placement(cluster, before), is_placement(cluster, after)
   claim is_safe_at_worst(cluster, before, after) == is_safe_in_any_order(cluster, before, after)
