@@ -27,6 +27,26 @@ proof fn all_stay_put(cluster: Cluster, moves: [Move], first: Int, last: Int) {
   claim places_at(cluster, moves, first) == places_at(cluster, moves, last)
 }
 
+// There are no more waves than moves.
+pub proof fn ends_within_its_moves(plan: Plan) {
+  claim plan.at(plan.wave_count()) == plan.at(plan.moves.size)
+
+  all_stay_put(plan.cluster.value, plan.moves, plan.wave_count(), plan.moves.size)
+}
+
+pub proof fn ends_with_its_last_move(before: Plan, plan: Plan, move: Move) {
+  require identical(plan.cluster, before.cluster), plan.moves == before.moves + [move]
+
+  spec places = before.at(before.moves.size)
+  claim move.from == places[move.workload]
+  claim plan.at(plan.moves.size) == places.with_item_at(move.workload, move.to)
+
+  prove move == plan.moves[before.moves.size]
+  prove is_carried_out(plan.cluster.value, plan.moves, move)
+  all_stay_put(plan.cluster.value, before.moves, before.moves.size, plan.moves.size)
+  stays_put(plan.cluster.value, before.moves, move.workload, move.wave, before.moves.size)
+}
+
 // If a wave is safe, so is the quiet time after it.
 proof fn ends_safely(cluster: Cluster, before: [MachineId], after: [MachineId]) {
   require is_safe_at_worst(cluster, before, after)

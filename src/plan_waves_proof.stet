@@ -54,33 +54,15 @@ proof fn flows_add_up(
     all_but_the_last(moves, before, after)
     nearly = after.with_item_at(last.workload, last.from)
     flows_add_up(cluster, moves[..moves.size - 1], before, nearly, machine, resource)
-    one_workload_differs(cluster, before, after, before, nearly, last.workload, machine, resource)
-    one_workload_differs(cluster, after, after, nearly, nearly, last.workload, machine, resource)
+    worst_case.one_workload_differs(
+      cluster, before, after, before, nearly, last.workload, machine, resource,
+    )
+    worst_case.one_workload_differs(
+      cluster, after, after, nearly, nearly, last.workload, machine, resource,
+    )
   } else {
     prove before == after
   }
-}
-
-// Two waves, from `a` to `b` and from `c` to `d`, are the same but for one workload.
-proof fn one_workload_differs(
-  cluster: Cluster,
-  a: [MachineId],
-  b: [MachineId],
-  c: [MachineId],
-  d: [MachineId],
-  id: Int,
-  machine: Int,
-  resource: Resource,
-) {
-  require a.size == b.size == c.size == d.size == cluster.workloads.size, 0 <= id < a.size
-  require every other in 0..a.size {
-    other == id or (a[other] == c[other] and b[other] == d[other])
-  }
-
-  spec gain = if a[id] == machine or b[id] == machine { need(cluster, id, resource) } else { 0 }
-  spec loss = if c[id] == machine or d[id] == machine { need(cluster, id, resource) } else { 0 }
-  claim most_used(cluster, a, b, machine, resource, a.size)
-    == most_used(cluster, c, d, machine, resource, a.size) + gain - loss
 }
 
 proof fn stops_add_up(

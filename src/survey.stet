@@ -4,15 +4,17 @@
 // the whole cluster each time. A survey only proposes, and `Plan.add` still decides.
 import ./checks
 import ./cluster { Apart, Cluster, MachineId, WorkloadId }
+import ./drain_rules { can_go, free_on, has_nowhere, is_confined, is_movable, stays_in_zone }
 import ./plan { Plan }
-import ./safety { is_placement }
+import ./safety { is_placement, may_not_be_on }
 
 data Room { memory_mib: Int, cpu_millis: Int }
 
 pub type Survey {
   pub readonly cluster: Frozen<Cluster>,
-  pub readonly unmarked: List<MachineId>,
   pub readonly places: List<MachineId>,
+  pub readonly draining: Set<MachineId>,
+  unmarked: List<MachineId>,
   free: List<Room>,
   // For each machine, the first that's in the same zone. That's quicker to compare than a name.
   zones: List<MachineId>,
@@ -20,15 +22,49 @@ pub type Survey {
   copies: List<List<WorkloadId>>,
 }
   claim is_placement(@cluster.value, @places)
+  claim every machine in @unmarked {
+    machine < @cluster.machines.size and not @draining.has(machine)
+  }
+  claim every machine in 0..@cluster.machines.size {
+    @draining.has(machine) or @unmarked.has(machine)
+  }
+  claim is_free_room(@cluster.value, @places, @free)
+  claim are_zones(@cluster.value, @zones)
+  claim are_copies(@cluster.value, @copies)
+
+spec fn is_free_room(cluster: Cluster, places: [MachineId], free: [Room]) -> Bool {
+  free.size == cluster.machines.size and every machine in 0..free.size {
+    free[machine].memory_mib == free_on(cluster, places, machine, :memory)
+      and free[machine].cpu_millis == free_on(cluster, places, machine, :cpu)
+  }
+}
+
+spec fn are_zones(cluster: Cluster, zones: [MachineId]) -> Bool {
+  zones.size == cluster.machines.size and every machine, first in zones {
+    first < zones.size and cluster.machines[first].zone == cluster.machines[machine].zone
+  }
+}
+
+spec fn are_copies(cluster: Cluster, lists: [List<WorkloadId>]) -> Bool {
+  lists.size == cluster.services.size and every service, list in lists {
+    list.size == safety.copies(cluster, service) and every id in list {
+      id < cluster.workloads.size and cluster.workloads[id].service == service
+    }
+  }
+}
 
 // Why a workload can't go to any unmarked machine.
 pub type Obstacle = pinned | needed | clash | full
 
 pub fn Survey.new(plan: Plan, draining: Set<MachineId>) -> Survey {
+  claim identical(result.cluster, plan.cluster) and identical(result.draining, draining)
+  claim result.places == plan.final_placement()
+
   cluster = plan.cluster.value
   places = plan.final_placement()
   Survey {
     cluster: plan.cluster,
+    draining,
     unmarked: List
       .filled_by(cluster.machines.size, id => Size(id))
       .filter(id => not draining.has(id)),
@@ -41,6 +77,7 @@ pub fn Survey.new(plan: Plan, draining: Set<MachineId>) -> Survey {
 
 fn free_room(cluster: Cluster, places: [MachineId]) -> List<Room> {
   proved require is_placement(cluster, places)
+  claim is_free_room(cluster, places, result)
 
   (memory, cpu) = (checks.loads(cluster, places, :memory), checks.loads(cluster, places, :cpu))
   List.filled_by(cluster.machines.size, id => Room {
@@ -50,26 +87,56 @@ fn free_room(cluster: Cluster, places: [MachineId]) -> List<Room> {
 }
 
 fn zones_of(cluster: Cluster) -> List<MachineId> {
+  claim are_zones(cluster, result)
+
   var firsts = Map<Text?, MachineId>(), zones = List<MachineId>()
-  for id, machine in cluster.machines { zones.push(firsts.get_or_insert(machine.zone, id)) }
+  for id, machine in cluster.machines {
+    invariant every zone, first in firsts { first < id and cluster.machines[first].zone == zone }
+    invariant zones.size == id
+    invariant every at, first in zones {
+      first < id and cluster.machines[first].zone == cluster.machines[at].zone
+    }
+
+    zones.push(firsts.get_or_insert(machine.zone, id))
+  }
+
   zones
 }
 
 fn copies_of(cluster: Cluster) -> List<List<WorkloadId>> {
+  claim are_copies(cluster, result)
+
   var lists = List.filled(cluster.services.size, List<WorkloadId>())
-  for id, workload in cluster.workloads { lists[workload.service].push(id) }
+  for id, workload in cluster.workloads {
+    invariant every service, list in lists {
+      list.size == cluster.workloads[..id].count(earlier => earlier.service == service)
+    }
+
+    invariant every service, list in lists {
+      every earlier in list {
+        earlier < id and cluster.workloads[earlier].service == service
+      }
+    }
+
+    lists[workload.service].push(id)
+  }
+
   lists
 }
 
 // Keeps up with a move that the plan has accepted.
 pub fn Survey.record(edit self, id: WorkloadId, to: MachineId) {
   require to < @cluster.machines.size
+  claim @places == (old @places).with_item_at(id, to)
+  claim identical(@cluster, old @cluster) and identical(@draining, old @draining)
 
   @places[id] = to
   @free = free_room(@cluster.value, @places)
 }
 
 pub fn Survey.can_leave(self, id: WorkloadId) -> Bool {
+  claim result == is_movable(@cluster.value, id)
+
   workload = @cluster.workloads[id]
   service = @cluster.service_of(id)
   not workload.is_pinned
@@ -101,24 +168,57 @@ pub fn Survey.spot(self, apart: Apart?, machine: MachineId) -> MachineId {
 
 // Returns the other copy, if there is one, that keeps a workload out of each spot.
 pub fn Survey.rivals(self, id: WorkloadId) -> List<WorkloadId?> {
+  claim result.size == @cluster.machines.size
+  claim @are_rivals(id, result)
+
   var rivals: List<WorkloadId?> = List.filled(@cluster.machines.size, none)
   apart = @cluster.service_of(id).apart else return rivals
   for other in @copies[@cluster.workloads[id].service] {
+    invariant @are_rivals(id, rivals)
+
     if other != id { rivals[@spot(apart, @places[other])] = other }
   }
 
   rivals
 }
 
+spec fn Survey.are_rivals(self, id: Int, rivals: [WorkloadId?]) -> Bool {
+  every spot, rival in rivals {
+    if rival is some(other) {
+      other < @places.size and may_not_be_on(@cluster.value, id, spot, other, @places[other])
+    }
+  }
+}
+
 // Returns the first of the machines with the most free memory, among the unmarked ones that would
 // accept a workload. If it has to leave its spot, the rest of its own zone won't do.
 pub fn Survey.roomiest(self, id: WorkloadId, leaves_spot: Bool = false) -> MachineId? {
+  claim if result is some(to) { not @draining.has(to) }
+  claim if result is none and not leaves_spot {
+    has_nowhere(@cluster.value, @places, @draining, id)
+  }
+
+  claim if result is none { is_confined(@cluster.value, @places, @draining, id) }
+
   if not @can_leave(id) { return none }
   (from, needs) = (@places[id], @cluster.workloads[id].needs)
   apart = @cluster.service_of(id).apart
   var rivals = @rivals(id), best: MachineId? = none, most_free = Int(needs.memory_mib) - 1
   if leaves_spot { rivals[@spot(apart, from)] = id }
-  for to in @unmarked {
+  for at, to in @unmarked {
+    invariant if best is some(found) {
+      not @draining.has(found)
+    } else {
+      most_free == Int(needs.memory_mib) - 1
+    }
+
+    invariant if best is none {
+      every tried in @unmarked[..at] {
+        not can_go(@cluster.value, @places, id, tried)
+          or (leaves_spot and stays_in_zone(@cluster.value, @places, id, tried))
+      }
+    }
+
     free = @free[to]
     if free.memory_mib <= most_free or free.cpu_millis < needs.cpu_millis { continue }
     if rivals[@spot(apart, to)] is none and to != from { (best, most_free) = (to, free.memory_mib) }

@@ -98,6 +98,28 @@ pub spec fn least_running(
     )
 }
 
+// Two waves, from `a` to `b` and from `c` to `d`, are the same but for one workload.
+pub proof fn one_workload_differs(
+  cluster: Cluster,
+  a: [MachineId],
+  b: [MachineId],
+  c: [MachineId],
+  d: [MachineId],
+  id: Int,
+  machine: Int,
+  resource: Resource,
+) {
+  require a.size == b.size == c.size == d.size == cluster.workloads.size, 0 <= id < a.size
+  require every other in 0..a.size {
+    other == id or (a[other] == c[other] and b[other] == d[other])
+  }
+
+  spec gain = if a[id] == machine or b[id] == machine { need(cluster, id, resource) } else { 0 }
+  spec loss = if c[id] == machine or d[id] == machine { need(cluster, id, resource) } else { 0 }
+  claim most_used(cluster, a, b, machine, resource, a.size)
+    == most_used(cluster, c, d, machine, resource, a.size) + gain - loss
+}
+
 // Sending one workload another way only takes a check of that workload.
 pub proof fn one_change_decides(
   cluster: Cluster,
