@@ -108,13 +108,9 @@ proof fn accepted_moves_can_go(cluster: Cluster, places: [MachineId], id: Int, t
   claim can_go(cluster, places, id, to)
 
   after = places.with_item_at(id, to)
-  own = cluster.workloads[id].service
-  unfold is_accepted(cluster, places, id, to)
   worst_case.worst_case_decides(cluster, places, after)
   begins_safely(cluster, places, after)
   worst_case.lone_move_decides(cluster, places, id, to)
-  prove least_running(cluster, places, places, own, places.size) == copies(cluster, own)
-  prove worst_case.has_room(cluster, places, after, to)
   prove is_movable(cluster, id)
 }
 
@@ -144,6 +140,7 @@ pub proof fn no_way_is_left(
     if is_accepted(cluster, places, id, to) { accepted_moves_can_go(cluster, places, id, to) }
   }
 
+  // Nor can room be made, since the same goes for each of those two moves.
   prove every to in 0..cluster.machines.size {
     every other in 0..places.size {
       if not marked.has(to)
@@ -154,7 +151,6 @@ pub proof fn no_way_is_left(
     }
   } by {
     accepted_moves_can_go(cluster, places, other, to)
-    unfold is_no_help(cluster, places, marked, other, id)
     if is_accepted(cluster, places.with_item_at(other, to), id, places[other]) {
       accepted_moves_can_go(cluster, places.with_item_at(other, to), id, places[other])
     }
@@ -174,9 +170,6 @@ proof fn frees_only_its_own(
   claim free_on(cluster, places.with_item_at(id, to), machine, resource)
     <= free_on(cluster, places, machine, resource)
       + if machine == places[id] { need(cluster, id, resource) } else { 0 }
-
-  after = places.with_item_at(id, to)
-  worst_case.one_workload_differs(cluster, after, after, places, places, id, machine, resource)
 }
 
 // `helper` is no help if it would free too little, or if some other copy would still be too close.
@@ -199,12 +192,6 @@ pub proof fn cannot_help(
     if need(cluster, id, resource)
         > free_on(cluster, places, machine, resource) + need(cluster, helper, resource) {
       is_useless
-    }
-  } by {
-    prove every to in 0..cluster.machines.size {
-      not can_go(cluster, places.with_item_at(helper, to), id, machine)
-    } by {
-      frees_only_its_own(cluster, places, helper, to, machine, resource)
     }
   }
 
@@ -261,7 +248,6 @@ pub proof fn still_has_nowhere(
   prove every machine in 0..cluster.machines.size {
     marked.has(machine) or not can_go(cluster, after, id, machine)
   } by {
-    prove marked.has(machine) or not can_go(cluster, places, id, machine)
     frees_only_its_own(cluster, places, moved, to, machine, :memory)
     frees_only_its_own(cluster, places, moved, to, machine, :cpu)
   }

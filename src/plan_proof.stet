@@ -41,7 +41,6 @@ pub proof fn ends_with_its_last_move(before: Plan, plan: Plan, move: Move) {
   claim move.from == places[move.workload]
   claim plan.at(plan.moves.size) == places.with_item_at(move.workload, move.to)
 
-  prove move == plan.moves[before.moves.size]
   prove is_carried_out(plan.cluster.value, plan.moves, move)
   all_stay_put(plan.cluster.value, before.moves, before.moves.size, plan.moves.size)
   stays_put(plan.cluster.value, before.moves, move.workload, move.wave, before.moves.size)

@@ -51,7 +51,6 @@ proof fn flows_add_up(
   decreases moves.size
 
   if moves.last() is some(last) {
-    all_but_the_last(moves, before, after)
     nearly = after.with_item_at(last.workload, last.from)
     flows_add_up(cluster, moves[..moves.size - 1], before, nearly, machine, resource)
     worst_case.one_workload_differs(
@@ -87,8 +86,6 @@ proof fn stops_add_up(
       after.with_item_at(last.workload, last.from),
       service,
     )
-  } else {
-    prove before == after
   }
 }
 
@@ -153,9 +150,7 @@ proof fn is_out_of_the_way(
   claim not may_not_be_on(plan.cluster.value, workload, to, other, plan.at(stage)[other])
   decreases end - stage
 
-  if stage == end {
-    unfold plan.allows(end, workload, plan.at(end)[workload], to)
-  } else {
+  if stage < end {
     is_out_of_the_way(plan, workload, to, other, stage + 1, end)
     if not any made in plan.moves { made.workload == other and made.wave == stage } {
       stays_put(plan.cluster.value, plan.moves, other, stage, stage + 1)
@@ -229,8 +224,6 @@ proof fn held_up_rules_out(plan: Plan, move: Move, made: Move) {
 
   if made.workload != move.workload {
     place = if move.wave < made.wave { move.to } else { plan.at(made.wave)[move.workload] }
-    prove is_carried_out(plan.cluster.value, plan.moves, made)
-    unfold plan.allows(made.wave, move.workload, place, move.to)
     unsafe_wave_rules_out(plan, move, made.wave, place)
   }
 }

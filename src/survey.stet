@@ -92,10 +92,6 @@ fn zones_of(cluster: Cluster) -> List<MachineId> {
   var firsts = Map<Text?, MachineId>(), zones = List<MachineId>()
   for id, machine in cluster.machines {
     invariant every zone, first in firsts { first < id and cluster.machines[first].zone == zone }
-    invariant zones.size == id
-    invariant every at, first in zones {
-      first < id and cluster.machines[first].zone == cluster.machines[at].zone
-    }
 
     zones.push(firsts.get_or_insert(machine.zone, id))
   }
@@ -174,8 +170,6 @@ pub fn Survey.rivals(self, id: WorkloadId) -> List<WorkloadId?> {
   var rivals: List<WorkloadId?> = List.filled(@cluster.machines.size, none)
   apart = @cluster.service_of(id).apart else return rivals
   for other in @copies[@cluster.workloads[id].service] {
-    invariant @are_rivals(id, rivals)
-
     if other != id { rivals[@spot(apart, @places[other])] = other }
   }
 

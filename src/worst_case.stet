@@ -204,8 +204,6 @@ pub proof fn joining_decides(
   prove has_strength(cluster, early, moved, service)
   prove least_running(cluster, before, after, service, count) <= safety.copies(cluster, service)
   prove has_strength(cluster, before, moved, service) == is_spare
-  prove every other in 0..count { not may_meet(cluster, early, moved, id, other) }
-  prove every other in 0..count { not may_meet(cluster, before, moved, id, other) }
 }
 
 pub proof fn worst_case_decides(cluster: Cluster, before: [MachineId], after: [MachineId]) {
