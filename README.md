@@ -10,6 +10,7 @@ The example has to empty ash and cedar. To begin:
 1. Press Space to pick up db-1, and → to carry it to birch, which is 1Gi short. Esc puts it back.
 2. Make room. → ↓ ↓ selects cache-1, and Space, Tab, Space moves it to a lane where it fits.
 3. Tab goes back to ash, and now Space, Tab, Space moves db-1 to birch. It has to wait for that room, so it's in wave 2.
+4. `a` plans the rest.
 
 | Key | What it does |
 |-|-|
@@ -17,7 +18,8 @@ The example has to empty ash and cedar. To begin:
 | Space, Enter | Pick a workload up, or drop it |
 | Esc | Put it back, or stop replaying |
 | Tab | Find the next machine to empty, or a lane where the workload in hand fits |
-| `u`, `U` | Undo or redo a move |
+| `a` | Plan the moves that empty the marked machines |
+| `u`, `U` | Undo or redo a move, or a whole press of `a` |
 | `d` | Mark a machine for draining, or take the mark away |
 | `]`, `[` | Replay the waves, each at its fullest |
 | `w` | Write the runbook. It asks before replacing anything but its own last write, unchanged |
@@ -26,6 +28,26 @@ The example has to empty ash and cedar. To begin:
 In a short terminal, the list of waves is the first thing to go. Below 20 columns or 7 rows, or more rows if the status line wraps, the screen says that it's too small. The keys work at any size.
 
 After Ctrl-C, a signal or a lost connection, a runbook that you haven't written is printed, and saved in the working folder as drain-unwritten-1.txt, or under the next free number.
+
+## Planning the rest
+
+With nothing in hand and no replay showing, `a` adds moves after yours, and each joins its wave as if you had dropped it. **It may use more moves than are needed, or miss a way that exists,** since it only follows these rules. Size means memory, then CPU, and every tie goes to the first in the snapshot.
+
+1. It takes the workloads on marked machines in turn, largest first.
+2. Each goes to the unmarked machine with the most free memory, among those that would accept it.
+3. If there's none, one workload that has no move yet goes from one unmarked machine to another, and this one takes its place. Of those that could, one that starts first is preferred, and then the smallest. It goes to the machine with the most free memory that lets both moves be accepted.
+4. Otherwise the workload is skipped. `a` goes round the skipped ones until a round moves nothing, and those left are *stuck*.
+
+The status line counts the moves and what's stuck. The cursor goes to the largest stuck workload, and the line gives the first of these reasons that's true of it:
+
+| Reason | What it means |
+|-|-|
+| `pinned` | The snapshot pins it |
+| `needed` | It stops first, and its service can't spare it |
+| `clash` | There are unmarked machines, and each is too close to another copy |
+| `full` | Anything else |
+
+The screen stands still while `a` is planning, and other keys wait their turn. Ctrl-C or a signal abandons a long press, and saves your earlier work as above.
 
 ## The snapshot
 
@@ -46,6 +68,7 @@ After Ctrl-C, a signal or a lost connection, a runbook that you haven't written 
 - A workload is one copy of a service, and `required` is how many of those have to be running at every moment.
 - `handover` is `start_first` if the new copy starts before the old one stops, and otherwise `stop_first`.
 - `apart` is optional. It's `machine` or `zone`, which no two of the service's workloads may share.
+- A workload with `"pinned": true` never moves, and its row has an `@`. It still counts toward room, strength and keeping apart. False, null or leaving it out means unpinned.
 - `drain` is optional, and so is `zone` unless a service is kept apart by it.
 - `zones` is optional. With it, even if it's empty, every zone that a machine gives has to be in the list, exactly, though a listed zone needn't be used. **Without it, a typo such as "wets" makes a zone of its own,** and a move that puts two copies in the real west is called safe.
 - Amounts are whole numbers below 2³², in MiB and thousandths of a core.
@@ -60,13 +83,20 @@ For any cluster, and any moves that are made, undone or redone:
 
 - At every moment of every wave, in whatever order its moves start and finish, no machine is over its memory or processor capacity, no service has fewer running copies than it requires (or, if it's short, than it began with), and copies that have to be apart don't meet.
 - A workload is only ever down while its own service has its required number running without it.
-- A move is refused exactly when making it by itself, after the last wave, could break one of those rules. A refused move changes nothing. An accepted one adds just that move to the plan, and leaves nothing to redo.
+- A pinned workload is on its own machine throughout. That rests on a check of every move as it's added. That Space and `a` never try to move one is only tested.
+- Any other move is refused exactly when making it by itself, after the last wave, could break a rule of room, strength or keeping apart. A refused move changes nothing. An accepted one adds just that move to the plan, and leaves nothing to redo.
 - A short service is never the reason for refusing a snapshot.
 - The reason found for refusing a move, or a snapshot that breaks one of those rules, is true: its machine, resource and amount, its service and the number running, or the other copy. Putting it into words is only tested.
 - A move joins the earliest wave that it can. In any earlier one, it would make some wave unsafe, or wouldn't come after its workload's last move. Every wave has a move.
 - The machines that Tab chooses among, for a workload in hand, are exactly those where it wouldn't be refused.
 - A move that's undone can be redone until another is made, and returns to the wave that it had.
 - The plan counts a machine as emptied exactly when nothing is left on it at the end. It names the first wave after which nothing is ever on it again.
+
+For any plan and any marks, when the planner behind `a` has finished:
+
+- The earlier moves and their waves are as they were, and no new move goes to a marked machine.
+- Each new move either takes a workload off a marked machine, or is followed at once by one that does, to the machine that it left.
+- Nothing that's left on a marked machine could go to an unmarked one, either directly or by making room as in rule 3.
 
 The runbook is laid out as a list of sections, and then put into words. For any plan and any marks:
 
@@ -81,10 +111,11 @@ The proofs take the snapshot as it was read, and suppose that nothing else chang
 ## What's only tested
 
 - The rest of the runbook's text: that joining its sections adds and reorders nothing, the words for empty machines, the words for short services and where they stand, and the "At worst" lines.
-- That the keys make the moves, undos and marks that you meant. Drawn keys are typed at drawn clusters, and each refusal's words, each lane's drain badge and each written runbook are compared with a slow model that plays every order of starts and stops. Another test drains ten machines of a thousand in the built program, and then follows the runbook's text to check every wave again.
-- Reading the snapshot and its list of zones, and trying the runbook's path.
+- That the keys make the moves, undos and marks that you meant. Drawn keys are typed at drawn clusters, and each refusal's words, each lane's drain badge and each written runbook are compared with a slow model that plays every order of starts and stops. Another test drains ten machines of a thousand in the built program, by hand and with `a`, and then follows the runbook's text to check every wave again.
+- Which moves `a` chooses, that it makes room only when it has to, its counts and reasons, that it finishes, and that a second press adds nothing. It's compared on drawn clusters with a slow model that tries every move and pair of moves. That a press is undone and redone whole is only tested too.
+- Reading the snapshot, its pins and its list of zones, and trying the runbook's path.
 - The screen. At drawn sizes, and after drawn keys, it has to show the gauges, the workload under the cursor and the status line, or else say that it's too small.
-- That `w` does save, that you're asked before a file is replaced or work is lost, and that an interrupted rehearsal is saved. The tests include failed writes, other people's changes to the file, and closing a real terminal.
+- That `w` does save, that you're asked before a file is replaced or work is lost, and that an interrupted rehearsal is saved. The tests include failed writes, other people's changes to the file, closing a real terminal, and Ctrl-C and signals during a long press of `a`.
 - That the program doesn't panic. Indexes and sums are checked as it runs.
 
-With 5,000 machines and 150,000 workloads, a key takes about 25 ms, and Tab about 60 ms. With a workload in hand, each wave in the plan can add about 6 ms to that.
+With 5,000 machines and 150,000 workloads, a key takes about 25 ms, and Tab about 60 ms. Planning there takes about 5 ms for each move. With 200 machines, 20 of them marked, and 3,000 workloads, `a` takes about 30 ms, or 0.3 s if all 3,000 have to move, each in a wave of its own.

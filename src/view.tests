@@ -186,6 +186,7 @@ test "no keys make the view panic or lose the cursor, whatever the size of the s
 test "the example can be drained, beginning as README.md says" {
   in_readme = " l{escape}ljj \t \t \t "
   expect screen_after(in_readme).contains("Moved db-1 from ash to birch, in wave 2.")
+  expect screen_after("{in_readme}a").contains("2 of 2 drained")
 
   // The other workloads fit once cache-2 has left elm. db-2 has to wait for that, and then for
   // db-1.
