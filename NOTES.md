@@ -1,7 +1,7 @@
 # Notes
 
 ## Open questions about the spec
-None.
+- What should `x` do when a later move depends on the one to be taken back? In the example, `a` moves web-2 off birch to make room for db-1. Keeping db-1's move would break rule 1, and dropping it would break rule 13. So `x` is refused, and names the first later move that couldn't have been made, with the reason. That's so even if the moves would be safe in another order, since they have to keep theirs.
 
 ## What must always hold
 1. No machine is ever over its memory or processor capacity, even while old and new copies both exist.
@@ -15,7 +15,9 @@ None.
 9. A pinned workload never moves.
 10. When `a` ends, no stuck workload could go to an unmarked machine, directly or once one other workload has made room as README.md describes. So a second press adds nothing.
 11. `a` leaves earlier moves and their waves alone, moves nothing onto a marked machine, and never makes room that it doesn't use.
-12. However long `a` takes, Ctrl-C or a signal saves the work that came before it.
+12. However long `a` or `x` takes, Ctrl-C or a signal saves the work that came before it.
+13. `x` takes away no move but the last of the workload under the cursor, adds none, and changes no other move's machines or their order.
+14. `u` after taking a move back restores every move and wave exactly.
 
 ## Other rules
 - Copies are kept apart within one service only.
@@ -24,13 +26,15 @@ None.
 - `"zones": null` is the same as leaving `zones` out, as it is for `zone` and `apart`.
 - The count of short services is in the status line of the opening screen, until a key gives that line something else to say.
 - A move can only be dropped if it's safe by itself after all the moves before it. It then joins the earliest wave that keeps the whole plan safe, and the other moves keep their waves. So the order of her moves can affect the number of waves, which isn't always the fewest possible.
-- A workload that's moved twice makes both moves, in that order. Carrying it back doesn't cancel the first move, but undo does.
-- A redone move returns to the wave that it had. Making another move leaves nothing to redo, but a refused move, a mark or an `a` that moves nothing doesn't.
+- A workload that's moved twice makes both moves, in that order. Carrying it back doesn't cancel the first move, but undo or `x` does.
+- A redone move returns to the wave that it had. Making another move or taking one back leaves nothing to redo, but a refused move, a mark, or an `a` or `x` that changes nothing doesn't.
+- After `x`, the waves are as if that move had never been made. So another move may come later as well as earlier, if it now has to wait for other room.
+- `x` may leave a workload back on a marked machine, and the next `a` may plan the same move again. A move that only made room for the one taken back stays in the plan.
 - Undoing a press of `a` says "Undid 9 moves.", and puts the cursor on the workload that the press moved first. Redoing it says "Redid 9 moves.", and puts the cursor on the last. It's restored as it was, even if the marks have changed since.
 - If `a` finds nothing on the marked machines, the cursor stays where it is.
-- A workload whose only moves have been undone has no move in the plan, so it may make room.
+- A workload whose only moves have been undone or taken back has no move in the plan, so it may make room.
 - With 200 machines, 20 of them marked, and 3,000 workloads, `a` takes under two seconds, even if many are stuck.
-- Keys that are typed while `a` is planning wait their turn. A signal abandons the press at once, and so does Ctrl-C or the end of input once the press has had a second. An abandoned press adds no moves, and the keys that were typed after it are dropped.
+- Keys that are typed while `a` or `x` is working wait their turn. A signal abandons the press at once, and so does Ctrl-C or the end of input once the press has had a second. An abandoned press changes no moves, and the keys that were typed after it are dropped.
 - A copy takes its full room from when it begins to start until it's gone. Room that a wave frees can't be used until the next one.
 - A workload counts once toward its service's strength, even while both of its copies run.
 - A workload that stops first can't move if its service has no copy to spare, and a short service has none. To accept the downtime, lower `required`.
