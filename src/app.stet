@@ -1,5 +1,6 @@
 // The state of the interface, and what the operator can do to it. It knows nothing of the screen.
 import ./cluster { MachineId, WorkloadId }
+import ./history { History, Press }
 import ./plan { Move, Plan }
 import ./planner { Outcome }
 import ./shortages
@@ -19,15 +20,11 @@ pub type Dialog = help | confirm_replace | confirm_quit
 // All of the operator's work that goes into a runbook.
 pub data Work { moves: List<Move> = [], draining: Set<MachineId> = Set() }
 
-// The moves that one press of `a` added, as positions in the plan's list.
-pub data Press { first: Size, end: Size }
-
 const nothing_left = "No marked machine has anything left on it."
 
 pub data App {
   plan: Plan,
-  // Each of these is undone and redone whole. Those past the plan's last move have been undone.
-  presses: List<Press> = [],
+  history: History = History.new(),
   // The machines that are marked to be emptied.
   draining: Set<MachineId>,
   // The cursor. `row` counts the lane's workloads, and is 0 in an empty lane.
@@ -154,21 +151,21 @@ pub fn App.drop(edit self, workload: WorkloadId) {
     return
   }
 
-  @forget_undone_presses(@plan.moves.size - 1)
+  @history.record(:moved(move))
   @mode = :browsing
   @announce("Moved", move)
 }
 
 // Takes on what the planner has made of the plan and the marks as they stand.
 pub fn App.adopt(edit self, outcome: Outcome) {
-  (first, end) = (@plan.moves.size, outcome.plan.moves.size)
+  added = outcome.plan.moves[@plan.moves.size..]
   var sentences = List<Text>()
-  if end > first {
+  if added.last() is some(last) {
+    press = Press { count: added.size, first: added[0].workload, last: last.workload }
     @plan = outcome.plan
-    @forget_undone_presses(first)
-    @presses.push(Press { first, end })
-    @point_at(@plan.moves[end - 1].workload)
-    sentences.push(wording.planned(end - first, outcome.room_moves))
+    @history.record(:planned(press))
+    @point_at(press.last)
+    sentences.push(wording.planned(press.count, outcome.room_moves))
   }
 
   if outcome.stuck.first() is some(largest) {
@@ -180,38 +177,20 @@ pub fn App.adopt(edit self, outcome: Outcome) {
   }
 }
 
-// A new move leaves nothing to redo. `position` is where it stands in the plan's list.
-fn App.forget_undone_presses(edit self, position: Size) {
-  @presses.retain(press => press.end <= position)
-}
-
 pub fn App.undo(edit self) {
-  if @presses.first_where(made => made.end == @plan.moves.size) is some(press) {
-    workload = @plan.moves[press.first].workload
-    for _ in press.first..press.end { _ = @plan.undo() }
-    return @announce_press("Undid", press, workload)
+  match @history.undo(edit @plan) {
+    none => @notice = :refused("There's nothing to undo.")
+    some(:moved(move)) => @announce("Undid", move)
+    some(:planned(press)) => @announce_press("Undid", press, press.first)
   }
-
-  move = @plan.undo() else {
-    @notice = :refused("There's nothing to undo.")
-    return
-  }
-
-  @announce("Undid", move)
 }
 
 pub fn App.redo(edit self) {
-  if @presses.first_where(undone => undone.first == @plan.moves.size) is some(press) {
-    for _ in press.first..press.end { _ = @plan.redo() }
-    return @announce_press("Redid", press, @plan.moves[press.end - 1].workload)
+  match @history.redo(edit @plan) {
+    none => @notice = :refused("There's nothing to redo.")
+    some(:moved(move)) => @announce("Redid", move)
+    some(:planned(press)) => @announce_press("Redid", press, press.last)
   }
-
-  move = @plan.redo() else {
-    @notice = :refused("There's nothing to redo.")
-    return
-  }
-
-  @announce("Redid", move)
 }
 
 fn App.announce(edit self, verb: Str, move: Move) {
@@ -221,7 +200,7 @@ fn App.announce(edit self, verb: Str, move: Move) {
 
 fn App.announce_press(edit self, verb: Str, press: Press, workload: WorkloadId) {
   @point_at(workload)
-  @notice = :done("{verb} {(press.end - press.first).with_noun("move", "moves")}.")
+  @notice = :done("{verb} {press.count.with_noun("move", "moves")}.")
 }
 
 // Shows a wave, or goes back to browsing if it's past either end.
