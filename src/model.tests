@@ -86,6 +86,18 @@ pub fn earliest(cluster: Cluster, moves: [Move], workload: Size, from: Size, to:
   none
 }
 
+// Makes every move but one again, from the snapshot. It stops at one that no wave allows, and
+// returns that too.
+pub fn all_but(cluster: Cluster, moves: [Move], skipped: Size) -> (List<Move>, Move?) {
+  var made = List<Move>()
+  for at, move in moves {
+    if at == skipped { continue }
+    made.push(earliest(cluster, made, move.workload, move.from, move.to) else return (made, move))
+  }
+
+  (made, none)
+}
+
 pub fn is_short(cluster: Cluster, service: Size) -> Bool {
   cluster.workloads.count(workload => workload.service == service)
     < cluster.services[service].required
@@ -157,4 +169,39 @@ test "each move joins the first wave that the model allows, or is refused if the
 
   expect packed > 200 and delayed > 200 and refused > 200
   expect short_moved > 50 and short_refused > 50
+}
+
+test "taking a move back leaves what the model makes of the others, unless it can't make them" {
+  var rng = random.new(2), sooner = 0, later = 0, refused = 0
+  for _ in 0..1500 {
+    cluster = crowded_cluster(edit rng)
+    var plan = Plan.new(cluster) catch _ { continue }
+    for _ in 0..16 {
+      (workload, to) = (rng.below(6), rng.below(4))
+      if plan.destinations(workload).has(to) { _ = plan.add(workload, to) }
+    }
+
+    for workload in 0..6 {
+      outcome = plan.without_last_move(workload)
+      at = plan.moves.find_last_where(move => move.workload == workload) else {
+        expect outcome is :no_move
+        continue
+      }
+
+      (expected, impossible) = all_but(cluster, plan.moves, at)
+      if impossible is some(move) {
+        expect outcome is :refused(blamed, _) and blamed == move
+        refused += 1
+        continue
+      }
+
+      expect outcome is :taken(move, rest) and move == plan.moves[at] and rest.moves == expected
+      for position in at..expected.size {
+        if expected[position].wave < plan.moves[position + 1].wave { sooner += 1 }
+        if expected[position].wave > plan.moves[position + 1].wave { later += 1 }
+      }
+    }
+  }
+
+  expect sooner > 50 and later > 10 and refused > 200
 }

@@ -1,7 +1,7 @@
 // The operator's moves, packed into waves.
 //
 // Waves count from 0. *Stage* n is the quiet time just before wave n, so stage 0 is the snapshot.
-part plan_proof, plan_waves, plan_waves_proof
+part plan_proof, plan_take_back, plan_waves, plan_waves_proof
 
 import ./checks { Breach }
 import ./cluster { Cluster, MachineId, Resource, ServiceId, WorkloadId }

@@ -1,13 +1,17 @@
-import ./cluster { Amounts }
+import ./cluster { Amounts, Apart }
 import ./samples { one_service }
 
 const large = Amounts { memory_mib: 6, cpu_millis: 1 }
 
-// Makes each move, given as a workload and a machine, and returns the waves that they joined.
-fn waves_of(take cluster: Cluster, moves: [(WorkloadId, MachineId)]) -> List<Size> {
+// Makes each move, given as a workload and a machine.
+fn plan_of(take cluster: Cluster, moves: [(WorkloadId, MachineId)]) -> Plan {
   var plan = Plan.new(cluster)
   for (workload, to) in moves { _ = plan.add(workload, to) }
-  plan.moves.map(move => move.wave)
+  plan
+}
+
+fn waves_of(take cluster: Cluster, moves: [(WorkloadId, MachineId)]) -> List<Size> {
+  plan_of(cluster, moves).moves.map(move => move.wave)
 }
 
 test "moves that don't affect each other share a wave" {
@@ -81,4 +85,34 @@ test "moves are redone in their own waves, even after a refusal, until another i
   _ = plan.undo()
   _ = plan.add(0, 3)
   expect plan.redo() is none
+}
+
+test "only a workload's last move is taken back, and what waited for it comes earlier" {
+  plan = plan_of(one_service([0, 0, 0], :stop_first, required: 2), [(0, 1), (0, 2), (1, 3)])
+  expect plan.without_last_move(0) is :taken(move, rest)
+    and move == Move { workload: 0, from: 1, to: 2, wave: 1 }
+    and rest.moves == [plan.moves[0], Move { workload: 1, from: 0, to: 3, wave: 1 }]
+  expect plan.without_last_move(2) is :no_move
+}
+
+test "a move comes later if the one that's taken back had made its room sooner" {
+  half = Amounts { memory_mib: 5, cpu_millis: 1 }
+  plan = plan_of(one_service([0, 0, 1], needs: half), [(0, 2), (1, 3), (1, 0), (1, 3), (2, 0)])
+  expect plan.moves.map(move => move.wave) == [0, 0, 1, 2, 1]
+  expect plan.without_last_move(0) is :taken(_, rest)
+    and rest.moves.map(move => move.wave) == [0, 1, 2, 3]
+}
+
+test "a move can't be taken back if a later one needs its room, even on the way elsewhere" {
+  var plan = plan_of(one_service([0, 1], needs: large), [(1, 2), (0, 1)])
+  if each(false, true) { _ = plan.add(0, 3) }
+  expect plan.without_last_move(1) == :refused(plan.moves[1], :over_capacity(1, :memory, 2))
+}
+
+test "a move can't be taken back if another copy has since come too close to where it began" {
+  (apart, to) = each((Apart.machine, 0), (Apart.zone, 1))
+  var cluster = one_service([0, 2], apart: apart)
+  cluster.machines[3].zone = "another"
+  plan = plan_of(cluster, [(0, 3), (1, to)])
+  expect plan.without_last_move(0) == :refused(plan.moves[1], :too_close(1, 0))
 }
