@@ -1,7 +1,7 @@
 // The state of the interface, and what the operator can do to it. It knows nothing of the screen.
 import ./cluster { MachineId, WorkloadId }
 import ./history { History, Press }
-import ./plan { Move, Plan }
+import ./plan { Move, Plan, TakeBack }
 import ./planner { Outcome }
 import ./shortages
 import ./snapshot { Snapshot }
@@ -38,7 +38,7 @@ pub data App {
   kept: Work? = Work {},
   // What the last successful write put in the file.
   last_written: Frozen<List<u8>>? = none,
-  // Whether the view has quit because a press of `a` was interrupted, and not because she asked to.
+  // Whether the view has quit because `a` or `x` was interrupted, and not because she asked to.
   is_interrupted: Bool = false,
 }
 
@@ -177,11 +177,27 @@ pub fn App.adopt(edit self, outcome: Outcome) {
   }
 }
 
+// Takes on what `Plan.without_last_move` has made of the plan as it stands.
+pub fn App.take_back(edit self, workload: WorkloadId, outcome: TakeBack) {
+  cluster = @plan.cluster.value
+  match outcome {
+    :no_move => @notice = :refused("{cluster.workloads[workload].name} has no move to take back.")
+    :refused(later, breach) =>
+      @notice = :refused(wording.cannot_take_back(cluster, workload, later, breach))
+    :taken(move, rest) => {
+      @history.record(:took_back(move, Frozen.of(@plan)))
+      @plan = rest.value
+      @announce_take_back("Took back", move)
+    }
+  }
+}
+
 pub fn App.undo(edit self) {
   match @history.undo(edit @plan) {
     none => @notice = :refused("There's nothing to undo.")
     some(:moved(move)) => @announce("Undid", move)
     some(:planned(press)) => @announce_press("Undid", press, press.first)
+    some(:took_back(move, _)) => @announce_take_back("Restored", move)
   }
 }
 
@@ -190,6 +206,7 @@ pub fn App.redo(edit self) {
     none => @notice = :refused("There's nothing to redo.")
     some(:moved(move)) => @announce("Redid", move)
     some(:planned(press)) => @announce_press("Redid", press, press.last)
+    some(:took_back(move, _)) => @announce_take_back("Took back", move)
   }
 }
 
@@ -201,6 +218,11 @@ fn App.announce(edit self, verb: Str, move: Move) {
 fn App.announce_press(edit self, verb: Str, press: Press, workload: WorkloadId) {
   @point_at(workload)
   @notice = :done("{verb} {press.count.with_noun("move", "moves")}.")
+}
+
+fn App.announce_take_back(edit self, verb: Str, move: Move) {
+  @point_at(move.workload)
+  @notice = :done("{verb} {wording.move(@plan.cluster.value, move)}.")
 }
 
 // Shows a wave, or goes back to browsing if it's past either end.

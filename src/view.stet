@@ -23,7 +23,8 @@ const help_rows: List<(Text, Text)> = [
   ("Esc", "put it back, or stop replaying"),
   ("Tab", "find the next machine to empty, or a lane that fits"),
   ("a", "plan the moves that empty the marked machines"),
-  ("u, U", "undo or redo a move, or a whole press of a"),
+  ("x", "take back this workload's last move, and keep the rest"),
+  ("u, U", "undo or redo a move, an x, or a whole press of a"),
   ("d", "mark a machine for draining, or take the mark away"),
   ("], [", "replay the waves, forward or backward"),
   ("w, q", "write the runbook, or quit"),
@@ -171,6 +172,7 @@ fn browsing_keys(edit state: App) {
   if ui.is_pressed(:char(' '), help: "lift") or ui.is_pressed(:enter) { state.pick_up() }
   if ui.is_pressed(:tab, help: "next") { state.find_unfinished() }
   if ui.is_pressed(:char('a'), help: "plan") { plan_rest(edit state) }
+  if ui.is_pressed(:char('x')) { take_back(edit state) }
   if ui.is_pressed(:char('u'), help: "undo") { state.undo() }
   if ui.is_pressed(:char('U')) { state.redo() }
   if ui.is_pressed(:char('d'), help: "drain") { state.toggle_drain() }
@@ -179,13 +181,23 @@ fn browsing_keys(edit state: App) {
 }
 
 fn plan_rest(edit state: App) {
-  outcome = keyboard.unless_interrupted(() => planner.drain(state.plan, state.draining)) else {
-    // Quitting drops any keys that were typed ahead. A `u` among them would undo her own work.
-    state.is_interrupted = true
-    return ui.quit()
-  }
-
+  outcome = keyboard.unless_interrupted(() => planner.drain(state.plan, state.draining))
+    else return abandon(edit state)
   state.adopt(outcome)
+}
+
+// This adds every later move again, so it can take as long as planning them did.
+fn take_back(edit state: App) {
+  workload = state.selected() else return
+  outcome = keyboard.unless_interrupted(() => state.plan.without_last_move(workload))
+    else return abandon(edit state)
+  state.take_back(workload, outcome)
+}
+
+// Quitting drops any keys that were typed ahead. A `u` among them would undo her own work.
+fn abandon(edit state: App) {
+  state.is_interrupted = true
+  ui.quit()
 }
 
 fn carrying_keys(edit state: App, workload: WorkloadId) {

@@ -59,6 +59,11 @@ pub fn stuck(cluster: Cluster, count: Size, first: Stuck) -> Text {
   "{count.with_commas()} stuck, first {cluster.workloads[first.workload].name}: {first.obstacle.name}."
 }
 
+pub fn cannot_take_back(cluster: Cluster, id: WorkloadId, later: Move, broken: Breach) -> Text {
+  harm = "moving {move(cluster, later)} would leave {breach(cluster, broken)}"
+  "Refused: without {cluster.workloads[id].name}'s move, {harm}."
+}
+
 // Returns a phrase such as "ash over capacity by 2Gi of memory", to follow "has" or "would leave".
 pub fn breach(cluster: Cluster, broken: Breach) -> Text {
   match broken {
