@@ -23,9 +23,9 @@ data Rehearsal {
   cluster: Cluster,
   marks: Set<Size>,
   moves: List<Move> = [],
-  // How many moves each drop or press of `a` added.
-  steps: List<Size> = [],
-  undone: List<List<Move>> = [],
+  // All of the moves, as each `u` and each `U` would leave them.
+  past: List<List<Move>> = [],
+  future: List<List<Move>> = [],
   in_hand: Size? = none,
   replayed: Int? = none,
   // Each refusal, redo and so on, to show that the keys reach them.
@@ -39,6 +39,10 @@ type Event =
   | planned
   | stuck
   | pinned
+  | taken_back
+  | restored
+  | depended_on
+  | nothing_to_take_back
   | written
   | written_with_second_move
   | written_with_emptied
@@ -82,17 +86,22 @@ fn Rehearsal.press(edit self, key: Char, lane: Size, selected: Size?, screen: St
         }
       }
       'a' => @plan_rest(screen)
-      'u' => if @steps.pop() is some(count) {
-        @undone.push(@moves.split_off(@moves.size - count))
-        @events.push(:undone)
-      }
-      'U' => if @undone.pop() is some(moves) {
-        for move in moves {
-          expect model.earliest(@cluster, @moves, move.workload, move.from, move.to) == move
-          @moves.push(move)
+      'x' => if selected is some(id) { @take_back(id, screen) }
+      'u' => if @past.pop() is some(moves) {
+        if moves.size > @moves.size {
+          expect screen.contains("Restored")
+          @events.push(:restored)
         }
 
-        @steps.push(moves.size)
+        @future.push(replace(edit @moves, moves))
+        @events.push(:undone)
+      }
+      'U' => if @future.pop() is some(moves) {
+        for at, move in moves {
+          expect model.earliest(@cluster, moves[..at], move.workload, move.from, move.to) == move
+        }
+
+        @past.push(replace(edit @moves, moves))
         @events.push(:redone)
       }
       'd' => if @marks.has(lane) { _ = @marks.swap_remove(lane) } else { @marks.add(lane) }
@@ -134,16 +143,34 @@ fn Rehearsal.drop(edit self, workload: Size, to: Size, screen: Str) {
     }
 
     expect screen.contains("Moved w{workload} from m{from} to m{to}, in wave {move.wave + 1}.")
-    @add_step([move])
+    @change_to(@moves + [move])
   }
 
   @in_hand = none
 }
 
-fn Rehearsal.add_step(edit self, moves: [Move]) {
-  @moves.extend(moves)
-  @steps.push(moves.size)
-  @undone.clear()
+fn Rehearsal.change_to(edit self, take moves: List<Move>) {
+  @past.push(replace(edit @moves, moves))
+  @future.clear()
+}
+
+fn Rehearsal.take_back(edit self, id: Size, screen: Str) {
+  at = @moves.find_last_where(move => move.workload == id) else {
+    expect screen.contains("w{id} has no move to take back.")
+    return @events.push(:nothing_to_take_back)
+  }
+
+  (moves, impossible) = model.all_but(@cluster, @moves, at)
+  if impossible is some(later) {
+    cause = "without w{id}'s move, moving w{later.workload} from m{later.from} to m{later.to}"
+    reasons = Rehearsal { ..self, moves }.reasons_against(later)
+    expect reasons.any(reason => screen.contains("Refused: {cause} would leave {reason}."))
+    return @events.push(:depended_on)
+  }
+
+  expect screen.contains("Took back w{id} from m{@moves[at].from} to m{@moves[at].to}.")
+  @change_to(moves)
+  @events.push(:taken_back)
 }
 
 fn Rehearsal.plan_rest(edit self, screen: Str) {
@@ -151,7 +178,7 @@ fn Rehearsal.plan_rest(edit self, screen: Str) {
   added = expected.moves[@moves.size..]
   if not added.is_empty() {
     expect screen.contains("Planned {added.size} move")
-    @add_step(added)
+    @change_to(expected.moves)
     @events.push(:planned)
   }
 
@@ -345,15 +372,37 @@ fn amounts_json(amounts: Amounts) -> Text {
 }
 
 // Short runs of keys make a move likelier than single ones would.
-const phrases: List<Text> = [
+const every_key: List<Text> = [
   "h", "l", "j", "k", "\t", " ", "\x1b", " l ", " h ", " ll ", " hh ", " \t ", " \t ", "\t \t ",
   "u", "uu", "U", "uU", "uuUU", "d", "]", "[", "\x1b", "\x1b", "w", "a", "da",
+  "x", "x", "lx", "xu", "xuuUU",
 ]
 
+const take_back_keys: List<Text> = ["hx", "lx", "jx", "kx", "u"]
+
+// Tries drawn moves without typing them, since drawn keys seldom make one depend on another.
+fn pile_up_moves(edit rng: random.Rng, edit rehearsal: Rehearsal, edit state: App, tries: Size) {
+  for _ in 0..tries {
+    (id, to) = (rng.below(6), rng.below(4))
+    from = rehearsal.last_places()[id]
+    if from == to or rehearsal.cluster.workloads[id].is_pinned { continue }
+    move = model.earliest(rehearsal.cluster, rehearsal.moves, id, from, to) else continue
+    rehearsal.change_to(rehearsal.moves + [move])
+    state.lane = to
+    state.drop(id)
+  }
+}
+
 // Returns what happened in one rehearsal, which ends by writing the runbook.
-fn rehearse(seed: u64, phrase_count: Size) -> List<Event> {
+fn rehearse(
+  seed: u64,
+  phrase_count: Size,
+  phrases: [Text] = every_key,
+  head_start: Size = 0,
+) -> List<Event> {
   var rng = random.new(seed), rehearsal = draw_start(edit rng)
   var state = App.new(snapshot.parse(rehearsal.snapshot_json()))
+  pile_up_moves(edit rng, edit rehearsal, edit state, head_start)
   var session = ui.Session.new((100, 20))
   keys = List.filled_by(phrase_count, _ => phrases[rng.below(phrases.size)]).join("") + "w"
   io.remove("runbook.txt")
@@ -376,6 +425,10 @@ test "the written runbook has what the keys rehearsed, in long rehearsals of eve
   set_time_limit(120s)
   var events = List<Event>()
   for seed in 0..30 { events.append(rehearse(u64(seed), 80)) }
+  for seed in 30..60 {
+    events.append(rehearse(u64(seed), 12, take_back_keys, head_start: 24))
+  }
+
   for kind in Event.all { expect events.count(event => event == kind) >= 20 }
 }
 

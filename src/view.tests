@@ -169,7 +169,7 @@ test "? explains the keys and signs" {
 
 // In a real run the library would hide a panic, by undoing the key that caused it.
 test "no keys make the view panic or lose the cursor, whatever the size of the screen" {
-  keys = "hhjjklll    \t\t\tuUda[]]{escape}{escape}wqn?"
+  keys = "hhjjklll    \t\t\tuUdax[]]{escape}{escape}wqn?"
   size = each((80, 24), (200, 50), (30, 12), (1, 1))
   var rng = random.new(7), state = App.new(samples.example()), most_waves = 0
   for _ in 0..1500 {
@@ -318,7 +318,7 @@ fn status_text(state: App) -> Text {
 
 test "at any size, the screen has the essentials or says that it can't, and keys do the same" {
   set_time_limit(120s)
-  keys = "hhjjklll    \t\t\tuUda[]]{escape}{escape}"
+  keys = "hhjjklll    \t\t\tuUdax[]]{escape}{escape}"
   var state = if each(true, false) { App.new(samples.example()) } else { with_long_names() }
   var roomy = copy state, rng = random.new(11), session = ui.Session.new((80, 24))
   for columns in [80, 19, 20, 24, 33, 50, 72, 80, 101, 200] {
