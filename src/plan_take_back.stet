@@ -12,6 +12,7 @@ pub fn Plan.without_last_move(self, workload: WorkloadId) -> TakeBack {
   at = @moves.find_last_where(move => move.workload == workload) else return :no_move
   var rest = Plan { cluster: @cluster, moves: @moves[..at] }
   for later in @moves[at + 1..] {
+    // allow(slow-guard): adding a move reads every workload anyway.
     _ = rest.add(later.workload, later.to) catch breach { return :refused(later, breach) }
   }
 

@@ -129,3 +129,15 @@ for way, keys in (("by hand", b" \t \t" * moves), ("planned", b"a")):
     assert runbook.startswith(f"DRAIN RUNBOOK: {moves:,} moves in "), runbook[:80]
     assert runbook.count(" is empty.") == DRAINED
     assert not {f"m{i}" for i in range(DRAINED)} & set(follow(runbook, snapshot).values())
+
+# Take back the first move that `a` made. That's w0's, to the first machine that isn't marked.
+started = time.monotonic()
+type_into_program(b"a\x1b[H" + b"l" * DRAINED + b"xuUwq")
+print(f"planned, and the first taken back: {time.monotonic() - started:.1f} s")
+with open("runbook.txt") as file:
+    shorter = file.read()
+
+before, after = (set(re.findall(r"Move .*:", text)) for text in (runbook, shorter))
+assert before - after == {f"Move w0 from m0 to m{DRAINED}:"} and after < before
+assert "m0: NOT EMPTIED, and still has w0\n" in shorter
+assert follow(shorter, snapshot)["w0"] == "m0"
