@@ -179,6 +179,12 @@ pub fn App.adopt(edit self, outcome: Outcome) {
 
 // Takes on what `Plan.without_last_move` has made of the plan as it stands.
 pub fn App.take_back(edit self, workload: WorkloadId, outcome: TakeBack) {
+  claim if outcome is :taken(_, rest) {
+    identical(@plan, rest.value) and @history.undone.is_empty()
+  } else {
+    identical(@plan, old @plan) and identical(@history, old @history)
+  }
+
   cluster = @plan.cluster.value
   match outcome {
     :no_move => @notice = :refused("{cluster.workloads[workload].name} has no move to take back.")
@@ -208,6 +214,24 @@ pub fn App.redo(edit self) {
     some(:planned(press)) => @announce_press("Redid", press, press.last)
     some(:took_back(move, _)) => @announce_take_back("Took back", move)
   }
+}
+
+// Undoing a take-back restores every move and wave, and redoing it takes the same move back.
+pub fn undo_reverses_take_back(
+  state: App,
+  workload: WorkloadId,
+  outcome: TakeBack,
+) -> ProofOnly<Bool> {
+  require outcome is :taken(_, _)
+  claim result
+
+  var changed = copy state
+  changed.take_back(workload, outcome)
+  taken = copy changed.plan
+  changed.undo()
+  restored = copy changed.plan
+  changed.redo()
+  proof_only(identical(restored, state.plan) and identical(changed.plan, taken))
 }
 
 fn App.announce(edit self, verb: Str, move: Move) {

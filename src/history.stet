@@ -13,7 +13,7 @@ pub type Change =
   | took_back(move: Move, other: Frozen<Plan>)
 
 // Each list has its next change last.
-pub type History { done: List<Change> = [], undone: List<Change> = [] }
+pub type History { done: List<Change> = [], pub readonly undone: List<Change> = [] }
 
 pub fn History.new() -> History { History {} }
 

@@ -138,17 +138,19 @@ spec fn Plan.allows(self, wave: Int, workload: Int, from: MachineId, to: Machine
 
 // Adding this move would put it no later than one that its workload has made already, or would
 // leave some wave unsafe.
-spec fn Plan.is_too_soon(self, move: Move) -> Bool {
+spec fn is_too_soon(cluster: Cluster, moves: [Move], move: Move) -> Bool {
   opaque
-  (any made in @moves { made.workload == move.workload and made.wave >= move.wave })
+  (any made in moves { made.workload == move.workload and made.wave >= move.wave })
     or any wave: Size {
       not is_safe_in_any_order(
-        @cluster.value,
-        places_at(@cluster.value, @moves + [move], wave),
-        places_at(@cluster.value, @moves + [move], wave + 1),
+        cluster,
+        places_at(cluster, moves + [move], wave),
+        places_at(cluster, moves + [move], wave + 1),
       )
     }
 }
+
+spec fn Plan.is_too_soon(self, move: Move) -> Bool { is_too_soon(@cluster.value, @moves, move) }
 
 // Fails if the cluster breaks a rule already.
 pub fn Plan.new(take cluster: Cluster) -> Plan {
