@@ -118,7 +118,6 @@ fn Plan.first_moves(self, count: Size) -> Plan {
   claim identical(result.cluster, @cluster) and result.moves == @moves[..count]
 
   proof history_is_cut(@cluster.value, @moves, @undone.reversed())
-  proof history_is_cut(@cluster.value, @moves[..count], @moves[count..])
   Plan { cluster: @cluster, moves: @moves[..count] }
 }
 
@@ -156,7 +155,6 @@ proof fn starts_where_it_was(plan: Plan, at: Size, next: Size) {
 
   earlier = plan.moves[..next + 1]
   history_is_cut(cluster, plan.moves, plan.undone.reversed())
-  history_is_cut(cluster, plan.moves[..next + 2], plan.moves[next + 2..])
   prove is_carried_out(cluster, plan.moves[..next + 2], move)
   stays_put(cluster, earlier, move.workload, move.wave, plan.moves.size)
   waves_do_not_matter(cluster, earlier, earlier, plan.moves.size)
