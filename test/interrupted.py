@@ -143,14 +143,15 @@ rehearsal.type(b"w", until=b"Replace the runbook?")
 rehearsal.hang_up()
 assert pathlib.Path("drain-unwritten-1.txt").read_text().startswith("DRAIN RUNBOOK: 1 move in")
 
-# Taking back web-1's move adds 18,000 others again, which takes several seconds. If the `u` were
-# still obeyed, it would undo them all.
-for stop in ("Ctrl-C", signal.SIGTERM):
-    rehearsal = Rehearsal(half_marked(1200))
+# Taking back web-1's move adds thousands of others again, which takes seconds. If the `u` were still
+# obeyed, it would undo them all. Ctrl-C needs the longer press, since it lets a quick one finish.
+signal.alarm(240)
+for stop, count in (("Ctrl-C", 1000), (signal.SIGTERM, 700)):
+    rehearsal = Rehearsal(half_marked(count))
     rehearsal.type(b"a", until=b"Planned")
     rehearsal.type(b"\x1b[Hl\x0c", until=b"web-1 starts first")
     rehearsal.type(b"xu")
-    time.sleep(0.5)
+    time.sleep(0.2)
     if stop == "Ctrl-C":
         rehearsal.type(b"\x03")
         assert rehearsal.wait() == 130
@@ -159,4 +160,4 @@ for stop in ("Ctrl-C", signal.SIGTERM):
         assert rehearsal.wait() == -stop
 
     saved = pathlib.Path("drain-unwritten-1.txt").read_text()
-    assert saved.startswith("DRAIN RUNBOOK: 18,001 moves in")
+    assert saved.startswith(f"DRAIN RUNBOOK: {1 + count // 2 * 30:,} moves in")
