@@ -19,7 +19,8 @@ The example has to empty ash and cedar. To begin:
 | Esc | Put it back, or stop replaying |
 | Tab | Find the next machine to empty, or a lane where the workload in hand fits |
 | `a` | Plan the moves that empty the marked machines |
-| `u`, `U` | Undo or redo a move, or a whole press of `a` |
+| `x` | Take back the last move of the workload under the cursor, and keep the rest |
+| `u`, `U` | Undo or redo a move, an `x`, or a whole press of `a` |
 | `d` | Mark a machine for draining, or take the mark away |
 | `]`, `[` | Replay the waves, each at its fullest |
 | `w` | Write the runbook. It asks before replacing anything but its own last write, unchanged |
@@ -48,6 +49,14 @@ The status line counts the moves and what's stuck. The cursor goes to the larges
 | `full` | Anything else |
 
 The screen stands still while `a` is planning, and other keys wait their turn. Ctrl-C or a signal abandons a long press, and saves your earlier work as above.
+
+## Taking back one move
+
+With nothing in hand and no replay showing, `x` takes back the last move of the workload under the cursor, whether you made it or `a` did. The other moves keep their order and their machines, and the waves are as if that move had never been made. `u` restores it, with every wave as it was.
+
+**`x` is refused if a later move couldn't have been made without that one,** because it uses the room that was freed, or would be too close to the workload. The status line names the first such move, and nothing changes. If you press `a` on the untouched example, web-2 leaves birch to make room for db-1, and web-3 goes there later. Take back those two, and then you can take back web-2's move.
+
+`x` can take as long as `a` would to plan the moves that came after that one. Other keys wait, and Ctrl-C or a signal abandons it, in the same way.
 
 ## The snapshot
 
@@ -79,7 +88,7 @@ A service is *short* if the snapshot has fewer of its workloads than `required`,
 
 ## What's proved
 
-For any cluster, and any moves that are made, undone or redone:
+For any cluster, and any moves that are made, taken back, undone or redone:
 
 - At every moment of every wave, in whatever order its moves start and finish, no machine is over its memory or processor capacity, no service has fewer running copies than it requires (or, if it's short, than it began with), and copies that have to be apart don't meet.
 - A workload is only ever down while its own service has its required number running without it.
@@ -89,7 +98,7 @@ For any cluster, and any moves that are made, undone or redone:
 - The reason found for refusing a move, or a snapshot that breaks one of those rules, is true: its machine, resource and amount, its service and the number running, or the other copy. Putting it into words is only tested.
 - A move joins the earliest wave that it can. In any earlier one, it would make some wave unsafe, or wouldn't come after its workload's last move. Every wave has a move.
 - The machines that Tab chooses among, for a workload in hand, are exactly those where it wouldn't be refused.
-- A move that's undone can be redone until another is made, and returns to the wave that it had.
+- A move that's undone can be redone until another is made or taken back, and returns to the wave that it had.
 - The plan counts a machine as emptied exactly when nothing is left on it at the end. It names the first wave after which nothing is ever on it again.
 
 For any plan and any marks, when the planner behind `a` has finished:
@@ -97,6 +106,14 @@ For any plan and any marks, when the planner behind `a` has finished:
 - The earlier moves and their waves are as they were, and no new move goes to a marked machine.
 - Each new move either takes a workload off a marked machine, or is followed at once by one that does, to the machine that it left.
 - Nothing that's left on a marked machine could go to an unmarked one, either directly or by making room as in rule 3.
+
+For any plan and any workload, when `x` has finished:
+
+- It finds no move exactly when the workload has none. Otherwise it takes away just that workload's last move, or is refused. The other moves keep their order and their machines, and none is added.
+- The moves before that one keep their waves, and each later one is in the earliest wave that those before it allow.
+- It's refused exactly when a later move, made by itself after the remaining ones before it, could break a rule. It finds the first such move, and a true reason.
+- Unless it takes a move back, it changes neither the plan nor what can be undone and redone. If it does, it leaves nothing to redo.
+- Undoing it straight away restores every move and wave exactly, and redoing it then gives the same plan as `x` did.
 
 The runbook is laid out as a list of sections, and then put into words. For any plan and any marks:
 
@@ -111,11 +128,11 @@ The proofs take the snapshot as it was read, and suppose that nothing else chang
 ## What's only tested
 
 - The rest of the runbook's text: that joining its sections adds and reorders nothing, the words for empty machines, the words for short services and where they stand, and the "At worst" lines.
-- That the keys make the moves, undos and marks that you meant. Drawn keys are typed at drawn clusters, and each refusal's words, each lane's drain badge and each written runbook are compared with a slow model that plays every order of starts and stops. Another test drains ten machines of a thousand in the built program, by hand and with `a`, and then follows the runbook's text to check every wave again.
+- That the keys make the moves, take-backs, undos and marks that you meant, including longer runs of `u` and `U` across an `x`. Drawn keys are typed at drawn clusters, and each refusal's words, each lane's drain badge and each written runbook are compared with a slow model that plays every order of starts and stops. Another test drains ten machines of a thousand in the built program, by hand and with `a`, and then follows the runbook's text to check every wave again. It does that after an `x` too.
 - Which moves `a` chooses, that it makes room only when it has to, its counts and reasons, that it finishes, and that a second press adds nothing. It's compared on drawn clusters with a slow model that tries every move and pair of moves. That a press is undone and redone whole is only tested too.
 - Reading the snapshot, its pins and its list of zones, and trying the runbook's path.
 - The screen. At drawn sizes, and after drawn keys, it has to show the gauges, the workload under the cursor and the status line, or else say that it's too small.
-- That `w` does save, that you're asked before a file is replaced or work is lost, and that an interrupted rehearsal is saved. The tests include failed writes, other people's changes to the file, closing a real terminal, and Ctrl-C and signals during a long press of `a`.
+- That `w` does save, that you're asked before a file is replaced or work is lost, and that an interrupted rehearsal is saved. The tests include failed writes, other people's changes to the file, closing a real terminal, and Ctrl-C and signals during a long press of `a` or `x`.
 - That the program doesn't panic. Indexes and sums are checked as it runs.
 
-With 5,000 machines and 150,000 workloads, a key takes about 25 ms, and Tab about 60 ms. Planning there takes about 5 ms for each move. With 200 machines, 20 of them marked, and 3,000 workloads, `a` takes about 30 ms, or 0.3 s if all 3,000 have to move, each in a wave of its own.
+With 5,000 machines and 150,000 workloads, a key takes about 25 ms, and Tab about 60 ms. Planning there takes about 5 ms for each move, as does `x` for each move after the one taken back. With 200 machines, 20 of them marked, and 3,000 workloads, `a` takes about 30 ms, or 0.3 s if all 3,000 have to move, each in a wave of its own. `x` takes 0.2 s on that plan.
