@@ -82,34 +82,35 @@ With nothing in hand and no replay showing, `x` takes back the last move of the 
 - `zones` is optional. With it, even if it's empty, every zone that a machine gives has to be in the list, exactly, though a listed zone needn't be used. **Without it, a typo such as "wets" makes a zone of its own,** and a move that puts two copies in the real west is called safe.
 - Amounts are whole numbers below 2³², in MiB and thousandths of a core.
 
-A snapshot is refused if it has an unknown field, a machine over capacity, or copies that are too close. It's also refused if two machines, zones, services or workloads have names that differ only in case, spacing or invisible characters.
+A snapshot is refused if it has an unknown field, a machine over capacity, or copies that are too close. It's also refused if two machines, zones, services or workloads have names that differ only in case, extra spaces or invisible characters. A missing space makes a different name, so "us west" and "uswest" are two zones.
 
 A service is *short* if the snapshot has fewer of its workloads than `required`, even none. Such a snapshot loads, but the service may lose no more, so its workloads can move only if they start first. The opening screen counts the short services, and the runbook lists them under "Already below strength:".
 
 ## What's proved
 
+The proofs are about the plan and the runbook. They take the snapshot as it was read, and suppose that nothing else changes the cluster. That each key asks for the right change, and that the screen shows it truly, is only tested.
+
 For any cluster, and any moves that are made, taken back, undone or redone:
 
 - At every moment of every wave, in whatever order its moves start and finish, no machine is over its memory or processor capacity, no service has fewer running copies than it requires (or, if it's short, than it began with), and copies that have to be apart don't meet.
 - A workload is only ever down while its own service has its required number running without it.
-- A pinned workload is on its own machine throughout. That rests on a check of every move as it's added. That Space and `a` never try to move one is only tested.
-- Any other move is refused exactly when making it by itself, after the last wave, could break a rule of room, strength or keeping apart. A refused move changes nothing. An accepted one adds just that move to the plan, and leaves nothing to redo.
+- A pinned workload is on its own machine throughout. That's checked as each move is added. That Space and `a` never try to move one is only tested.
+- Any other move is refused exactly when making it by itself, after the last wave, could break a rule of room, strength or keeping apart. A refused move changes nothing. An accepted one adds just that move to the plan.
 - A short service is never the reason for refusing a snapshot.
-- The reason found for refusing a move, or a snapshot that breaks one of those rules, is true: its machine, resource and amount, its service and the number running, or the other copy. Putting it into words is only tested.
-- A move joins the earliest wave that it can. In any earlier one, it would make some wave unsafe, or wouldn't come after its workload's last move. Every wave has a move.
-- The machines that Tab chooses among, for a workload in hand, are exactly those where it wouldn't be refused.
-- A move that's undone can be redone until another is made or taken back, and returns to the wave that it had.
-- The plan counts a machine as emptied exactly when nothing is left on it at the end. It names the first wave after which nothing is ever on it again.
+- When a move or a snapshot is refused for breaking a rule, the reason is true: which machine would be over capacity and by how much, how many copies would be running, or which copy is too close. Putting it into words is only tested.
+- A move joins the earliest wave that it can. In any earlier one, it would make some wave unsafe, or wouldn't come after its workload's last move. Every wave has a move, but the plan may have more waves than it needs.
+- For a workload in hand, Tab's search finds exactly the other machines that would accept it. That Tab then goes to the next of those, skipping the marked ones, is only tested.
+- Undoing the plan's last move and then redoing it leaves every move in the wave that it had. Which moves `u` and `U` act on, and that a new move leaves nothing to redo, are only tested.
 
 For any plan and any marks, when the planner behind `a` has finished:
 
 - The earlier moves and their waves are as they were, and no new move goes to a marked machine.
-- Each new move either takes a workload off a marked machine, or is followed at once by one that does, to the machine that it left.
-- Nothing that's left on a marked machine could go to an unmarked one, either directly or by making room as in rule 3.
+- Each new move either takes a workload off a marked machine, or makes room. If it makes room, the very next move brings a workload there from a marked machine.
+- Nothing that's left on a marked machine could go to an unmarked one, either directly or by making room as in rule 3 of "Planning the rest".
 
 For any plan and any workload, when `x` has finished:
 
-- It finds no move exactly when the workload has none. Otherwise it takes away just that workload's last move, or is refused. The other moves keep their order and their machines, and none is added.
+- If the workload has a move, `x` takes away just its last one, or is refused. If it has none, `x` finds none. The other moves keep their order and their machines, and none is added.
 - The moves before that one keep their waves, and each later one is in the earliest wave that those before it allow.
 - It's refused exactly when a later move, made by itself after the remaining ones before it, could break a rule. It finds the first such move, and a true reason.
 - Unless it takes a move back, it changes neither the plan nor what can be undone and redone. If it does, it leaves nothing to redo.
@@ -118,20 +119,18 @@ For any plan and any workload, when `x` has finished:
 The runbook is laid out as a list of sections, and then put into words. For any plan and any marks:
 
 - The sections have each rehearsed move once, under its own wave's heading, and no other move. The waves are in order.
-- Every marked machine is in the summary. Wherever a section calls a machine empty, it's empty from just that wave on, and one that's listed as not emptied does have something left.
+- Every marked machine is in the summary. A machine that's called empty after a wave loses its last workload in that wave, and stays empty. One that's listed as not emptied does have something left.
 - There's a list of short services exactly when some service is short. It has all of them and no other, in the snapshot's order, each with the number of workloads that it has.
-- The text has every move's two steps, with the right workload and machines, in the order that its service asks for. Someone who takes each move's steps in that order keeps the rules above, however she interleaves a wave's moves.
+- The text has every move's two steps, with the right workload and machines, in the order that its service asks for. If you finish each move's first step before its second, and each wave before the next, you keep the rules above, however a wave's moves overlap.
 - Whatever `w` saves is the text for the moves and marks as they stand, and it marks them as written only after the save has succeeded. Unless you agree, it replaces only a file that it finds just as it last wrote it.
-
-The proofs take the snapshot as it was read, and suppose that nothing else changes the cluster.
 
 ## What's only tested
 
 - The rest of the runbook's text: that joining its sections adds and reorders nothing, the words for empty machines, the words for short services and where they stand, and the "At worst" lines.
-- That the keys make the moves, take-backs, undos and marks that you meant, including longer runs of `u` and `U` across an `x`. Drawn keys are typed at drawn clusters, and each refusal's words, each lane's drain badge and each written runbook are compared with a slow model that plays every order of starts and stops. Another test drains ten machines of a thousand in the built program, by hand and with `a`, and then follows the runbook's text to check every wave again. It does that after an `x` too.
+- That the keys make the moves, take-backs, undos and marks that you meant, including any run of `u` and `U`. Drawn keys are typed at drawn clusters, and each refusal's words, each lane's drain badge and each written runbook are compared with a slow model that plays every order of starts and stops. Another test drains ten machines of a thousand in the built program, by hand and with `a`, and then follows the runbook's text to check every wave again. It does that after an `x` too.
 - Which moves `a` chooses, that it makes room only when it has to, its counts and reasons, that it finishes, and that a second press adds nothing. It's compared on drawn clusters with a slow model that tries every move and pair of moves. That a press is undone and redone whole is only tested too.
 - Reading the snapshot, its pins and its list of zones, and trying the runbook's path.
-- The screen. At drawn sizes, and after drawn keys, it has to show the gauges, the workload under the cursor and the status line, or else say that it's too small.
+- The screen, including its gauges, its badges and the count of drained machines. At drawn sizes, and after drawn keys, it has to show the gauges, the workload under the cursor and the status line, or else say that it's too small.
 - That `w` does save, that you're asked before a file is replaced or work is lost, and that an interrupted rehearsal is saved. The tests include failed writes, other people's changes to the file, closing a real terminal, and Ctrl-C and signals during a long press of `a` or `x`.
 - That the program doesn't panic. Indexes and sums are checked as it runs.
 
