@@ -43,3 +43,42 @@ These look deliberate, but each could hurt.
 - **Should `x` say when it leaves a move with no purpose?** A move that only made room stays in the plan, and the status line doesn't mention it. If that workload stops first, it's downtime for nothing.
 - **Should the runbook say which snapshot it's for?** It holds "only while the cluster matches the snapshot", but doesn't name one. If the snapshot is replaced during a rehearsal, `w` writes the plan for the old one without a warning.
 - **Should every signal that can be caught save the work?** SIGHUP, SIGINT, SIGTERM and SIGQUIT do. SIGUSR1, SIGUSR2, SIGALRM, SIGXCPU and SIGABRT lose it, though NOTES.md names only SIGKILL.
+
+## 2027-01-08, a second review, of fd45dc5
+The code hasn't changed, so the bugs and questions above stand. The numbers go on from theirs.
+
+### What I tried
+All of it was in the built program, on a pseudo-terminal or in tmux.
+
+- One interruption straight after another. Under an interactive bash: closing the terminal, and Ctrl-Z followed by `bg`, `fg`, `kill`, `exit` or closing it.
+- Eight rehearsals that write one runbook at once, and are then hung up at once. The runbook's folder renamed or made again, odd file names, a limit on file size, and redirected streams.
+- README.md's walk-through, the dialogs down to 20 columns or 5 rows, and a machine with no capacity.
+- 150 runs of 300 random keys, including stray bytes, with wide, combining and right-to-left names, and resizing from 0 by 0 to 600 by 200. These looked only for panics and hangs.
+- Nineteen odd spellings of a zone, and snapshots with a byte-order mark, CRLF, UTF-16 or deep nesting.
+- Replaying and writing up to 15,000 waves, where `w` took 4 s, and a cluster that makes `a` go round once for each workload.
+
+I found no panic. I didn't repeat the first review's comparison with a model.
+
+### Bugs, worst first
+
+**5. A second Ctrl-C loses all of the unwritten work, without a word.** So does closing the terminal just after the first. Of the bugs that lose work, this is the easiest to meet.
+- Input: 5,000 machines of 65,536 MiB and 16,000 millis, with the first 50 marked. Each has 30 workloads of 1,024 MiB and 250 millis, from services of ten copies that start first and require 1. Press `a`, and wait for "Planned 1,500 moves." Press Ctrl-C twice, 0.2 s apart.
+- Right: the 1,500 moves are in drain-unwritten-1.txt, as they are after one Ctrl-C or two SIGTERMs. README.md promises that after Ctrl-C or a lost connection, and so do rules 7 and 12 of NOTES.md. Nothing says that it's saving, so the second press is no agreement to lose the work.
+- Seen: it dies by SIGINT, and **nothing is saved or printed**, in four tries of four. Closing the terminal in place of the second Ctrl-C lost the work in three of three. SIGTERM and then Ctrl-C lost it too.
+- With 2,500 marked, abandoning a long `a` with two Ctrl-Cs lost the move that I'd made by hand before it.
+- Smaller clusters need a quicker press. At 30 ms, as when a key repeats, the work was lost with 1,000 machines. With 200 machines and 1,500 waves, one try in three left only a hidden, incomplete `.drain-unwritten-1.txt.….saving~`. I didn't see it with examples/cluster.json.
+
+**6. `a` can take over two seconds with 200 machines.** This is minor, and I built the input to cause it. It's worth trying again once bug 1 is fixed.
+- Input: machines m0 to m199, with the first 20 marked. Amounts are (MiB, millis), and every service starts first and requires 1. Thirteen agents, kept apart by machine, each have a (1, 1) workload on every machine, and each machine's capacity begins at (13, 13). m20 gets (10, 9,990) more. Then, in one more service, for each i from 1 to 179:
+  - w*i* needs (10,000 + 2,000i, 10). It's on m(i mod 20), which gets just that much more.
+  - h*i* needs (10i, 10,000 − 10i). It's on m(20 + i), which gets (10,010 + 2,010i, 10,000 − 10i) more.
+- Right: an answer in under two seconds. That's 2,958 workloads, and NOTES.md promises it for 3,000, "even if many are stuck".
+- Seen: "Planned 358 moves, 179 of them to make room. 260 stuck, first a0-0: clash." after **3.3 to 3.5 s**.
+
+### For the owner to decide
+
+- **Should names that are drawn alike count as one?** With cedar in "us-west", and elm in the same words with a non-breaking hyphen (U+2011), moving db-1 to elm is called safe and written, though db-2 is on cedar. The same goes for a Cyrillic "е", or a blank U+2800 at the end. Unlike "wets", she can't see these by reading. A `zones` list with just "us-west" catches them.
+- **Should interrupted work be saved beside the runbook if the working folder can't be written?** NOTES.md says that it's then only printed. With the working folder removed and the terminal closed, nine moves were lost, though the runbook's folder was writable.
+- **Should a rehearsal be able to be reopened?** NOTES.md says that it can't. After a lost connection, drain-unwritten-1.txt has her moves, but to add one more she has to make them all again.
+- **Should a snapshot load if two copies are already too close?** With web-2 on ash beside web-1, it's refused, though draining ash would part them. Her easy way round is to remove `apart`, which drops the rule for every move of that service. A short service does load.
+- **Should `a` say when it stops a service's only copy just to make room?** NOTES.md says to lower `required` to accept downtime. With a lone db-1 at `"required": 0` on an unmarked machine, `a` stopped it to fit web-1, and said only "1 of them to make room". The runbook does say "db has 0 running".
