@@ -1,0 +1,92 @@
+"""Helps the other scripts to run the built program, $PROGRAM, on a terminal of its own."""
+import fcntl
+import json
+import os
+import pathlib
+import pty
+import select
+import signal
+import struct
+import subprocess
+import tempfile
+import termios
+import time
+
+CTRL_C, CTRL_L = b"\x03", b"\x0c"
+SIGNALS = (signal.SIGHUP, signal.SIGINT, signal.SIGTERM, signal.SIGQUIT)
+INTERRUPTIONS = ("Ctrl-C", "close", *SIGNALS)
+UNWRITTEN = "drain-unwritten-1.txt"
+
+
+def large_cluster(marked=50, per_machine=30):
+    """5,000 machines, whose workloads are from services of ten copies."""
+    services = 500 * per_machine
+    return {
+        "machines": [{"name": f"m{i}", "memory_mib": 65536, "cpu_millis": 16000, "drain": i < marked}
+                     for i in range(5000)],
+        "services": [{"name": f"s{i}", "required": 1, "handover": "start_first"}
+                     for i in range(services)],
+        "workloads": [{"name": f"w{i}", "service": f"s{i % services}",
+                       "machine": f"m{i // per_machine}", "memory_mib": 1024, "cpu_millis": 250}
+                      for i in range(10 * services)],
+    }
+
+
+class Rehearsal:
+    """Runs in a folder of its own, until the end of a `with`."""
+
+    def __init__(self, snapshot):
+        self.folder = pathlib.Path(tempfile.mkdtemp(dir="."))
+        self.runbook = self.folder / "runbook.txt"
+        (self.folder / "cluster.json").write_text(json.dumps(snapshot))
+        self.keyboard, self.terminal = pty.openpty()
+        fcntl.ioctl(self.terminal, termios.TIOCSWINSZ, struct.pack("4H", 30, 120, 0, 0))
+        self.first_modes = termios.tcgetattr(self.terminal)
+        self.program = subprocess.Popen(
+            [os.path.abspath(os.environ["PROGRAM"]), "cluster.json", self.runbook.name],
+            cwd=self.folder, stdin=self.terminal, stdout=self.terminal, stderr=self.terminal,
+            start_new_session=True, preexec_fn=lambda: fcntl.ioctl(0, termios.TIOCSCTTY, 0))
+        self.type(b"", until="quit")
+        (self.folder / "cluster.json").unlink()
+
+    def __enter__(self):
+        return self
+
+    def __exit__(self, *_):
+        self.program.kill()
+        self.program.wait()
+        os.close(self.terminal)
+        if self.keyboard is not None:
+            os.close(self.keyboard)
+
+    def wait_until(self, is_done, seconds=120):
+        """Adds whatever the program sends meanwhile to `output`."""
+        deadline = time.monotonic() + seconds
+        while not is_done():
+            assert time.monotonic() < deadline, f"gave up after {seconds} s: {self.output[-300:]}"
+            if select.select([] if self.keyboard is None else [self.keyboard], [], [], 0.01)[0]:
+                self.output += os.read(self.keyboard, 65536)
+
+    def type(self, keys, until=""):
+        """Only the cells that change are sent, so to wait for a whole line, end with Ctrl-L."""
+        self.output = b""
+        os.write(self.keyboard, keys)
+        self.wait_until(lambda: until.encode() in self.output)
+
+    def interrupt(self, how):
+        if how == "Ctrl-C":
+            self.type(CTRL_C)
+        elif how == "close":
+            os.close(self.keyboard)
+            self.keyboard = None
+        else:
+            self.program.send_signal(how)
+
+    def exit_code(self):
+        """Waits for the end. The code is minus the signal, if one ended the program."""
+        self.wait_until(lambda: self.program.poll() is not None)
+        assert self.keyboard is None or termios.tcgetattr(self.terminal) == self.first_modes
+        return self.program.returncode
+
+    def files(self):
+        return {path.name: path.read_text() for path in self.folder.iterdir() if path.is_file()}
