@@ -18,6 +18,7 @@
 12. However long `a` or `x` takes, Ctrl-C or a signal saves the work that came before it.
 13. `x` takes away no move but the last of the workload under the cursor, adds none, and changes no other move's machines or their order.
 14. `u` after taking a move back restores every move and wave exactly.
+15. If the working folder can be written, an interrupted rehearsal's unwritten work ends up in one complete file, even if I interrupt again.
 
 ## Other rules
 - Copies are kept apart within one service only.

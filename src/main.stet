@@ -4,7 +4,9 @@
 import cli
 import io
 import screen_io { ScreenIo }
+import sockets
 import system
+import tasks
 import terminal
 import extra/term_ui as ui
 import ./app { App }
@@ -21,6 +23,9 @@ Options is cli.Cli { snapshot as "SNAPSHOT", runbook as "RUNBOOK" }
 
 type Failure { message: LogLine }
 
+// The runbook of an interrupted rehearsal, and how saving it turned out.
+type Rescued { text: Text, outcome: LogLine }
+
 // How long the program has to finish after a signal such as SIGTERM. Running out loses any
 // unwritten work, and keys that were typed ahead in a large cluster may have to finish first.
 const time_to_stop = 60s
@@ -32,24 +37,53 @@ fn load(path: Path) -> App {
   }
 }
 
-// Takes over the terminal, runs the view until it ends, and then puts the terminal back.
-fn run_on_screen(edit app: App, runbook_path: Path) -> ui.Ending {
-  // Without the mouse, the terminal can select names. Without Alt, Esc and a quick key are two
-  // keys.
-  options = ui.Options { uses_mouse: false, uses_alt: false }
+// Takes over the terminal, runs the view until it ends, and then puts the terminal back. Any rescue
+// comes before that, while Ctrl-C is still only a key and signals are still caught.
+fn run_on_screen(edit app: App, runbook_path: Path, edit rescued: Rescued?) -> ui.Ending {
+  var had_sigint = false
   (ending, received) = terminal.full_screen(time_to_stop, screen => {
     with ScreenIo = screen.io(),
         TypedAhead = Backlog {},
         Keyboard = ReadAhead {},
         ScreenIo = ReadAhead {} {
-      ui.run(edit app, options, (edit draft, edit provider) => with ui.View = edit provider {
-        view.show(edit draft, runbook_path)
+      // full_screen would end the program at once if it saw a SIGINT after another signal. This
+      // hides them from it, but not from until_sigint.
+      sockets.ignore_signals([:int], () => {
+        ended = until_sigint(edit had_sigint, () => run_view(edit app, runbook_path))
+        if ended is :interrupted {
+          rescued = tasks.uncanceled(forever, () => rescue(edit app, runbook_path))
+        }
+
+        ended
       })
     }
   })
 
   // If a signal stopped the program, it exits by that signal once main has returned.
-  if received is some(signal) { Signals.exit_with_signal(signal) }
+  if received is some(signal) {
+    Signals.exit_with_signal(signal)
+  } else if had_sigint {
+    Signals.exit_with_signal(:int)
+  }
+
+  ending
+}
+
+// Cancels the work at a SIGINT. Unlike `sockets.until_signal`, it outlasts any number of them.
+fn until_sigint<R: Owned>(edit had_sigint: Bool, work: fn() -> R) -> R {
+  sockets.receive_signals([:int], signals => {
+    tasks.cancel_when_with(edit had_sigint, work, (edit had) => had = signals.next() is not none)
+  })
+}
+
+fn run_view(edit app: App, runbook_path: Path) -> ui.Ending {
+  // Without the mouse, the terminal can select names. Without Alt, Esc and a quick key are two
+  // keys.
+  options = ui.Options { uses_mouse: false, uses_alt: false }
+  ending = ui.run(edit app, options, (edit draft, edit provider) => with ui.View = edit provider {
+    view.show(edit draft, runbook_path)
+  })
+
   if app.is_interrupted { :interrupted } else { ending }
 }
 
@@ -65,26 +99,34 @@ fn rehearse(snapshot_path: Path, runbook_path: Path) -> ui.Ending {
     fail Failure { message: "can't use the runbook's path: {e}" }
   }
 
-  ending = run_on_screen(edit app, runbook_path) catch e {
-    rescue(edit app, runbook_path)
-    fail Failure { message: "can't use the terminal: {e}" }
-  }
+  // Once the terminal has been put back, a further Ctrl-C is a SIGINT.
+  sockets.ignore_signals([:int], () => {
+    var rescued: Rescued? = none
+    ending = run_on_screen(edit app, runbook_path, edit rescued) catch e {
+      report(rescued)
+      fail Failure { message: "can't use the terminal: {e}" }
+    }
 
-  if ending is :interrupted { rescue(edit app, runbook_path) }
-  ending
+    report(rescued)
+    ending
+  })
 }
 
 // Nobody was asked, so the work is neither lost nor saved over the runbook.
-fn rescue(edit app: App, runbook_path: Path) {
+fn rescue(edit app: App, runbook_path: Path) -> Rescued? {
   saving.recheck(edit app, runbook_path)
-  if not app.has_unwritten_work() { return }
+  if not app.has_unwritten_work() { return none }
 
-  // The terminal may be gone, so the file comes first.
   text = runbook.text(app.plan, app.draining)
   outcome: LogLine = "it's in {saving.set_aside(text).display()}" catch e {
     "saving it failed: {e}"
   }
 
+  Rescued { text, outcome }
+}
+
+fn report(rescued: Rescued?) {
+  Rescued { text, outcome } = rescued else return
   Console.print(text)
   Log.line("drain: interrupted before the runbook above was written, and {outcome}")
 }

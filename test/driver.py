@@ -4,6 +4,7 @@ import json
 import os
 import pathlib
 import pty
+import resource
 import select
 import signal
 import struct
@@ -32,6 +33,13 @@ def large_cluster(marked=50, per_machine=30):
     }
 
 
+def prepare_child():
+    fcntl.ioctl(0, termios.TIOCSCTTY, 0)
+    resource.setrlimit(resource.RLIMIT_CORE, (0, 0))  # SIGQUIT would leave a core file.
+    for number in SIGNALS:
+        signal.signal(number, signal.SIG_DFL)
+
+
 class Rehearsal:
     """Runs in a folder of its own, until the end of a `with`."""
 
@@ -45,7 +53,7 @@ class Rehearsal:
         self.program = subprocess.Popen(
             [os.path.abspath(os.environ["PROGRAM"]), "cluster.json", self.runbook.name],
             cwd=self.folder, stdin=self.terminal, stdout=self.terminal, stderr=self.terminal,
-            start_new_session=True, preexec_fn=lambda: fcntl.ioctl(0, termios.TIOCSCTTY, 0))
+            start_new_session=True, preexec_fn=prepare_child)
         self.type(b"", until="quit")
         (self.folder / "cluster.json").unlink()
 
