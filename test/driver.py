@@ -17,6 +17,7 @@ CTRL_C, CTRL_L = b"\x03", b"\x0c"
 SIGNALS = (signal.SIGHUP, signal.SIGINT, signal.SIGTERM, signal.SIGQUIT)
 INTERRUPTIONS = ("Ctrl-C", "close", *SIGNALS)
 UNWRITTEN = "drain-unwritten-1.txt"
+EXAMPLE = json.loads((pathlib.Path(__file__).parent / "../examples/cluster.json").read_text())
 
 
 def large_cluster(marked=50, per_machine=30):
