@@ -13,7 +13,7 @@ import tempfile
 import termios
 import time
 
-CTRL_C, CTRL_L = b"\x03", b"\x0c"
+CTRL_C, CTRL_L, CTRL_Z = b"\x03", b"\x0c", b"\x1a"
 SIGNALS = (signal.SIGHUP, signal.SIGINT, signal.SIGTERM, signal.SIGQUIT)
 INTERRUPTIONS = ("Ctrl-C", "close", *SIGNALS)
 UNWRITTEN = "drain-unwritten-1.txt"
@@ -49,7 +49,7 @@ class Rehearsal:
         self.runbook = self.folder / "runbook.txt"
         (self.folder / "cluster.json").write_text(json.dumps(snapshot))
         self.keyboard, self.terminal = pty.openpty()
-        fcntl.ioctl(self.terminal, termios.TIOCSWINSZ, struct.pack("4H", 30, 120, 0, 0))
+        self.resize(rows=30, columns=120)
         self.first_modes = termios.tcgetattr(self.terminal)
         self.program = subprocess.Popen(
             [os.path.abspath(os.environ["PROGRAM"]), "cluster.json", self.runbook.name],
@@ -81,6 +81,9 @@ class Rehearsal:
         self.output = b""
         os.write(self.keyboard, keys)
         self.wait_until(lambda: until.encode() in self.output)
+
+    def resize(self, rows, columns):
+        fcntl.ioctl(self.terminal, termios.TIOCSWINSZ, struct.pack("4H", rows, columns, 0, 0))
 
     def interrupt(self, how):
         if how == "Ctrl-C":

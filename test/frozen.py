@@ -4,7 +4,7 @@ has to be saved within five seconds, while the terminal is still frozen."""
 import signal
 import termios
 import time
-from driver import CTRL_L, EXAMPLE, UNWRITTEN, Rehearsal
+from driver import CTRL_L, CTRL_Z, EXAMPLE, INTERRUPTIONS, UNWRITTEN, Rehearsal
 
 
 def idle(_):
@@ -15,6 +15,32 @@ def redraw(rehearsal):
     rehearsal.type(CTRL_L)
 
 
+def type_ahead(rehearsal):
+    for key in b"]l?":
+        rehearsal.type(bytes([key]))
+        time.sleep(0.05)
+
+
+def resize(rehearsal):
+    rehearsal.resize(rows=24, columns=80)
+
+
+def suspend(rehearsal):
+    rehearsal.type(CTRL_Z)
+
+
+def resume(rehearsal):
+    rehearsal.program.send_signal(signal.SIGCONT)
+
+
+def fill_buffer(rehearsal):
+    """The terminal takes output, but nobody reads it, so it freezes partway through a frame."""
+    termios.tcflow(rehearsal.terminal, termios.TCOON)
+    for _ in range(40):
+        rehearsal.type(CTRL_L)
+        time.sleep(0.005)
+
+
 def is_saved(activity, how):
     with Rehearsal(EXAMPLE) as rehearsal:
         rehearsal.type(b"a", until="Planned")
@@ -22,10 +48,11 @@ def is_saved(activity, how):
         activity(rehearsal)
         time.sleep(0.1)
         rehearsal.interrupt(how)
-        try:
-            rehearsal.wait_until((rehearsal.folder / UNWRITTEN).exists, seconds=5)
-        except AssertionError:
-            return False
+        deadline = time.monotonic() + 5
+        while not (rehearsal.folder / UNWRITTEN).exists():
+            if time.monotonic() > deadline:
+                return False
+            time.sleep(0.01)
 
         # Once the terminal thaws, the program leaves its screen, and says where the work is.
         if how != "close":
@@ -37,6 +64,8 @@ def is_saved(activity, how):
         return text.startswith("DRAIN RUNBOOK: 9 moves in 3 waves") and text.count("  Move ") == 9
 
 
-for activity in (idle, redraw):
-    for how in (signal.SIGTERM, signal.SIGHUP):
-        assert is_saved(activity, how), (activity.__name__, how)
+# These are all the ways for the program to come to write to the terminal.
+lost = [(activity.__name__, how)
+        for activity in (idle, redraw, type_ahead, resize, suspend, resume, fill_buffer)
+        for how in INTERRUPTIONS if not is_saved(activity, how)]
+assert not lost, f"{len(lost)} cases lost the work: {lost}"
