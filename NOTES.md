@@ -18,7 +18,7 @@
 12. However long `a` or `x` takes, Ctrl-C or a signal saves the work that came before it.
 13. `x` takes away no move but the last of the workload under the cursor, adds none, and changes no other move's machines or their order.
 14. `u` after taking a move back restores every move and wave exactly.
-15. If the working folder can be written, an interrupted rehearsal's unwritten work ends up in one complete file, even if I interrupt again.
+15. If the working folder can be written, an interrupted rehearsal's unwritten work ends up in one complete file, even if the terminal is frozen or I interrupt again.
 
 ## Other rules
 - Copies are kept apart within one service only.
@@ -46,5 +46,7 @@
 - A runbook can be written before the marked machines are empty. It then begins by listing what's left on them.
 - Quitting asks first if the moves or marks have changed since the runbook was written, or since the start. It also asks if the file has been changed or removed since, and after a failed write, which may have replaced it. A rehearsal can't be reopened later.
 - The runbook's path is tried before the rehearsal begins. It has to be an ordinary file that she may read and replace, or a free name in a folder that she may write, so a pipe or a device such as /dev/stdout is refused.
-- An interrupted rehearsal is saved as drain-unwritten-N.txt. If the working folder can't be written, it's printed but not saved. SIGKILL loses it.
+- A rehearsal that's interrupted by Ctrl-C, a closed terminal, SIGHUP, SIGINT, SIGTERM or SIGQUIT is saved as drain-unwritten-N.txt. If the working folder can't be written, it's printed but not saved. Any other signal that ends the program loses it.
+- If the terminal is frozen, Ctrl-C or one of those signals saves the work without it. The program then waits for the terminal, to print the runbook, but for no more than a minute after SIGHUP, SIGTERM or SIGQUIT.
+- After Ctrl-Z, a SIGINT takes effect once the rehearsal is back in the foreground.
 - The exit code is 0 after a quit, 1 if the snapshot, the runbook's path or the terminal can't be used, 2 for a wrong command line and 130 after Ctrl-C.

@@ -1,4 +1,4 @@
-// Lets Ctrl-C stop a long computation.
+// Lets Ctrl-C stop a long computation, or a draw on a frozen terminal.
 //
 // In a full-screen program Ctrl-C is only a key, and term_ui reads no keys while it's handling one.
 // So this reads ahead, and keeps the other keys for term_ui.
@@ -18,10 +18,14 @@ pub port Keyboard {
 
 // Returns none if Ctrl-C, the end of the input or a signal comes before the work is done.
 pub fn unless_interrupted<R: Copy + Owned>(work: pure fn() -> R) -> R? {
-  tasks.cancel_when(
-    () => cores.compute(work),
-    () => if tasks.sleep(patience) is :woke { _ = Keyboard.wait_for_interruption() },
-  )
+  until_interrupted(() => cores.compute(work))
+}
+
+// Cancels the work's waits at Ctrl-C or the end of the input.
+pub fn until_interrupted<R>(work: fn() -> R) -> R {
+  tasks.cancel_when(work, () => if tasks.sleep(patience) is :woke {
+    _ = Keyboard.wait_for_interruption()
+  })
 }
 
 pub shared port TypedAhead = Backlog { keep, hand_over, has_ctrl_c, is_empty }

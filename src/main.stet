@@ -10,6 +10,7 @@ import tasks
 import terminal
 import extra/term_ui as ui
 import ./app { App }
+import ./display { Display, Postponed, Unsent }
 import ./keyboard { Backlog, Keyboard, ReadAhead, TypedAhead }
 import ./runbook
 import ./saving
@@ -38,34 +39,33 @@ fn load(path: Path) -> App {
 }
 
 // Takes over the terminal, runs the view until it ends, and then puts the terminal back. Any rescue
-// comes before that, while Ctrl-C is still only a key and signals are still caught.
-fn run_on_screen(edit app: App, runbook_path: Path, edit rescued: Rescued?) -> ui.Ending {
-  var had_sigint = false
-  (ending, received) = terminal.full_screen(time_to_stop, screen => {
-    with ScreenIo = screen.io(),
-        TypedAhead = Backlog {},
-        Keyboard = ReadAhead {},
-        ScreenIo = ReadAhead {} {
-      // full_screen would end the program at once if it saw a SIGINT after another signal. This
-      // hides them from it, but not from until_sigint.
-      sockets.ignore_signals([:int], () => {
-        ended = until_sigint(edit had_sigint, () => run_view(edit app, runbook_path))
-        if ended is :interrupted {
-          rescued = tasks.uncanceled(forever, () => rescue(edit app, runbook_path))
-        }
+// comes before that, which could wait forever, and leaves the program open to signals.
+fn run_on_screen(edit app: App, runbook_path: Path) -> ui.Ending {
+  var rescued: Rescued? = none, had_sigint = false
+  (ending, received) = terminal.full_screen(time_to_stop, screen => with Postponed = Unsent {} {
+    // full_screen would end the program at once if it saw a SIGINT after another signal. This hides
+    // them from it, but not from until_sigint.
+    ended = sockets.ignore_signals([:int], () => {
+      why = until_sigint(edit had_sigint, () => run_view(edit app, runbook_path, screen))
+      if why is :interrupted {
+        rescued = tasks.uncanceled(forever, () => rescue(edit app, runbook_path))
+      }
 
-        ended
-      })
-    }
-  })
+      why
+    })
 
-  // If a signal stopped the program, it exits by that signal once main has returned.
-  if received is some(signal) {
-    Signals.exit_with_signal(signal)
-  } else if had_sigint {
-    Signals.exit_with_signal(:int)
+    Stdout.write(Postponed.hand_over())
+    ended
+  }) catch e {
+    report(rescued)
+    fail Failure { message: "can't use the terminal: {e}" }
   }
 
+  // If a signal stopped the program, it exits by that signal once main has returned. For SIGINT,
+  // asking for that leaves only five seconds, which may be too few to print a long runbook.
+  if received is some(signal) { Signals.exit_with_signal(signal) }
+  report(rescued)
+  if received is none and had_sigint { Signals.exit_with_signal(:int) }
   ending
 }
 
@@ -76,13 +76,19 @@ fn until_sigint<R: Owned>(edit had_sigint: Bool, work: fn() -> R) -> R {
   })
 }
 
-fn run_view(edit app: App, runbook_path: Path) -> ui.Ending {
+fn run_view(edit app: App, runbook_path: Path, screen: terminal.Screen) -> ui.Ending {
   // Without the mouse, the terminal can select names. Without Alt, Esc and a quick key are two
   // keys.
   options = ui.Options { uses_mouse: false, uses_alt: false }
-  ending = ui.run(edit app, options, (edit draft, edit provider) => with ui.View = edit provider {
-    view.show(edit draft, runbook_path)
-  })
+  ending = with ScreenIo = screen.io(),
+      TypedAhead = Backlog {},
+      Keyboard = ReadAhead {},
+      ScreenIo = ReadAhead {},
+      ScreenIo = Display { screen } {
+    ui.run(edit app, options, (edit draft, edit provider) => with ui.View = edit provider {
+      view.show(edit draft, runbook_path)
+    })
+  }
 
   if app.is_interrupted { :interrupted } else { ending }
 }
@@ -100,16 +106,7 @@ fn rehearse(snapshot_path: Path, runbook_path: Path) -> ui.Ending {
   }
 
   // Once the terminal has been put back, a further Ctrl-C is a SIGINT.
-  sockets.ignore_signals([:int], () => {
-    var rescued: Rescued? = none
-    ending = run_on_screen(edit app, runbook_path, edit rescued) catch e {
-      report(rescued)
-      fail Failure { message: "can't use the terminal: {e}" }
-    }
-
-    report(rescued)
-    ending
-  })
+  sockets.ignore_signals([:int], () => run_on_screen(edit app, runbook_path))
 }
 
 // Nobody was asked, so the work is neither lost nor saved over the runbook.
