@@ -1,5 +1,6 @@
 #!/usr/bin/env python3
 """Times the key `a` in the built program, with 5,000 machines that run agents."""
+import itertools
 import resource
 from driver import CTRL_L, Rehearsal, large_cluster
 
@@ -11,6 +12,21 @@ def with_agents(snapshot, machines=range(5000), apart="machine"):
         snapshot["workloads"] += [{"name": f"{name}-{i}", "service": name, "machine": f"m{i}",
                                    "memory_mib": 256, "cpu_millis": 100} for i in machines]
     return snapshot
+
+
+def crowded(zone_size, covered, room_moves):
+    """The agents are in each zone of the first `covered` machines, and the others have no room.
+    `room_moves` workloads on marked machines need room to be made, and any agent would free enough."""
+    snapshot = large_cluster(marked=500, per_machine=0)
+    for i, machine in enumerate(snapshot["machines"]):
+        room = 1200 + (1024 if i % zone_size == 0 else 0)
+        machine.update(zone=f"z{i // zone_size}", memory_mib=room if i < covered else 0)
+
+    sizes = {i: 1024 for i in range(room_moves)} | {i: 300 for i in range(500, covered)}
+    snapshot["services"] = [{"name": "web", "required": 1, "handover": "start_first"}]
+    snapshot["workloads"] = [{"name": f"w{i}", "service": "web", "machine": f"m{i}",
+                              "memory_mib": size, "cpu_millis": 1} for i, size in sizes.items()]
+    return with_agents(snapshot, range(0, covered, zone_size), "zone" if zone_size > 1 else "machine")
 
 
 def seconds_for(snapshot, keys, status):
@@ -35,3 +51,10 @@ assert seconds_for_press(only_agents, "2,000 stuck, first agent0-0: clash.") < 5
 without = seconds_for_press(large_cluster(), "Planned 1,500 moves.")
 status = "Planned 1,500 moves. 200 stuck, first agent0-0: clash."
 assert seconds_for_press(with_agents(large_cluster()), status) <= 2 * without
+
+# It's as quick whatever keeps the agents where they are, and while room is made around them.
+for zone_size, covered, room_moves in itertools.product((1, 2), (5000, 3000), (0, 200)):
+    status = f"{2000 // zone_size:,} stuck, first agent0-0: {'clash' if covered == 5000 else 'full'}."
+    if room_moves:
+        status = f"Planned {2 * room_moves} moves, {room_moves} of them to make room. {status}"
+    assert seconds_for_press(crowded(zone_size, covered, room_moves), status) < 5
