@@ -223,8 +223,9 @@ pub spec fn stays_in_zone(cluster: Cluster, places: [MachineId], id: Int, to: In
     and cluster.machines[to].zone == cluster.machines[places[id]].zone
 }
 
-// A move only gives another workload somewhere to go by freeing room, or by taking a copy away.
-pub proof fn still_has_nowhere(
+// A move only gives another workload somewhere new to go by freeing room that it could use, or by
+// taking a copy away.
+pub proof fn goes_no_further(
   cluster: Cluster,
   places: [MachineId],
   marked: Set<MachineId>,
@@ -233,7 +234,7 @@ pub proof fn still_has_nowhere(
   id: Int,
 ) {
   require is_placement(cluster, places), 0 <= id < places.size, 0 <= moved < places.size
-  require to < cluster.machines.size, id != moved, has_nowhere(cluster, places, marked, id)
+  require to < cluster.machines.size, id != moved
 
   spec after = places.with_item_at(moved, to)
   spec own = cluster.workloads[id].service
@@ -242,11 +243,17 @@ pub proof fn still_has_nowhere(
   require marked.has(places[moved])
     or need(cluster, id, :memory) > free_on(cluster, after, places[moved], :memory)
     or need(cluster, id, :cpu) > free_on(cluster, after, places[moved], :cpu)
+    or any other in 0..places.size {
+      may_not_be_on(cluster, id, places[moved], other, after[other])
+    }
 
-  claim has_nowhere(cluster, after, marked, id)
+  claim if has_nowhere(cluster, places, marked, id) { has_nowhere(cluster, after, marked, id) }
+  claim if is_confined(cluster, places, marked, id) { is_confined(cluster, after, marked, id) }
 
   prove every machine in 0..cluster.machines.size {
-    marked.has(machine) or not can_go(cluster, after, id, machine)
+    if not marked.has(machine) and can_go(cluster, after, id, machine) {
+      can_go(cluster, places, id, machine)
+    }
   } by {
     frees_only_its_own(cluster, places, moved, to, machine, :memory)
     frees_only_its_own(cluster, places, moved, to, machine, :cpu)

@@ -1,6 +1,6 @@
 // Plans the rest of a drain, by the rules that README.md gives for the key `a`.
 import ./cluster { MachineId, WorkloadId }
-import ./drain_rules { are_purposeful, has_nowhere, is_no_help, is_stuck, may_help }
+import ./drain_rules { are_purposeful, has_nowhere, is_confined, is_no_help, is_stuck, may_help }
 import ./plan { Move, Plan, ends_with_its_last_move, ends_within_its_moves }
 import ./survey { Obstacle, Survey }
 
@@ -15,18 +15,21 @@ pub data Outcome {
   stuck: List<Stuck>,
 }
 
+// How far a workload is known to be able to go, at most.
+type Reach = unknown | own_zone | nowhere
+
 type Planner {
   plan: Plan,
   survey: Survey,
   // The workloads that may move to make room, with the best first.
   helpers: List<WorkloadId>,
-  // For each workload, whether it's known to have nowhere to go. Without this, every stuck workload
-  // would search again for each helper.
-  is_cornered: List<Bool>,
+  // What failed searches have shown of each workload. Without this, every stuck workload would
+  // search again for each helper.
+  reaches: List<Reach>,
 }
   claim identical(@survey.cluster, @plan.cluster) and @survey.places == @plan.at(@plan.moves.size)
   claim are_helpers(@helpers, @plan.moves, @survey.places, @survey.draining)
-  claim are_cornered(@survey, @is_cornered)
+  claim are_reaches(@survey, @reaches)
 
 spec fn are_helpers(
   ids: [WorkloadId],
@@ -40,11 +43,16 @@ spec fn are_helpers(
     }
 }
 
-spec fn are_cornered(survey: Survey, flags: [Bool]) -> Bool {
-  flags.size == survey.places.size and every id in 0..flags.size {
-    if flags[id] {
-      has_nowhere(survey.cluster.value, survey.places, survey.draining, id)
-    }
+spec fn are_reaches(survey: Survey, reaches: [Reach]) -> Bool {
+  reaches.size == survey.places.size
+    and every id in 0..reaches.size { is_reach(survey, survey.places, id, reaches[id]) }
+}
+
+spec fn is_reach(survey: Survey, places: [MachineId], id: Int, reach: Reach) -> Bool {
+  match reach {
+    :unknown => true
+    :own_zone => is_confined(survey.cluster.value, places, survey.draining, id)
+    :nowhere => has_nowhere(survey.cluster.value, places, survey.draining, id)
   }
 }
 
@@ -132,7 +140,7 @@ fn Planner.new(plan: Plan, draining: Set<MachineId>) -> Planner {
     plan,
     helpers: best_helpers(survey, plan.moves),
     survey,
-    is_cornered: List.filled(plan.cluster.workloads.size, false),
+    reaches: List.filled(plan.cluster.workloads.size, Reach.unknown),
   }
 }
 
@@ -184,7 +192,7 @@ fn Planner.move_off(edit self, id: WorkloadId) -> Bool {
     return true
   }
 
-  (helper, refuge) = find_helper(@survey, @helpers, edit @is_cornered, id) else {
+  (helper, refuge) = find_helper(@survey, @helpers, edit @reaches, id) else {
     proof drain_rules.no_way_is_left(
       @survey.cluster.value, @plan.moves, @survey.places, @survey.draining, id,
     )
@@ -201,13 +209,13 @@ fn Planner.move_off(edit self, id: WorkloadId) -> Bool {
 fn find_helper(
   survey: Survey,
   helpers: [WorkloadId],
-  edit is_cornered: [Bool],
+  edit reaches: [Reach],
   id: WorkloadId,
 ) -> (WorkloadId, MachineId)? {
-  proved require are_cornered(survey, is_cornered)
+  proved require are_reaches(survey, reaches)
   proved require id < survey.places.size and every helper in helpers { helper < survey.places.size }
   spec cluster = survey.cluster.value
-  claim are_cornered(survey, is_cornered)
+  claim are_reaches(survey, reaches)
   claim if result is some((helper, refuge)) {
     helpers.has(helper) and not survey.draining.has(refuge)
   }
@@ -221,21 +229,21 @@ fn find_helper(
   if not survey.can_leave(id) { return none }
   (rivals, apart) = (survey.rivals(id), survey.cluster.service_of(id).apart)
   for at, helper in helpers {
-    invariant are_cornered(survey, is_cornered)
+    invariant are_reaches(survey, reaches)
     invariant every tried in helpers[..at] {
       is_no_help(cluster, survey.places, survey.draining, tried, id)
     }
 
     proof drain_rules.cannot_help(cluster, survey.places, survey.draining, helper, id)
-    if is_cornered[helper] or not survey.could_replace(id, helper) { continue }
+    if reaches[helper] is :nowhere or not survey.could_replace(id, helper) { continue }
     rival = rivals[survey.spot(apart, survey.places[helper])]
     if rival is none {
       if survey.roomiest(helper) is some(refuge) { return (helper, refuge) }
-      is_cornered[helper] = true
-    } else if rival == helper {
+      reaches[helper] = :nowhere
+    } else if rival == helper and reaches[helper] is :unknown {
       // Another machine in the same zone would accept it, but it would still be in the way.
-      refuge = survey.roomiest(helper, leaves_spot: true) else continue
-      return (helper, refuge)
+      if survey.roomiest(helper, leaves_spot: true) is some(refuge) { return (helper, refuge) }
+      reaches[helper] = :own_zone
     }
   }
 
@@ -259,43 +267,37 @@ fn Planner.add(edit self, id: WorkloadId, to: MachineId) {
   @survey.record(id, to)
   @helpers.retain(other => other != id)
   prove @survey.places.with_item_at(id, move.from) == old @survey.places
-  reconsider(edit @is_cornered, @survey, move)
+  reconsider(edit @reaches, @survey, move)
 }
 
-// Forgets that a workload has nowhere to go, if the latest move may have changed that.
-fn reconsider(edit is_cornered: [Bool], survey: Survey, move: Move) {
-  proved require is_cornered.size == survey.places.size
+// Forgets a workload's reach, if the latest move may have given it somewhere new to go.
+fn reconsider(edit reaches: [Reach], survey: Survey, move: Move) {
+  proved require reaches.size == survey.places.size
   proved require move.workload < survey.places.size and survey.places[move.workload] == move.to
   proved require move.from < survey.cluster.machines.size
   spec cluster = survey.cluster.value
   spec places = survey.places.with_item_at(move.workload, move.from)
-  proved require every id in 0..places.size {
-    if is_cornered[id] { has_nowhere(cluster, places, survey.draining, id) }
-  }
-
-  claim are_cornered(survey, is_cornered)
+  proved require every id in 0..places.size { is_reach(survey, places, id, reaches[id]) }
+  claim are_reaches(survey, reaches)
 
   prove survey.places == places.with_item_at(move.workload, move.to)
   frees_room = not survey.draining.has(move.from)
-  is_cornered[move.workload] = false
-  for id in 0..is_cornered.size {
-    invariant not is_cornered[move.workload]
+  holders: List<WorkloadId?> = if frees_room { survey.holders(move.from) } else { [] }
+  reaches[move.workload] = :unknown
+  for id in 0..reaches.size {
+    invariant reaches[move.workload] is :unknown
     invariant every other in 0..places.size {
-      if is_cornered[other] {
-        has_nowhere(
-          cluster,
-          if other < id { survey.places } else { places },
-          survey.draining,
-          other,
-        )
-      }
+      is_reach(survey, if other < id { survey.places } else { places }, other, reaches[other])
     }
 
-    if not is_cornered[id] { continue }
-    if (frees_room and survey.fits(id, move.from)) or survey.are_kept_apart(move.workload, id) {
-      is_cornered[id] = false
+    if reaches[id] is :unknown { continue }
+    can_use_room = frees_room
+      and survey.fits(id, move.from)
+      and not (holders[survey.cluster.workloads[id].service] is some(holder) and holder != id)
+    if can_use_room or survey.are_kept_apart(move.workload, id) {
+      reaches[id] = :unknown
     } else {
-      proof drain_rules.still_has_nowhere(
+      proof drain_rules.goes_no_further(
         cluster, places, survey.draining, move.workload, move.to, id,
       )
     }

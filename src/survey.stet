@@ -184,6 +184,28 @@ spec fn Survey.are_rivals(self, id: Int, rivals: [WorkloadId?]) -> Bool {
   }
 }
 
+// Returns the workload, if there is one, that has a machine's spot in each service that's kept
+// apart.
+pub fn Survey.holders(self, machine: MachineId) -> List<WorkloadId?> {
+  require machine < @cluster.machines.size
+  claim result.size == @cluster.services.size
+  claim every service, holder in result {
+    if holder is some(id) {
+      id < @places.size
+        and @cluster.workloads[id].service == service
+        and checks.are_too_close(@cluster.value, service, machine, @places[id])
+    }
+  }
+
+  var holders: List<WorkloadId?> = List.filled(@cluster.services.size, none)
+  for id, place in @places {
+    apart = @cluster.service_of(id).apart else continue
+    if @spot(apart, place) == @spot(apart, machine) { holders[@cluster.workloads[id].service] = id }
+  }
+
+  holders
+}
+
 // Returns the first of the machines with the most free memory, among the unmarked ones that would
 // accept a workload. If it has to leave its spot, the rest of its own zone won't do.
 pub fn Survey.roomiest(self, id: WorkloadId, leaves_spot: Bool = false) -> MachineId? {
