@@ -1,5 +1,7 @@
+import file_details
 import system { FakeDisk }
 import extra/term_ui as ui
+import ./app { Dialog }
 import ./samples
 import ./view
 
@@ -113,4 +115,42 @@ test "wherever a write fails, the notice doesn't deny that the file has changed"
     some(:refused(words)) => words.starts_with("The write failed, so don't rely on the runbook")
     some(:warning(_)) | none => false
   }
+}
+
+// What someone could leave in the runbook's place, other than an ordinary file.
+type Oddity = pipe | folder | link_to_pipe | link_to_device
+
+fn leave(oddity: Oddity) {
+  io.remove("runbook.txt")
+  file_details.make_pipe("pipe", 0o644)
+  match oddity {
+    :pipe => file_details.make_pipe("runbook.txt", 0o644)
+    :folder => io.make_folders("runbook.txt")
+    :link_to_pipe => file_details.make_symlink("pipe", "runbook.txt")
+    :link_to_device => file_details.make_symlink("/dev/null", "runbook.txt")
+  }
+}
+
+test "whatever takes the runbook's place, w and q ask, and only y replaces it" {
+  var state = App.new(samples.example())
+  press(edit state, "d")
+  if each(true, false) { press(edit state, "w") }
+  oddity = each(Oddity.all)
+  leave(oddity)
+  kind = io.stat("runbook.txt")?.kind
+  for (key, question) in [("q", Dialog.confirm_quit), ("w", Dialog.confirm_replace)] {
+    press(edit state, key)
+    expect state.dialog == question
+    press(edit state, "n")
+    expect io.stat("runbook.txt")?.kind == kind and state.has_unwritten_work()
+  }
+
+  press(edit state, "wy")
+  if oddity is :folder {
+    expect Fs.is_folder("runbook.txt") and state.has_unwritten_work()
+  } else {
+    expect is_on_disk(state) and not state.has_unwritten_work()
+  }
+
+  expect io.exists("pipe")
 }

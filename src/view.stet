@@ -1,4 +1,5 @@
 // What the screen shows, and what each key does.
+import io
 import extra/term_ui as ui
 import extra/tui { Run, Style }
 import ./app { App }
@@ -39,6 +40,11 @@ const help_rows: List<(Text, Text)> = [
 
 // This runs again after every key, so it changes the state only inside `if ui.is_pressed(…)`.
 pub fn show(edit state: App, runbook_path: Path) {
+  // No key reads anything but an ordinary file, since that could hang with her work unsaved.
+  claim before io.read(path, _) {
+    last io.stat(path) returned some(found) and found.kind is :file
+  }
+
   ui.with_size((columns, rows) => main_screen(state, columns, rows))
 
   cursor_keys(edit state)
