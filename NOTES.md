@@ -46,6 +46,7 @@
 - A runbook can be written before the marked machines are empty. It then begins by listing what's left on them.
 - Quitting asks first if the moves or marks have changed since the runbook was written, or since the start. It also asks if the file has been changed or removed since, and after a failed write, which may have replaced it. A rehearsal can't be reopened later.
 - The runbook's path is tried before the rehearsal begins. It has to be an ordinary file that she may read and replace, or a free name in a folder that she may write, so a pipe or a device such as /dev/stdout is refused.
+- If something other than an ordinary file takes the runbook's place later, that counts as a change to it. If she agrees to replace it, it's removed first, or just the link if it's reached by one. A folder is never removed, so that write fails.
 - A rehearsal that's interrupted by Ctrl-C, a closed terminal, SIGHUP, SIGINT, SIGTERM or SIGQUIT is saved as drain-unwritten-N.txt. If the working folder can't be written, it's printed but not saved. Any other signal that ends the program loses it.
 - If the terminal is frozen, Ctrl-C or one of those signals saves the work without it. The program then waits for the terminal, to print the runbook, but for no more than a minute after SIGHUP, SIGTERM or SIGQUIT.
 - After Ctrl-Z, a SIGINT takes effect once the rehearsal is back in the foreground.

@@ -18,7 +18,7 @@ pub fn check_path(path: Path) {
 
 // Asks first if the file isn't as this rehearsal last wrote it, since someone may be following it.
 pub fn write(edit state: App, path: Path) {
-  claim io.save never called
+  claim io.save never called and io.remove never called
 
   save(edit state, path, has_agreed: false)
 }
@@ -44,8 +44,10 @@ pub fn recheck(edit state: App, path: Path) {
   if state.last_written is some(ours) and not holds(path, ours.value) { state.distrust_file() }
 }
 
-// A file that can't be read is no use to her either.
+// A file that can't be read is no use to her either. Reading a pipe or a device could wait forever.
 fn holds(path: Path, bytes: [u8]) -> Bool {
+  stat = io.stat(path) catch _ { return false }
+  if stat?.kind != :file { return false }
   found = io.read(path, max_bytes: bytes.size) catch _ { return false }
   found == bytes
 }
@@ -67,7 +69,15 @@ fn save(edit state: App, path: Path, has_agreed: Bool) {
       and bytes == runbook.text(old state.plan, old state.draining).bytes
   }
 
-  claim never uses files except [io.read, io.save, io.save_new, Snapshot.replace_if_unchanged]
+  claim before io.remove(_, _) { has_agreed }
+  claim never uses files except [
+    io.stat,
+    io.read,
+    io.remove,
+    io.save,
+    io.save_new,
+    Snapshot.replace_if_unchanged,
+  ]
   claim identical(state.plan, old state.plan) and identical(state.draining, old state.draining)
 
   // The work counts as written only once that has succeeded, and that text is what's remembered.
@@ -83,6 +93,8 @@ fn save(edit state: App, path: Path, has_agreed: Bool) {
   text = runbook.text(state.plan, state.draining)
   {
     if has_agreed {
+      // A save only replaces an ordinary file.
+      if io.stat(path) is some(found) and found.kind is not :file | :folder { io.remove(path) }
       io.save(path, text)
     } else if state.last_written is some(ours) and holds(path, ours.value) {
       Snapshot { bytes: ours.value }.replace_if_unchanged(path, text)

@@ -6,7 +6,7 @@ import ./plan { Plan }
 import ./samples
 import ./snapshot
 
-with Fs, Disk = FakeDisk.new(), keyboard.Keyboard = samples.Undisturbed {}
+with Fs, Disk, FileInfo = FakeDisk.new(), keyboard.Keyboard = samples.Undisturbed {}
 
 const escape = "\x1b"
 const home = "\x1b[H"
