@@ -1,0 +1,26 @@
+#!/usr/bin/env python3
+"""Types keys into the built program while `a` is planning a large cluster."""
+import re
+import time
+from driver import CTRL_L, Rehearsal, large_cluster
+
+ESC, RIGHT = b"\x1b", b"\x1b[C"
+
+
+def screen_after(keys, waits_for_plan=False):
+    with Rehearsal(large_cluster()) as rehearsal:
+        rehearsal.type(b"a", until="Planned" if waits_for_plan else "")
+        for key in keys + [b"w"]:
+            time.sleep(0.5)
+            rehearsal.type(key)
+
+        rehearsal.wait_until(rehearsal.runbook.exists, seconds=60)
+        assert rehearsal.runbook.read_text().count("  Move ") == 1500
+        rehearsal.type(CTRL_L)
+        redrawn = re.compile(rb"\[2J.*Wrote.*quit", re.DOTALL)
+        rehearsal.wait_until(lambda: redrawn.search(rehearsal.output))
+        return redrawn.search(rehearsal.output)[0].decode()
+
+
+assert "next move" in screen_after([b"]", ESC, b"["])
+assert screen_after([RIGHT]) == screen_after([b"l"], waits_for_plan=True)
