@@ -2,6 +2,8 @@ import sockets { FakeSignals }
 import system { FakeEnv, FakeStdin, FakeStdout }
 import terminal
 import unix { FakeTerminal }
+import extra/term_ui as ui
+import extra/tui
 
 with Env = FakeEnv { vars: Map(), arguments: [] },
   Signals = FakeSignals.new(),
@@ -47,4 +49,75 @@ test "the end of the input is an interruption" {
   Stdin.after(1s, "a")
   Stdin.stays_open = false
   expect watch() == (true, "a")
+}
+
+// Whole keys, and parts of sequences, whose meaning depends on how soon the next one follows.
+table Piece  | text: Str {
+  long_work  | "a"
+  letter     | "C"
+  escape     | "\x1b"
+  bracket    | "["
+  closing    | "]"
+  letter_o   | "O"
+  tilde      | "~"
+  arrow      | "\x1b[C"
+  half_arrow | "\x1b["
+  half_page  | "\x1b[5"
+  paste      | "\x1b[200~q\x1b[201~"
+}
+
+table Pause | ms: Int {
+  at_once   | 0
+  slight    | 30
+  brief     | 80
+  steady    | 500
+  long      | 1500
+}
+
+// Returns the keys that a view gets, if each `a` keeps it busy for `work_time`.
+fn keys_seen(typed: [(Pause, Piece)], work_time: Duration) -> List<tui.Event> {
+  var ms = 1000, seen = List<tui.Event>()
+  Stdin.after(1s, "a")
+  for (pause, piece) in typed {
+    ms += pause.ms
+    Stdin.after(Duration.from_ms(ms), piece.text)
+  }
+
+  _ = tasks.limit_waits(10m, () => {
+    ui.run(edit seen, ui.Options { uses_alt: false }, (edit draft, edit provider) => {
+      with ui.View = edit provider {
+        ui.intercept_keys(event => {
+          if event is :key(_, _) { draft.push(event) }
+          if event is :key(:char('a'), _) and work_time > 0s {
+            _ = until_interrupted(() => tasks.sleep(work_time))
+          }
+
+          true
+        })
+      }
+    })
+  })
+
+  seen
+}
+
+fn check_keys(typed: [(Pause, Piece)], work_time: Duration) {
+  _ = terminal.full_screen(1s, screen => {
+    with ScreenIo = screen.io(), TypedAhead = Backlog {}, Keyboard = ReadAhead {} {
+      expected = keys_seen(typed, 0s)
+      expect not expected.is_empty()
+      with ScreenIo = ReadAhead {} { expect keys_seen(typed, work_time) == expected }
+    }
+  })
+}
+
+test "keys that wait are those that an idle term_ui reads" (typed: List<(Pause, Piece)>, work: u8) {
+  run_as_written()
+  check_keys(typed.first_items(30), 20ms * Int(work))
+}
+
+test "and so is Esc, whenever the work ends" {
+  run_as_written()
+  typed: List<(Pause, Piece)> = [(:steady, :escape), (each(Pause.all), :bracket), (:brief, :letter)]
+  check_keys(typed, each(490ms, 510ms, 540ms, 560ms, 990ms, 5s))
 }
