@@ -35,7 +35,7 @@
 - If `a` finds nothing on the marked machines, the cursor stays where it is.
 - A workload whose only moves have been undone or taken back has no move in the plan, so it may make room.
 - With 200 machines, 20 of them marked, and 3,000 workloads, `a` takes under two seconds, even if many are stuck.
-- Keys that are typed while `a` or `x` is working wait their turn. A signal abandons the press at once, and so does Ctrl-C or the end of input once the press has had a second. An abandoned press changes no moves, and the keys that were typed after it are dropped.
+- Keys that are typed while `a` or `x` is working wait their turn, and then do just what they would if typed afterwards at the same pace. A signal abandons the press at once, and so does Ctrl-C or the end of input once the press has had a second. An abandoned press changes no moves, and the keys that were typed after it are dropped.
 - A copy takes its full room from when it begins to start until it's gone. Room that a wave frees can't be used until the next one.
 - A workload counts once toward its service's strength, even while both of its copies run.
 - A workload that stops first can't move if its service has no copy to spare, and a short service has none. To accept the downtime, lower `required`.

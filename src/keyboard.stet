@@ -2,11 +2,17 @@
 //
 // In a full-screen program Ctrl-C is only a key, and term_ui reads no keys while it's handling one.
 // So this reads ahead, and keeps the other keys for term_ui.
+//
+// Only a pause tells Esc from the start of an arrow, and a backlog has no pauses. So each key is
+// worked out as it's typed, and kept in a spelling that can't run into the next.
 import cores
 import screen_io { ScreenIo }
+import system
 import tasks
+import extra/tui { InputParser }
 
 const ctrl_c: u8 = 3
+const read_size = 4096
 
 // Work that's quicker than this is finished first, as any other key's would be.
 const patience = 1s
@@ -23,20 +29,51 @@ pub fn unless_interrupted<R: Copy + Owned>(work: pure fn() -> R) -> R? {
 
 // Cancels the work's waits at Ctrl-C or the end of the input.
 pub fn until_interrupted<R>(work: fn() -> R) -> R {
-  tasks.cancel_when(work, () => if tasks.sleep(patience) is :woke {
-    _ = Keyboard.wait_for_interruption()
+  tasks.cancel_when(work, () => {
+    _ = tasks.all(() => Keyboard.wait_for_interruption(), () => tasks.sleep(patience))
   })
 }
 
-pub shared port TypedAhead = Backlog { keep, hand_over, has_ctrl_c, is_empty }
+pub shared port TypedAhead = Backlog {
+  keep,
+  note_pause,
+  next_timeout,
+  hand_over,
+  has_ctrl_c,
+  is_empty,
+}
 
 pub data Backlog {
+  parser: InputParser = InputParser.new(system.no_limit),
   waiting: List<u8> = [],
   // What term_ui read last. It may be busy with the first of these keys.
   handed_over: List<u8> = [],
 }
 
-fn Backlog.keep(edit self, bytes: [u8]) { @waiting.extend(bytes) }
+fn Backlog.keep(edit self, bytes: [u8]) {
+  @parser.push(bytes)
+  @spell_keys()
+}
+
+fn Backlog.note_pause(edit self) {
+  @parser.flush()
+  @spell_keys()
+}
+
+// Returns how long a pause would end the key that has begun, or none if none has.
+fn Backlog.next_timeout(self) -> Duration? { @parser.next_timeout() }
+
+// Keys that could begin a longer one are spelled as in kitty's protocol, which term_ui also reads.
+fn Backlog.spell_keys(edit self) {
+  while @parser.next_without_alt() is some(event) {
+    match event {
+      :key(:escape, :plain) => @waiting.extend("\x1b[27u")
+      :key(:char(char), :alt) => @waiting.extend("\x1b[{Int(char)};3u")
+      :paste(_) | :unknown(_) => {}  // The view has no use for these.
+      else => @waiting.extend(@parser.last_bytes())
+    }
+  }
+}
 
 fn Backlog.hand_over(edit self, max_bytes: Size) -> List<u8> {
   @handed_over = @waiting.first_items(max_bytes)
@@ -55,10 +92,10 @@ pub ReadAhead is ScreenIo {
   forward size, palette, is_full_screen, hold, release, draw, write, wait_for_resize, suspend
 
   fn read(self, max_bytes: Size) -> ScreenIo.read {
-    if TypedAhead.is_empty() {
+    while TypedAhead.is_empty() {
       answer = ScreenIo.read(max_bytes)
       :bytes(bytes) = answer else return answer
-      TypedAhead.keep(bytes)
+      keep_whole_keys(bytes)
     }
 
     :bytes(TypedAhead.hand_over(max_bytes))
@@ -68,13 +105,26 @@ pub ReadAhead is ScreenIo {
 pub ReadAhead is Keyboard {
   fn wait_for_interruption(self) -> Keyboard.wait_for_interruption {
     while not TypedAhead.has_ctrl_c() {
-      match ScreenIo.read(4096) {
-        :bytes(bytes) => TypedAhead.keep(bytes)
+      match ScreenIo.read(read_size) {
+        :bytes(bytes) => keep_whole_keys(bytes)
         :closed | :malformed => break
         :canceled | :timed_out => return :canceled
       }
     }
 
     :interrupted
+  }
+}
+
+// If the bytes stop partway through a key, this waits for the rest or for a pause, even after a
+// cancel. Nobody may be reading again in time to tell which came first.
+fn keep_whole_keys(bytes: [u8]) {
+  TypedAhead.keep(bytes)
+  while TypedAhead.next_timeout() is some(timeout) {
+    if tasks.uncanceled(timeout, () => ScreenIo.read(read_size)) is :bytes(more) {
+      TypedAhead.keep(more)
+    } else {
+      TypedAhead.note_pause()
+    }
   }
 }

@@ -63,7 +63,10 @@ table Piece  | text: Str {
   arrow      | "\x1b[C"
   half_arrow | "\x1b["
   half_page  | "\x1b[5"
-  paste      | "\x1b[200~q\x1b[201~"
+  paste      | "\x1b[200~"
+  paste_end  | "\x1b[201~"
+  digit      | "1"
+  ctrl_c     | "\x03"
 }
 
 table Pause | ms: Int {
@@ -77,6 +80,7 @@ table Pause | ms: Int {
 // Returns the keys that a view gets, if each `a` keeps it busy for `work_time`.
 fn keys_seen(typed: [(Pause, Piece)], work_time: Duration) -> List<tui.Event> {
   var ms = 1000, seen = List<tui.Event>()
+  (Stdin.input, Stdin.scheduled) = ([], [])
   Stdin.after(1s, "a")
   for (pause, piece) in typed {
     ms += pause.ms
@@ -92,7 +96,7 @@ fn keys_seen(typed: [(Pause, Piece)], work_time: Duration) -> List<tui.Event> {
             _ = until_interrupted(() => tasks.sleep(work_time))
           }
 
-          true
+          event is not :key(:char('c'), :ctrl)  // Ctrl-C ends the run, as it does a rehearsal.
         })
       }
     })
