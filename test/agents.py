@@ -1,5 +1,6 @@
 #!/usr/bin/env python3
 """Times the key `a` in the built program, with 5,000 machines that run agents."""
+import contextlib
 import itertools
 import resource
 from driver import CTRL_L, Rehearsal, large_cluster
@@ -29,32 +30,48 @@ def crowded(zone_size, covered, room_moves):
     return with_agents(snapshot, range(0, covered, zone_size), "zone" if zone_size > 1 else "machine")
 
 
-def seconds_for(snapshot, keys, status):
-    """Counts the program's own processor time, since other tests share the machine."""
-    before = resource.getrusage(resource.RUSAGE_CHILDREN)
-    with Rehearsal(snapshot) as rehearsal:
-        rehearsal.type(keys, until=status)
-
-    after = resource.getrusage(resource.RUSAGE_CHILDREN)
-    return after.ru_utime + after.ru_stime - before.ru_utime - before.ru_stime
+def seconds_of_ended_programs():
+    usage = resource.getrusage(resource.RUSAGE_CHILDREN)
+    return usage.ru_utime + usage.ru_stime
 
 
-def seconds_for_press(snapshot, status):
-    seconds = seconds_for(snapshot, b"a" + CTRL_L, status) - seconds_for(snapshot, b"", "")
-    print(f"{seconds:.1f} s: {status}", flush=True)
-    return seconds
+def seconds_used(rehearsal):
+    """Ends the program. It counts its own processor time, since other tests share the machine."""
+    before = seconds_of_ended_programs()
+    rehearsal.program.kill()
+    rehearsal.program.wait()
+    return seconds_of_ended_programs() - before
+
+
+def time_presses(*cases):
+    """Each case is a snapshot and its status line. They run side by side, to meet the same load."""
+    with contextlib.ExitStack() as stack:
+        loading = [seconds_used(stack.enter_context(Rehearsal(snapshot))) for snapshot, _ in cases]
+        rehearsals = [stack.enter_context(Rehearsal(snapshot)) for snapshot, _ in cases]
+        for rehearsal in rehearsals:
+            rehearsal.type(b"a" + CTRL_L)
+
+        times = []
+        for rehearsal, to_load, (_, status) in zip(rehearsals, loading, cases):
+            rehearsal.type(b"", until=status)
+            times.append(seconds_used(rehearsal) - to_load)
+            print(f"{times[-1]:.1f} s: {status}", flush=True)
+        return times
 
 
 only_agents = with_agents(large_cluster(marked=500, per_machine=0))
-assert seconds_for_press(only_agents, "2,000 stuck, first agent0-0: clash.") < 5
+[seconds] = time_presses((only_agents, "2,000 stuck, first agent0-0: clash."))
+assert seconds < 5
 
-without = seconds_for_press(large_cluster(), "Planned 1,500 moves.")
-status = "Planned 1,500 moves. 200 stuck, first agent0-0: clash."
-assert seconds_for_press(with_agents(large_cluster()), status) <= 2 * without
+without, seconds = time_presses(
+    (large_cluster(), "Planned 1,500 moves."),
+    (with_agents(large_cluster()), "Planned 1,500 moves. 200 stuck, first agent0-0: clash."))
+assert seconds <= 2 * without
 
 # It's as quick whatever keeps the agents where they are, and while room is made around them.
 for zone_size, covered, room_moves in itertools.product((1, 2), (5000, 3000), (0, 200)):
     status = f"{2000 // zone_size:,} stuck, first agent0-0: {'clash' if covered == 5000 else 'full'}."
     if room_moves:
         status = f"Planned {2 * room_moves} moves, {room_moves} of them to make room. {status}"
-    assert seconds_for_press(crowded(zone_size, covered, room_moves), status) < 5
+    [seconds] = time_presses((crowded(zone_size, covered, room_moves), status))
+    assert seconds < 5
