@@ -76,6 +76,21 @@ def room_for_each_move(cluster):
     return r"Planned 3,000 moves, 1,500 of them to make room\."
 
 
+def a_round_for_each_move(cluster):
+    """Each helper only fits where the one before it was, and the smallest workload has to go first."""
+    for machine in range(MACHINES):
+        for service in range(13):
+            cluster.add(f"agent{service}", machine, 1, 1, apart="machine")
+    cluster.grow(MARKED, 10, 9990)
+    for i in range(1, 180):
+        cluster.add("web", i % MARKED, 10_000 + 2000 * i, 10)
+        cluster.add("web", MARKED + i, 10 * i, 10_000 - 10 * i)
+        cluster.grow(MARKED + i, 10_010 + 2000 * i, 0)
+    while len(cluster.workloads) < WORKLOADS:
+        cluster.add("web", MARKED, 0, 0)
+    return r"Planned 358 moves, 179 of them to make room\. 260 stuck"
+
+
 def seconds_for_press(cluster, expected):
     """Counts the program's own processor time, since other tests share the machine."""
     with open("cluster.json", "w") as file:
@@ -102,7 +117,8 @@ def seconds_for_press(cluster, expected):
 
 
 signal.alarm(240)
-for fill in (rather_full, no_helper_can_move, room_for_each_move, a_wave_for_each_move):
+for fill in (rather_full, no_helper_can_move, room_for_each_move, a_wave_for_each_move,
+             a_round_for_each_move):
     cluster = Cluster()
     expected = fill(cluster)
     assert len(cluster.workloads) == WORKLOADS
