@@ -1,7 +1,7 @@
 # Notes
 
 ## Open questions about the spec
-- What should `x` do when a later move depends on the one to be taken back? In the example, `a` moves web-2 off birch to make room for db-1. Keeping db-1's move would break rule 1, and dropping it would break rule 13. So `x` is refused, and names the first later move that couldn't have been made, with the reason. That's so even if the moves would be safe in another order, since they have to keep theirs.
+None.
 
 ## What must always hold
 1. No machine is ever over its memory or processor capacity, even while old and new copies both exist.
@@ -15,7 +15,7 @@
 9. A pinned workload never moves.
 10. When `a` ends, no stuck workload could go to an unmarked machine, directly or once one other workload has made room as README.md describes. So a second press adds nothing.
 11. `a` leaves earlier moves and their waves alone, moves nothing onto a marked machine, and never makes room that it doesn't use.
-12. However long `a` or `x` takes, Ctrl-C or a signal saves the work that came before it.
+12. However long `a` or `x` takes, Ctrl-C, SIGHUP, SIGINT, SIGTERM or SIGQUIT saves the work that came before it.
 13. `x` takes away no move but the last of the workload under the cursor, adds none, and changes no other move's machines or their order.
 14. `u` after taking a move back restores every move and wave exactly.
 15. If the working folder can be written, an interrupted rehearsal's unwritten work ends up in one complete file, even if the terminal is frozen or I interrupt again.
@@ -30,12 +30,14 @@
 - A workload that's moved twice makes both moves, in that order. Carrying it back doesn't cancel the first move, but undo or `x` does.
 - A redone move returns to the wave that it had. Making another move or taking one back leaves nothing to redo, but a refused move, a mark, or an `a` or `x` that changes nothing doesn't.
 - After `x`, the waves are as if that move had never been made. So another move may come later as well as earlier, if it now has to wait for other room.
-- `x` may leave a workload back on a marked machine, and the next `a` may plan the same move again. A move that only made room for the one taken back stays in the plan.
+- `x` may leave a workload back on a marked machine, and the next `a` may plan the same move again. A move that only made room for the one taken back stays in the plan, unannounced.
+- `x` is refused if a later move depends on that one, even if the moves would be safe in another order.
+- `a` doesn't say when it stops a service's only copy to make room.
 - Undoing a press of `a` says "Undid 9 moves.", and puts the cursor on the workload that the press moved first. Redoing it says "Redid 9 moves.", and puts the cursor on the last. It's restored as it was, even if the marks have changed since.
 - If `a` finds nothing on the marked machines, the cursor stays where it is.
 - A workload whose only moves have been undone or taken back has no move in the plan, so it may make room.
-- With 200 machines, 20 of them marked, and 3,000 workloads, `a` takes under two seconds, even if many are stuck.
-- Keys that are typed while `a` or `x` is working wait their turn, and then do just what they would if typed afterwards at the same pace. A signal abandons the press at once, and so does Ctrl-C or the end of input once the press has had a second. An abandoned press changes no moves, and the keys that were typed after it are dropped.
+- In an ordinary cluster with 200 machines, 20 of them marked, and 3,000 workloads, `a` takes under two seconds, even if many are stuck.
+- Keys that are typed while `a` or `x` is working wait their turn, and then do just what they would if typed afterwards at the same pace. SIGHUP, SIGINT, SIGTERM or SIGQUIT abandons the press at once, and so does Ctrl-C or the end of input once the press has had a second. An abandoned press changes no moves, and the keys that were typed after it are dropped.
 - A copy takes its full room from when it begins to start until it's gone. Room that a wave frees can't be used until the next one.
 - A workload counts once toward its service's strength, even while both of its copies run.
 - A workload that stops first can't move if its service has no copy to spare, and a short service has none. To accept the downtime, lower `required`.
@@ -43,11 +45,12 @@
 - A lane's drain badge counts every copy that's shown on it, so a workload that's in hand, or leaving in the replayed wave, is still there.
 - The screen always has the title bar, the status line, and lanes with both gauges and the workload under the cursor. That takes 20 columns and 7 rows, or more rows if the status line wraps. With less, it says that the terminal is too small, above the status line, and every key still works.
 - Further rows go to machines' names that are too long for a border, then to the badges, the workload's rules, the list of keys, the count of hidden lanes, and a heading and three workloads in each lane. The list of waves comes last.
+- The runbook doesn't name its snapshot, and `w` doesn't check whether the snapshot has changed.
 - A runbook can be written before the marked machines are empty. It then begins by listing what's left on them.
 - Quitting asks first if the moves or marks have changed since the runbook was written, or since the start. It also asks if the file has been changed or removed since, and after a failed write, which may have replaced it. A rehearsal can't be reopened later.
 - The runbook's path is tried before the rehearsal begins. It has to be an ordinary file that she may read and replace, or a free name in a folder that she may write, so a pipe or a device such as /dev/stdout is refused.
 - If something other than an ordinary file takes the runbook's place later, that counts as a change to it. If she agrees to replace it, it's removed first, or just the link if it's reached by one. A folder is never removed, so that write fails.
-- A rehearsal that's interrupted by Ctrl-C, a closed terminal, SIGHUP, SIGINT, SIGTERM or SIGQUIT is saved as drain-unwritten-N.txt. If the working folder can't be written, it's printed but not saved. Any other signal that ends the program loses it.
-- If the terminal is frozen, Ctrl-C or one of those signals saves the work without it. The program then waits for the terminal, to print the runbook, but for no more than a minute after SIGHUP, SIGTERM or SIGQUIT.
+- A rehearsal that's interrupted by Ctrl-C, a closed terminal, SIGHUP, SIGINT, SIGTERM or SIGQUIT is saved as drain-unwritten-N.txt. If the working folder can't be written, it's printed but not saved, not even beside the runbook. Any other signal that ends the program loses it.
+- If the terminal is frozen, Ctrl-C or one of those signals saves the work without it. The program then waits for the terminal, to print the runbook. It ends a minute after SIGHUP, SIGTERM or SIGQUIT, whatever it's doing.
 - After Ctrl-Z, a SIGINT takes effect once the rehearsal is back in the foreground.
 - The exit code is 0 after a quit, 1 if the snapshot, the runbook's path or the terminal can't be used, 2 for a wrong command line and 130 after Ctrl-C.

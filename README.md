@@ -28,7 +28,7 @@ The example has to empty ash and cedar. To begin:
 
 In a short terminal, the list of waves is the first thing to go. Below 20 columns or 7 rows, or more rows if the status line wraps, the screen says that it's too small. The keys work at any size.
 
-After Ctrl-C, a signal or a lost connection, a runbook that you haven't written is printed, and saved in the working folder as drain-unwritten-1.txt, or under the next free number.
+After Ctrl-C, a lost connection, SIGHUP, SIGINT, SIGTERM or SIGQUIT, a runbook that you haven't written is printed, and saved in the working folder as drain-unwritten-1.txt, or under the next free number. It's saved even if the terminal is frozen, or you interrupt again.
 
 ## Planning the rest
 
@@ -48,7 +48,7 @@ The status line counts the moves and what's stuck. The cursor goes to the larges
 | `clash` | There are unmarked machines, and each is too close to another copy |
 | `full` | Anything else |
 
-The screen stands still while `a` is planning, and other keys wait their turn. Ctrl-C or a signal abandons a long press, and saves your earlier work as above.
+The screen stands still while `a` is planning, and other keys wait their turn. Ctrl-C, SIGHUP, SIGINT, SIGTERM or SIGQUIT abandons a long press, and saves your earlier work as above.
 
 ## Taking back one move
 
@@ -56,7 +56,7 @@ With nothing in hand and no replay showing, `x` takes back the last move of the 
 
 **`x` is refused if a later move couldn't have been made without that one,** because it uses the room that was freed, or would be too close to the workload. The status line names the first such move, and nothing changes. If you press `a` on the untouched example, web-2 leaves birch to make room for db-1, and web-3 goes there later. Take back those two, and then you can take back web-2's move.
 
-`x` can take as long as `a` would to plan the moves that came after that one. Other keys wait, and Ctrl-C or a signal abandons it, in the same way.
+`x` can take as long as `a` would to plan the moves that came after that one. Other keys wait, and Ctrl-C, SIGHUP, SIGINT, SIGTERM or SIGQUIT abandons it, in the same way.
 
 ## The snapshot
 
@@ -79,7 +79,7 @@ With nothing in hand and no replay showing, `x` takes back the last move of the 
 - `apart` is optional. It's `machine` or `zone`, which no two of the service's workloads may share.
 - A workload with `"pinned": true` never moves, and its row has an `@`. It still counts toward room, strength and keeping apart. False, null or leaving it out means unpinned.
 - `drain` is optional, and so is `zone` unless a service is kept apart by it.
-- `zones` is optional. With it, even if it's empty, every zone that a machine gives has to be in the list, exactly, though a listed zone needn't be used. **Without it, a typo such as "wets" makes a zone of its own,** and a move that puts two copies in the real west is called safe.
+- `zones` is optional. With it, even if it's empty, every zone that a machine gives has to be in the list, exactly, though a listed zone needn't be used. **Without it, a typo such as "wets" makes a zone of its own,** and a move that puts two copies in the real west is called safe. Lookalike characters make different zones too, such as a non-breaking hyphen or a Cyrillic "е". `zones` is the safeguard against both.
 - Amounts are whole numbers below 2³², in MiB and thousandths of a core.
 
 A snapshot is refused if it has an unknown field, a machine over capacity, or copies that are too close. It's also refused if two machines, zones, services or workloads have names that differ only in case, extra spaces or invisible characters. A missing space makes a different name, so "us west" and "uswest" are two zones.
@@ -123,6 +123,7 @@ The runbook is laid out as a list of sections, and then put into words. For any 
 - There's a list of short services exactly when some service is short. It has all of them and no other, in the snapshot's order, each with the number of workloads that it has.
 - The text has every move's two steps, with the right workload and machines, in the order that its service asks for. If you finish each move's first step before its second, and each wave before the next, you keep the rules above, however a wave's moves overlap.
 - Whatever `w` saves is the text for the moves and marks as they stand, and it marks them as written only after the save has succeeded. Unless you agree, it replaces only a file that it finds just as it last wrote it.
+- `w` and `q` read the runbook only if they've just found it to be an ordinary file.
 
 ## What's only tested
 
@@ -131,7 +132,8 @@ The runbook is laid out as a list of sections, and then put into words. For any 
 - Which moves `a` chooses, that it makes room only when it has to, its counts and reasons, that it finishes, and that a second press adds nothing. It's compared on drawn clusters with a slow model that tries every move and pair of moves. That a press is undone and redone whole is only tested too.
 - Reading the snapshot, its pins and its list of zones, and trying the runbook's path.
 - The screen, including its gauges, its badges and the count of drained machines. At drawn sizes, and after drawn keys, it has to show the gauges, the workload under the cursor and the status line, or else say that it's too small.
-- That `w` does save, that you're asked before a file is replaced or work is lost, and that an interrupted rehearsal is saved. The tests include failed writes, other people's changes to the file, closing a real terminal, and Ctrl-C and signals during a long press of `a` or `x`.
+- That `w` does save, that you're asked before a file is replaced or work is lost, and that an interrupted rehearsal is saved. The tests include failed writes, other people's changes to the file, a pipe in its place, closing or freezing a real terminal, each interruption followed by each other, and Ctrl-C and signals during a long press of `a` or `x`.
+- That keys which wait for `a` or `x` are the keys that you typed. Drawn keys and pauses are compared with what's read when nothing is running.
 - That the program doesn't panic. Indexes and sums are checked as it runs.
 
-With 5,000 machines and 150,000 workloads, a key takes about 25 ms, and Tab about 60 ms. Planning there takes about 5 ms for each move, as does `x` for each move after the one taken back. With 200 machines, 20 of them marked, and 3,000 workloads, `a` takes about 30 ms, or 0.3 s if all 3,000 have to move, each in a wave of its own. `x` takes 0.2 s on that plan.
+With 5,000 machines and 150,000 workloads, a key takes about 25 ms, and Tab about 60 ms. Planning there takes about 5 ms for each move, as does `x` for each move after the one taken back. If 5,000 machines run just four agents, each kept apart by machine, finding that 2,000 copies are stuck takes about 0.3 s. With 200 machines, 20 of them marked, and 3,000 workloads, `a` takes about 30 ms, or 0.3 s if all 3,000 have to move, each in a wave of its own. `x` takes 0.2 s on that plan.

@@ -1,5 +1,7 @@
 # Reviews
 
+Bugs 1 to 6 have been fixed, and the owner's answers to the questions are in NOTES.md and README.md.
+
 ## 2027-01-08, of 3f7d69f
 
 ### What I tried
