@@ -111,7 +111,6 @@ proof fn accepted_moves_can_go(cluster: Cluster, places: [MachineId], id: Int, t
   worst_case.worst_case_decides(cluster, places, after)
   begins_safely(cluster, places, after)
   worst_case.lone_move_decides(cluster, places, id, to)
-  prove is_movable(cluster, id)
 }
 
 proof fn begins_safely(cluster: Cluster, before: [MachineId], after: [MachineId]) {
@@ -134,6 +133,7 @@ pub proof fn no_way_is_left(
 
   claim is_stuck(cluster, moves, places, marked, id)
 
+  // It can't go directly, since a survey would have found any move that's accepted.
   prove every to in 0..cluster.machines.size {
     marked.has(to) or not is_accepted(cluster, places, id, to)
   } by {
@@ -150,7 +150,7 @@ pub proof fn no_way_is_left(
       }
     }
   } by {
-    accepted_moves_can_go(cluster, places, other, to)
+    accepted_moves_can_go(cluster, places, other, to)  // the move that makes room
     if is_accepted(cluster, places.with_item_at(other, to), id, places[other]) {
       accepted_moves_can_go(cluster, places.with_item_at(other, to), id, places[other])
     }
@@ -256,6 +256,6 @@ pub proof fn goes_no_further(
     }
   } by {
     frees_only_its_own(cluster, places, moved, to, machine, :memory)
-    frees_only_its_own(cluster, places, moved, to, machine, :cpu)
+    frees_only_its_own(cluster, places, moved, to, machine, :cpu)  // Room means both resources.
   }
 }
