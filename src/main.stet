@@ -39,7 +39,7 @@ fn load(path: Path) -> App {
 }
 
 // Takes over the terminal, runs the view until it ends, and then puts the terminal back. Any rescue
-// comes before that, which could wait forever, and leaves the program open to signals.
+// comes first, since putting it back can wait forever, and signals aren't caught afterwards.
 fn run_on_screen(edit app: App, runbook_path: Path) -> ui.Ending {
   var rescued: Rescued? = none, had_sigint = false
   (ending, received) = terminal.full_screen(time_to_stop, screen => with Postponed = Unsent {} {
