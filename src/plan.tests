@@ -1,14 +1,7 @@
 import ./cluster { Amounts, Apart }
-import ./samples { one_service }
+import ./samples { one_service, plan_of }
 
 const large = Amounts { memory_mib: 6, cpu_millis: 1 }
-
-// Makes each move, given as a workload and a machine.
-fn plan_of(take cluster: Cluster, moves: [(WorkloadId, MachineId)]) -> Plan {
-  var plan = Plan.new(cluster)
-  for (workload, to) in moves { _ = plan.add(workload, to) }
-  plan
-}
 
 fn waves_of(take cluster: Cluster, moves: [(WorkloadId, MachineId)]) -> List<Size> {
   plan_of(cluster, moves).moves.map(move => move.wave)

@@ -12,8 +12,7 @@ import ./model { Instance }
 import ./plan { Move }
 import ./planner_model
 import ./samples
-import ./snapshot
-import ./view
+import ./screens
 import ./wording { amount }
 
 with Fs, Disk, FileInfo, FileControl = FakeDisk.new(), Keyboard = samples.Undisturbed {}
@@ -401,18 +400,14 @@ fn rehearse(
   head_start: Size = 0,
 ) -> List<Event> {
   var rng = random.new(seed), rehearsal = draw_start(edit rng)
-  var state = App.new(snapshot.parse(rehearsal.snapshot_json()))
+  var state = screens.open_snapshot(rehearsal.snapshot_json())
   pile_up_moves(edit rng, edit rehearsal, edit state, head_start)
   var session = ui.Session.new((100, 20))
   keys = List.filled_by(phrase_count, _ => phrases[rng.below(phrases.size)]).join("") + "w"
   io.remove("runbook.txt")
   for key in keys.chars {
     (lane, selected) = (state.lane, state.selected())
-    session.send_keys("{key}", uses_alt: false)
-    frame = session.render((edit provider) => with ui.View = edit provider {
-      view.show(edit state, "runbook.txt")
-    })
-
+    frame = screens.draw(edit session, edit state, "{key}")
     rehearsal.press(key, lane, selected, frame.text())
     rehearsal.check_badges(state.lane, frame.text())
     expect state.plan.moves == rehearsal.moves and state.draining == rehearsal.marks

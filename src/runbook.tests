@@ -1,15 +1,9 @@
-import ./samples { one_service }
+import ./samples { one_service, plan_of }
 import ./snapshot
-
-fn plan_with(take cluster: Cluster, moves: [(Size, MachineId)]) -> Plan {
-  var rehearsed = Plan.new(cluster)
-  for (workload, to) in moves { _ = rehearsed.add(workload, to) }
-  rehearsed
-}
 
 test "the runbook has what is left to do, and each wave's steps and worst case" {
   // These are queue-1, queue-2 and web-1 of the example.
-  rehearsed = plan_with(samples.example().plan.cluster.value, [(10, 1), (11, 3), (3, 3)])
+  rehearsed = plan_of(samples.example().plan.cluster.value, [(10, 1), (11, 3), (3, 3)])
   expect text(rehearsed, Set.of([2, 0])) == """
     DRAIN RUNBOOK: 3 moves in 2 waves
 
@@ -49,19 +43,19 @@ test "the runbook has what is left to do, and each wave's steps and worst case" 
 }
 
 test "a machine that's used again on the way isn't called empty until that's over" {
-  runbook = text(plan_with(one_service([0]), [(0, 1), (0, 0), (0, 2)]), Set.of([0, 3]))
+  runbook = text(plan_of(one_service([0]), [(0, 1), (0, 0), (0, 2)]), Set.of([0, 3]))
   expect runbook.contains("m0: empty after wave 3") and runbook.contains("m3: empty already")
   expect runbook.count("is empty.") == 1
   expect runbook.ends_with("When this wave is over, m0 is empty.\n")
 }
 
 test "a machine that's emptied and then filled isn't called empty" {
-  runbook = text(plan_with(one_service([0]), [(0, 1), (0, 0)]), Set.of([0]))
+  runbook = text(plan_of(one_service([0]), [(0, 1), (0, 0)]), Set.of([0]))
   expect runbook.contains("m0: NOT EMPTIED, and still has w0") and not runbook.contains("is empty")
 }
 
 test "a plan with no moves and no marks has no steps" {
-  expect text(plan_with(one_service([0]), []), Set())
+  expect text(plan_of(one_service([0]), []), Set())
     == "DRAIN RUNBOOK: 0 moves in 0 waves\n\n{instructions}\n"
 }
 
@@ -69,7 +63,7 @@ test "short services are listed just before the instructions, in the snapshot's 
   loaded = snapshot.parse(samples.edited_example(without: ["web-4", "api-3"]))
 
   // These take web-1 to elm, and web-3 to fir.
-  runbook = text(plan_with(loaded.plan.cluster.value, [(3, 3), (5, 4)]), loaded.draining)
+  runbook = text(plan_of(loaded.plan.cluster.value, [(3, 3), (5, 4)]), loaded.draining)
   expect runbook.starts_with("""
     DRAIN RUNBOOK: 2 moves in 1 wave
 
@@ -101,6 +95,6 @@ test "a service with no workloads is listed, and loosens nothing for another" {
     """
 
   // These take queue-1 to elm, and queue-2 to fir.
-  rehearsed = plan_with(loaded.plan.cluster.value, [(10, 3), (11, 4)])
+  rehearsed = plan_of(loaded.plan.cluster.value, [(10, 3), (11, 4)])
   expect rehearsed.moves.map(move => move.wave) == [0, 1]
 }

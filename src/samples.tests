@@ -1,9 +1,10 @@
-// Small clusters for tests.
+// Small clusters and plans for tests.
 import tasks
 import ./cluster {
-  Amounts, Apart, Cluster, Handover, Machine, MachineId, Resource, Service, Workload,
+  Amounts, Apart, Cluster, Handover, Machine, MachineId, Resource, Service, Workload, WorkloadId,
 }
 import ./keyboard { Keyboard }
+import ./plan { Plan }
 import ./snapshot { Snapshot }
 
 // Makes machines m0, m1 and so on, each with this much memory and processor. The first two are in
@@ -34,6 +35,13 @@ pub fn one_service(
       needs,
     }),
   }
+}
+
+// Makes each move, given as a workload and a machine.
+pub fn plan_of(take cluster: Cluster, moves: [(WorkloadId, MachineId)]) -> Plan {
+  var plan = Plan.new(cluster)
+  for (workload, to) in moves { _ = plan.add(workload, to) }
+  plan
 }
 
 pub const example_json: [u8] = embed "../examples/cluster.json"

@@ -1,9 +1,7 @@
 import file_details
 import system { FakeDisk }
-import extra/term_ui as ui
 import ./app { Dialog }
-import ./samples
-import ./view
+import ./screens { open_example, press }
 
 with Fs, Disk, FileInfo, FileControl = FakeDisk.new()
 
@@ -13,7 +11,7 @@ fn is_on_disk(state: App) -> Bool {
 
 // A save can fail after it has replaced the file, as when the folder can't be synced.
 test "wherever a write fails, the file holds any work that counts as written" {
-  var state = App.new(samples.example())
+  var state = open_example()
   write(edit state, "runbook.txt")
   _ = state.plan.add(10, 1)
   Fs.failing_changes = [each(0..10)]
@@ -37,18 +35,10 @@ type Event =
 
 type FewChanges = Int where 0 <= it <= 12
 
-fn press(edit state: App, key: Str) {
-  var session = ui.Session.new((80, 24))
-  session.send_keys(key, uses_alt: false)
-  _ = session.render((edit provider) => with ui.View = edit provider {
-    view.show(edit state, "runbook.txt")
-  })
-}
-
 fn file() -> List<u8>? { Fs.files.get("runbook.txt") }
 
 fn play(events: [Event]) {
-  var state = App.new(samples.example())
+  var state = open_example()
   var has_tried = false, is_theirs = false, has_failed = false
   for at, event in events {
     match event {
@@ -105,7 +95,7 @@ test "nor after any three things that follow a write" {
 }
 
 test "wherever a write fails, the notice doesn't deny that the file has changed" {
-  var state = App.new(samples.example())
+  var state = open_example()
   if each(true, false) { write(edit state, "runbook.txt") }
   _ = state.plan.add(10, 1)
   Fs.failing_changes = [each(0..12)]
@@ -132,7 +122,7 @@ fn leave(oddity: Oddity) {
 }
 
 test "whatever takes the runbook's place, w and q ask, and only y replaces it" {
-  var state = App.new(samples.example())
+  var state = open_example()
   press(edit state, "d")
   if each(true, false) { press(edit state, "w") }
   oddity = each(Oddity.all)

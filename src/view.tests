@@ -1,35 +1,14 @@
-// A Session runs the view with no terminal.
 import random
 import system { FakeDisk }
 import ./cluster { Amounts }
-import ./plan { Plan }
 import ./samples
-import ./snapshot
+import ./screens {
+  cache_to_fir, cursor, draw, end, escape, home, lane_rows, listed_moves, open_cluster,
+  open_example, open_snapshot, page_down, planned_example, press, screen_after, screen_of,
+  state_after, three_moves, unspaced,
+}
 
 with Fs, Disk, FileInfo = FakeDisk.new(), keyboard.Keyboard = samples.Undisturbed {}
-
-const escape = "\x1b"
-const home = "\x1b[H"
-const end = "\x1b[F"
-const page_down = "\x1b[6~"
-
-fn draw(edit session: ui.Session, edit state: App) -> tui.Frame {
-  session.render((edit provider) => with ui.View = edit provider {
-    show(edit state, "runbook.txt")
-  })
-}
-
-fn screen_of(edit state: App, keys: Str, size: (Int, Int) = (80, 24)) -> Text {
-  var session = ui.Session.new(size)
-  session.send_keys(keys, uses_alt: false)
-  draw(edit session, edit state).text()
-}
-
-// Returns the text on the screen after these keys are typed at the example.
-fn screen_after(keys: Str) -> Text {
-  var state = App.new(samples.example())
-  screen_of(edit state, keys)
-}
 
 test "a lane shows its machine's free room and its workloads" {
   screen = screen_after("")
@@ -55,7 +34,7 @@ test "the lanes scroll to follow the cursor, which stops at the edges" {
 test "a long lane scrolls too" {
   var cluster =
     samples.one_service(List.filled(40, 0), needs: Amounts { memory_mib: 0, cpu_millis: 0 })
-  var state = App { plan: Plan.new(cluster), draining: Set(), lane: 0 }
+  var state = open_cluster(cluster)
   screen = screen_of(edit state, page_down.repeat(4))
   expect screen.contains("›w39") and screen.contains("-40/40") and not screen.contains("w0")
 }
@@ -63,13 +42,6 @@ test "a long lane scrolls too" {
 test "d marks a machine, or takes its mark away" {
   expect screen_after("ld").contains("0 of 3 drained")
   expect screen_after("dlld").contains("no machine is marked")
-}
-
-// Returns the moves that these keys leave in the example's plan.
-fn moves_after(keys: Str) -> List<Text> {
-  var state = App.new(samples.example())
-  _ = screen_of(edit state, keys)
-  state.plan.moves.map(move => wording.move(state.plan.cluster.value, move))
 }
 
 test "a carried workload is on both lanes, and each lane says whether it fits" {
@@ -81,15 +53,15 @@ test "a carried workload is on both lanes, and each lane says whether it fits" {
 }
 
 test "Space or Enter picks a workload up and drops it" {
-  expect moves_after(each("jj l ", "jj\rl\r")) == ["queue-1 from ash to birch"]
+  expect listed_moves(state_after(each("jj l ", "jj\rl\r"))) == ["queue-1 from ash to birch (1)"]
   expect screen_after("jj l ").contains("Moved queue-1 from ash to birch, in wave 1.")
   expect screen_after("jj l ").contains("›queue-1")
 }
 
 test "a refused workload stays in hand" {
-  expect moves_after("j l ").is_empty()
+  expect listed_moves(state_after("j l ")).is_empty()
   expect screen_after("j l ").contains("Refused: that would leave web-1 and web-2 on one machine.")
-  expect moves_after("j l ll ") == ["web-1 from ash to elm"]
+  expect listed_moves(state_after("j l ll ")) == ["web-1 from ash to elm (1)"]
 }
 
 test "Esc, or a drop where it came from, puts a workload back" {
@@ -97,7 +69,7 @@ test "Esc, or a drop where it came from, puts a workload back" {
 }
 
 test "Tab finds a lane that fits, or says that there's none" {
-  expect moves_after("j \t ") == ["web-1 from ash to elm"]
+  expect listed_moves(state_after("j \t ")) == ["web-1 from ash to elm (1)"]
   expect screen_after(" \t").contains("No unmarked machine can take db-1 as things stand.")
 }
 
@@ -108,16 +80,12 @@ test "with nothing in hand, Tab finds a machine that has to be emptied" {
 
 test "moves can be undone and redone, until another is made" {
   two_moves = "jj l hkkkj \t "
-  expect moves_after("{two_moves}u") == ["queue-1 from ash to birch"]
-  expect moves_after("{two_moves}uuUU") == moves_after(two_moves)
-    and moves_after(two_moves).size == 2
+  expect listed_moves(state_after("{two_moves}u")) == ["queue-1 from ash to birch (1)"]
+  expect listed_moves(state_after("{two_moves}uuUU")) == listed_moves(state_after(two_moves))
+    and listed_moves(state_after(two_moves)).size == 2
   expect screen_after("{two_moves}uuu").contains("There's nothing to undo.")
   expect screen_after("jj l u lll U").contains("There's nothing to redo.")
 }
-
-// These keys move queue-1 to birch, queue-2 to elm and web-1 to elm. The queue can only spare one
-// workload at a time.
-const three_moves = "jj \t \tjj \t \tj \t "
 
 test "the waves are listed as the moves are made" {
   screen = screen_after(three_moves)
@@ -142,7 +110,7 @@ test "a wave can be replayed, with its old and new copies on the lanes" {
 }
 
 test "replaying changes nothing, and ends at Esc or past either end" {
-  expect moves_after("{three_moves}] l u") == moves_after(three_moves)
+  expect listed_moves(state_after("{three_moves}] l u")) == listed_moves(state_after(three_moves))
   expect not screen_after(three_moves + each("]]]", "][", "]{escape}")).contains("fullest")
   expect screen_after("]").contains("There are no waves yet.")
 }
@@ -171,7 +139,7 @@ test "? explains the keys and signs" {
 test "no keys make the view panic or lose the cursor, whatever the size of the screen" {
   keys = "hhjjklll    \t\t\tuUdax[]]{escape}{escape}wqn?"
   size = each((80, 24), (200, 50), (30, 12), (1, 1))
-  var rng = random.new(7), state = App.new(samples.example()), most_waves = 0
+  var rng = random.new(7), state = open_example(), most_waves = 0
   for _ in 0..1500 {
     at = rng.below(keys.size)
     _ = screen_of(edit state, keys[at..at + 1], size)
@@ -202,20 +170,10 @@ test "machines whose names begin alike can be told apart" {
     machine.name = "gke-prod-default-pool-8c1f2a7b-{machine.name}"
   }
 
-  var state = App { plan: Plan.new(cluster), draining: Set(), lane: 0 }
+  var state = open_cluster(cluster)
   screen = screen_of(edit state, "", each((80, 24), (120, 40)))
   expect screen.contains("-m0") and screen.contains("-m1")
 }
-
-// Returns what's written in the leftmost lane, and its title, as if no row had been wrapped.
-fn first_lane(screen: Str) -> Text {
-  rows = screen.lines().filter_map(
-    line => line.replace("╭", "│").replace("╮", "│").split_text("│").get(1).map(row => "{row}")
-  )
-  unspaced(rows.join(""))
-}
-
-fn unspaced(text: Str) -> Text { text.words().list().join("") }
 
 test "whatever its length, the name of what's under the cursor is shown in full" {
   filler = each("n", "東").repeat(each(0, 4, 8, 14, 16, 19, 25, 40))
@@ -223,24 +181,19 @@ test "whatever its length, the name of what's under the cursor is shown in full"
   cluster.machines[0].name = "m{filler}0"
   cluster.machines[0].zone = each(none, "us-east1-b")
   cluster.workloads[0].name = "w{filler}0"
-  var state = App { plan: Plan.new(cluster), draining: Set(), lane: 0 }
+  var state = open_cluster(cluster)
   screen = screen_of(edit state, "", each((72, 24), (80, 24), (200, 50)))
-  expect first_lane(screen).contains("m{filler}0")
-  expect first_lane(screen).contains(cluster.machines[0].zone else "")
-  expect first_lane(screen).contains("›w")
+  lane = lane_rows(screen, 0).join("")
+  expect lane.contains("m{filler}0")
+  expect lane.contains(cluster.machines[0].zone else "")
+  expect lane.contains("›w")
   expect unspaced(screen)
     .contains(unspaced("w{filler}0 starts first · s needs 1 of 1 running · one per zone"))
 }
 
 test "a machine isn't called empty while its last workload is in hand, or still leaving" {
-  var state = App { plan: Plan.new(samples.one_service([0])), draining: Set.of([0]), lane: 0 }
+  var state = open_cluster(samples.one_service([0]), marked: [0])
   expect screen_of(edit state, each(" l", " l ]")).contains("DRAIN: 1 left")
-}
-
-// Returns what's written inside the border of a lane, counting from the left, without the spaces.
-fn lane_rows(screen: Str, lane: Size) -> List<Text> {
-  screen.lines()
-    .filter_map(line => line.split_text("│").get(2 * lane + 1).map(row => unspaced(row)))
 }
 
 fn has_gauge(rows: [Text], label: Str, room: Str) -> Bool {
@@ -249,7 +202,7 @@ fn has_gauge(rows: [Text], label: Str, room: Str) -> Bool {
 
 test "a short terminal shows the gauges, and what's being carried" {
   size = (80, each(16, 12))
-  var state = App.new(samples.example())
+  var state = open_example()
   ash = lane_rows(screen_of(edit state, "", size), 0)
   expect has_gauge(ash, "mem", "4.5Gi free") and has_gauge(ash, "cpu", "3.5 free")
   expect ash.has(unspaced("›db-1* 8Gi 3"))
@@ -261,9 +214,8 @@ test "a short terminal shows the gauges, and what's being carried" {
 }
 
 test "a terminal that's too small says so, and the rehearsal is still there when it grows" {
-  var state = App.new(samples.example()), session = ui.Session.new((80, 24))
-  session.send_keys("ljj \t ")
-  before = draw(edit session, edit state).text()
+  var state = open_example(), session = ui.Session.new((80, 24))
+  before = draw(edit session, edit state, "ljj \t ").text()
   expect before.contains("1 move in 1 wave") and before.contains("cache-1 → fir")
   session.resize((80, 6))
   expect draw(edit session, edit state).text().contains("The terminal is too small")
@@ -276,7 +228,7 @@ fn with_long_names() -> App {
   var cluster = samples.one_service([0, 0, 0, 0, 0, 0, 0, 0, 0, 0, 1, 2])
   for id in 0..cluster.machines.size { cluster.machines[id].name += "-東".repeat(id * 7) }
   for id in 0..cluster.workloads.size { cluster.workloads[id].name += "-n".repeat(id * 3) }
-  App { plan: Plan.new(cluster), draining: Set.of([0]), lane: 0 }
+  open_cluster(cluster, marked: [0])
 }
 
 // Checks that a screen has all that she needs to make a move, or else couldn't have, and says so.
@@ -319,7 +271,7 @@ fn status_text(state: App) -> Text {
 test "at any size, the screen has the essentials or says that it can't, and keys do the same" {
   set_time_limit(120s)
   keys = "hhjjklll    \t\t\tuUdax[]]{escape}{escape}"
-  var state = if each(true, false) { App.new(samples.example()) } else { with_long_names() }
+  var state = if each(true, false) { open_example() } else { with_long_names() }
   var roomy = copy state, rng = random.new(11), session = ui.Session.new((80, 24))
   for columns in [80, 19, 20, 24, 33, 50, 72, 80, 101, 200] {
     for _ in 0..100 {
@@ -328,8 +280,7 @@ test "at any size, the screen has the essentials or says that it can't, and keys
       check_essentials(state, resized)
 
       at = rng.below(keys.size)
-      session.send_keys(keys[at..at + 1], uses_alt: false)
-      frame = draw(edit session, edit state)
+      frame = draw(edit session, edit state, keys[at..at + 1])
       check_essentials(state, frame)
       expect screen_of(edit state, "") == screen_of(edit roomy, keys[at..at + 1])
     }
@@ -339,37 +290,34 @@ test "at any size, the screen has the essentials or says that it can't, and keys
 }
 
 test "w and q work in a terminal that's too small" {
-  var state = App.new(samples.example())
+  var state = open_example()
   var session = ui.Session.new(each((80, 6), (10, 24), (1, 1), (0, 0)))
-  session.send_keys("jj l qn")
-  _ = draw(edit session, edit state)
+  _ = draw(edit session, edit state, "jj l qn")
   expect not session.has_quit()
-  session.send_keys("wq")
-  _ = draw(edit session, edit state)
+  _ = draw(edit session, edit state, "wq")
   expect session.has_quit() and Fs.files["runbook.txt"].contains("Move queue-1 from ash to birch")
 }
 
 test "the cursor can be seen among workloads that are all arriving" {
-  var state = App { plan: Plan.new(samples.one_service([0, 0])), draining: Set(), lane: 0 }
+  var state = open_cluster(samples.one_service([0, 0]))
   var session = ui.Session.new((80, 24))
-  session.send_keys(" l h l ]\t")
-  highlighted = ui.highlighted_text(draw(edit session, edit state))
+  highlighted = ui.highlighted_text(draw(edit session, edit state, " l h l ]\t"))
   expect highlighted.contains("+w1") and not highlighted.contains("+w0")
   expect highlighted.contains("Drain rehearsal")
 }
 
 test "the opening screen counts the short services, if there are any" {
   size = (80, each(24, 12, 7))
-  var two = App.new(snapshot.parse(samples.edited_example(without: ["web-4", "api-3"])))
+  var two = open_snapshot(samples.edited_example(without: ["web-4", "api-3"]))
   expect screen_of(edit two, "", size).contains("2 services are already below strength.")
 
-  var one = App.new(snapshot.parse(samples.edited_example(without: ["cache-1", "cache-2"])))
+  var one = open_snapshot(samples.edited_example(without: ["cache-1", "cache-2"]))
   expect screen_of(edit one, "", size).contains("1 service is already below strength.")
   expect not screen_after(each("", "j")).contains("below strength")
 }
 
 test "a short service's workloads say so, and can move together if they start first" {
-  var state = App.new(snapshot.parse(samples.edited_example(without: ["web-4", "api-3"])))
+  var state = open_snapshot(samples.edited_example(without: ["web-4", "api-3"]))
   expect screen_of(edit state, "").contains("db needs 2 of 3 running · one per zone")
   expect screen_of(edit state, "j").contains("web needs 4, has 3 · already below strength")
   expect screen_of(edit state, " \t").contains(" fits ")
@@ -378,7 +326,7 @@ test "a short service's workloads say so, and can move together if they start fi
 
 test "a short service's workloads can't move if they stop first, but another's can" {
   source = samples.edited_example([(`"queue", "required": 1`, `"queue", "required": 3`)])
-  var state = App.new(snapshot.parse(source))
+  var state = open_snapshot(source)
   screen = screen_of(edit state, "jj lll ")
   expect screen.count(" needed ") == 3
   expect screen.contains(
@@ -390,7 +338,7 @@ test "a short service's workloads can't move if they stop first, but another's c
 }
 
 test "a pinned workload can't be picked up, and its row and its rules say so" {
-  var state = App.new(snapshot.parse(samples.pinned_example(["web-1", "web-2"])))
+  var state = open_snapshot(samples.pinned_example(["web-1", "web-2"]))
   screen = screen_of(edit state, each("j ", "j\r"))
   expect screen.contains("web-1 is pinned.") and state.mode is :browsing
   expect screen.contains("web-1 starts first · pinned · web needs 4 of 4 running")
@@ -400,7 +348,7 @@ test "a pinned workload can't be picked up, and its row and its rules say so" {
 }
 
 test "a pinned workload still takes room, keeps others away and adds to its service's strength" {
-  var state = App.new(snapshot.parse(samples.pinned_example(["web-2", "queue-2"])))
+  var state = open_snapshot(samples.pinned_example(["web-2", "queue-2"]))
   (keys, outcome) = each(
     (" l ", "birch over capacity by 1Gi of memory"),
     ("j l ", "web-1 and web-2 on one machine"),
@@ -413,55 +361,45 @@ test "a long name doesn't hide the sign of a pin" {
   var cluster = samples.one_service([0])
   cluster.workloads[0].name = "w".repeat(60)
   cluster.workloads[0].is_pinned = true
-  var state = App { plan: Plan.new(cluster), draining: Set(), lane: 0 }
-  expect first_lane(screen_of(edit state, "", (each(20, 80), 24))).contains("@")
+  var state = open_cluster(cluster)
+  expect lane_rows(screen_of(edit state, "", (each(20, 80), 24)), 0).join("").contains("@")
 }
-
-// Returns the plan's moves in the order that they were made, as in "db-1 to birch (2)".
-fn listed_moves(state: App) -> List<Text> {
-  cluster = state.plan.cluster.value
-  state.plan.moves.map(move => {
-    "{cluster.workloads[move.workload].name} to {cluster.machines[move.to].name} ({move.wave + 1})"
-  })
-}
-
-const planned_example: List<Text> = [
-  "web-2 to elm (1)", "db-1 to birch (2)", "cache-2 to oak (1)", "db-2 to elm (3)",
-  "web-1 to fir (1)", "cache-1 to fir (1)", "web-3 to birch (2)", "queue-1 to oak (1)",
-  "queue-2 to fir (2)",
-]
 
 test "a drains the example, with the same runbook as if its moves were made by hand" {
-  var state = App.new(samples.example())
+  var state = open_example()
   screen = screen_of(edit state, "a")
   expect screen.lines().has("Planned 9 moves, 3 of them to make room.")
   expect listed_moves(state) == planned_example
   for text in ["›queue-2", "Wave 1 (5 moves):", "Wave 3 (1 move):"] { expect screen.contains(text) }
 
-  _ = screen_of(edit state, "w")
+  press(edit state, "w")
   written = Fs.files.swap_remove("runbook.txt")
-  var by_hand = App.new(samples.example())
+  var by_hand = open_example()
   for move in state.plan.moves {
     row = by_hand.scene().workloads_on(move.from).find(move.workload) else panic("it isn't there")
     select = "{home}{"l".repeat(move.from)}kkkkk{"j".repeat(row)}"
-    _ = screen_of(edit by_hand, "{select} {home}{"l".repeat(move.to)} ")
+    press(edit by_hand, "{select} {home}{"l".repeat(move.to)} ")
   }
 
-  _ = screen_of(edit by_hand, "w")
+  press(edit by_hand, "w")
   expect written == Fs.files["runbook.txt"]
 }
 
-const cache_to_fir = "ljj lll "
-
 test "a goes on from her moves, and is undone and redone whole" {
-  var state = App.new(samples.example())
+  var state = open_example()
   expect screen_of(edit state, "{cache_to_fir}a")
     .lines()
     .has("Planned 7 moves, 1 of them to make room.")
   planned = listed_moves(state)
   expect planned == [
-    "cache-1 to fir (1)", "db-1 to birch (2)", "db-2 to elm (1)", "web-1 to fir (1)",
-    "cache-2 to oak (1)", "web-3 to elm (2)", "queue-1 to oak (1)", "queue-2 to fir (2)",
+    "cache-1 from birch to fir (1)",
+    "db-1 from ash to birch (2)",
+    "db-2 from cedar to elm (1)",
+    "web-1 from ash to fir (1)",
+    "cache-2 from elm to oak (1)",
+    "web-3 from cedar to elm (2)",
+    "queue-1 from ash to oak (1)",
+    "queue-2 from cedar to fir (2)",
   ]
 
   expect screen_of(edit state, "a").lines().has("No marked machine has anything left on it.")
@@ -475,32 +413,36 @@ test "a goes on from her moves, and is undone and redone whole" {
 }
 
 test "a leaves a pinned workload where it is" {
-  var state = App.new(snapshot.parse(samples.pinned_example(["web-1", "web-2"])))
+  var state = open_snapshot(samples.pinned_example(["web-1", "web-2"]))
   expect screen_of(edit state, "j a")
     .lines()
     .has("Planned 6 moves, 1 of them to make room. 1 stuck, first web-1: pinned.")
   expect listed_moves(state) == [
-    "cache-1 to oak (1)", "db-1 to birch (2)", "db-2 to elm (1)", "web-3 to fir (1)",
-    "queue-1 to oak (1)", "queue-2 to fir (2)",
+    "cache-1 from birch to oak (1)",
+    "db-1 from ash to birch (2)",
+    "db-2 from cedar to elm (1)",
+    "web-3 from cedar to fir (1)",
+    "queue-1 from ash to oak (1)",
+    "queue-2 from cedar to fir (2)",
   ]
 
-  _ = screen_of(edit state, "w")
+  press(edit state, "w")
   expect Fs.files["runbook.txt"].contains("ash: NOT EMPTIED, and still has web-1\n")
   expect Fs.files["runbook.txt"].contains("cedar: empty after wave 2")
 }
 
 test "a pinned workload doesn't make room, and a press that moves nothing isn't one to undo" {
-  var state = App.new(snapshot.parse(samples.pinned_example(["web-2", "api-1", "cache-1"])))
+  var state = open_snapshot(samples.pinned_example(["web-2", "api-1", "cache-1"]))
   screen = screen_of(edit state, "a")
   expect screen.lines().has("Planned 6 moves, 1 of them to make room. 1 stuck, first db-1: full.")
   expect screen.contains("›db-1")
   expect listed_moves(state) == [
-    "db-2 to elm (1)",
-    "web-1 to fir (1)",
-    "cache-2 to oak (1)",
-    "web-3 to elm (2)",
-    "queue-1 to birch (1)",
-    "queue-2 to oak (2)",
+    "db-2 from cedar to elm (1)",
+    "web-1 from ash to fir (1)",
+    "cache-2 from elm to oak (1)",
+    "web-3 from cedar to elm (2)",
+    "queue-1 from ash to birch (1)",
+    "queue-2 from cedar to oak (2)",
   ]
 
   again = screen_of(edit state, "la")
@@ -510,15 +452,15 @@ test "a pinned workload doesn't make room, and a press that moves nothing isn't 
 
 test "room is made by a workload that starts first, even if another is smaller" {
   rule = (`"required": 4, "handover": "start_first"`, `"required": 3, "handover": "stop_first"`)
-  var state = App.new(snapshot.parse(samples.edited_example([rule])))
+  var state = open_snapshot(samples.edited_example([rule]))
   expect screen_of(edit state, "a").lines().has("Planned 8 moves, 2 of them to make room.")
-  expect listed_moves(state)[..2] == ["cache-1 to oak (1)", "db-1 to birch (2)"]
+  expect listed_moves(state)[..2] == ["cache-1 from birch to oak (1)", "db-1 from ash to birch (2)"]
   expect not listed_moves(state).any(move => move.starts_with("web-2"))
 }
 
 test "a says that a workload is needed if its service can't spare it" {
   source = samples.edited_example([(`"queue", "required": 1`, `"queue", "required": 3`)])
-  var state = App.new(snapshot.parse(source))
+  var state = open_snapshot(source)
   screen = screen_of(edit state, "a")
   expect screen.lines()
     .has("Planned 7 moves, 3 of them to make room. 2 stuck, first queue-1: needed.")
@@ -527,13 +469,19 @@ test "a says that a workload is needed if its service can't spare it" {
 }
 
 test "a says that a workload clashes if every unmarked machine is too close to another copy" {
-  var state = App.new(samples.example())
+  var state = open_example()
   expect screen_of(edit state, "lda")
     .lines()
     .has("Planned 8 moves, 1 of them to make room. 2 stuck, first db-1: clash.")
   expect listed_moves(state) == [
-    "db-2 to elm (1)", "api-1 to oak (1)", "cache-1 to fir (1)", "web-1 to fir (1)",
-    "cache-2 to oak (1)", "web-2 to elm (2)", "queue-1 to fir (1)", "queue-2 to elm (2)",
+    "db-2 from cedar to elm (1)",
+    "api-1 from birch to oak (1)",
+    "cache-1 from birch to fir (1)",
+    "web-1 from ash to fir (1)",
+    "cache-2 from elm to oak (1)",
+    "web-2 from birch to elm (2)",
+    "queue-1 from ash to fir (1)",
+    "queue-2 from cedar to elm (2)",
   ]
   expect state.unfinished() == Set.of([0, 2])
 }
@@ -541,25 +489,26 @@ test "a says that a workload clashes if every unmarked machine is too close to a
 test "a does nothing with a workload in hand, or during a replay" {
   keys = each(" ", " l", "{three_moves}]")
   expect screen_after("{keys}a") == screen_after(keys)
-    and moves_after("{keys}a") == moves_after(keys)
+    and listed_moves(state_after("{keys}a")) == listed_moves(state_after(keys))
 }
 
 test "a press of one move is counted too" {
-  var state = App { plan: Plan.new(samples.one_service([0])), draining: Set.of([0]), lane: 0 }
+  var state = open_cluster(samples.one_service([0]), marked: [0])
   expect screen_of(edit state, "a").lines().has("Planned 1 move.")
   expect screen_of(edit state, "u").lines().has("Undid 1 move.")
   expect screen_of(edit state, "U").lines().has("Redid 1 move.")
 }
 
 test "only a press that moves something changes the work, or leaves nothing to redo" {
-  expect moves_after("au{home}dlldaU") == moves_after("a")
+  expect listed_moves(state_after("au{home}dlldaU")) == listed_moves(state_after("a"))
   expect screen_after("{cache_to_fir}uaU").contains("There's nothing to redo.")
   expect screen_after("aq").contains("Quit without writing?")
   expect not screen_after("awaq").contains("Quit without writing?")
 }
 
 test "her moves are undone and redone singly, where a press used to be" {
-  expect moves_after("au{home}kkk{three_moves}uuuU") == ["queue-1 from ash to birch"]
+  expect listed_moves(state_after("au{home}kkk{three_moves}uuuU"))
+    == ["queue-1 from ash to birch (1)"]
 }
 
 test "the list of keys and the help have a, and all of the list fits in 80 columns" {
@@ -578,7 +527,7 @@ fn press_on(edit state: App, name: Str, keys: Str) -> Text {
 
 // Returns the example once each of these workloads has been carried to its machine.
 fn example_after(moves: [(Str, Str)]) -> App {
-  var state = App.new(samples.example())
+  var state = open_example()
   for (name, to) in moves {
     lane = state.plan.cluster.machines.find_where(machine => machine.name == to)
       else panic("there's no such machine")
@@ -588,37 +537,32 @@ fn example_after(moves: [(Str, Str)]) -> App {
   state
 }
 
-// Says where the cursor is, as in "web-1 in ash".
-fn cursor(state: App) -> Text {
-  id = state.selected() else panic("the lane is empty")
-  "{state.plan.cluster.workloads[id].name} in {state.plan.cluster.machines[state.lane].name}"
-}
-
 test "x takes back one move, and leaves the runbook that the others would have made" {
   var state = example_after([("web-1", "fir"), ("queue-1", "oak"), ("db-2", "elm")])
   screen = press_on(edit state, "web-1", "x")
   expect screen.lines().has("Took back web-1 from ash to fir.")
   expect screen.contains("2 moves in 1 wave") and cursor(state) == "web-1 in ash"
 
-  _ = screen_of(edit state, "w")
+  press(edit state, "w")
   written = Fs.files.swap_remove("runbook.txt")
   var others = example_after([("queue-1", "oak"), ("db-2", "elm")])
-  _ = screen_of(edit others, "w")
+  press(edit others, "w")
   expect written == Fs.files["runbook.txt"]
 }
 
 test "a move that only waited for the one taken back comes earlier, until that's restored" {
   var state = example_after([("queue-1", "oak"), ("queue-2", "fir")])
   expect press_on(edit state, "queue-1", "x").contains("1 move in 1 wave")
-  expect listed_moves(state) == ["queue-2 to fir (1)"]
+  expect listed_moves(state) == ["queue-2 from cedar to fir (1)"]
   expect screen_of(edit state, "lu").lines().has("Restored queue-1 from ash to oak.")
-  expect listed_moves(state) == ["queue-1 to oak (1)", "queue-2 to fir (2)"]
+  expect listed_moves(state) == ["queue-1 from ash to oak (1)", "queue-2 from cedar to fir (2)"]
   expect cursor(state) == "queue-1 in oak"
 
-  _ = screen_of(edit state, "u")
-  expect listed_moves(state) == ["queue-1 to oak (1)"]
+  press(edit state, "u")
+  expect listed_moves(state) == ["queue-1 from ash to oak (1)"]
   expect screen_of(edit state, "UU").lines().has("Took back queue-1 from ash to oak.")
-  expect listed_moves(state) == ["queue-2 to fir (1)"] and cursor(state) == "queue-1 in ash"
+  expect listed_moves(state) == ["queue-2 from cedar to fir (1)"]
+    and cursor(state) == "queue-1 in ash"
 }
 
 test "x takes back a workload's moves one at a time, and then says that there's none" {
@@ -632,29 +576,27 @@ test "x takes back a workload's moves one at a time, and then says that there's 
 }
 
 test "x takes one move out of a press of a, which is still undone whole" {
-  var state = App.new(samples.example())
-  _ = screen_of(edit state, "a")
+  var state = state_after("a")
   expect press_on(edit state, "queue-1", "xw").contains("8 moves in 3 waves")
   eight = listed_moves(state)
-  expect eight[..7] == planned_example[..7] and eight[7] == "queue-2 to fir (1)"
+  expect eight[..7] == planned_example[..7] and eight[7] == "queue-2 from cedar to fir (1)"
   expect Fs.files["runbook.txt"].contains("ash: NOT EMPTIED, and still has queue-1\n")
   expect Fs.files["runbook.txt"].contains("cedar: empty after wave 3")
 
-  _ = screen_of(edit state, "u")
+  press(edit state, "u")
   expect listed_moves(state) == planned_example
   expect screen_of(edit state, "u").lines().has("Undid 9 moves.")
-  _ = screen_of(edit state, "UU")
+  press(edit state, "UU")
   expect listed_moves(state) == eight
 }
 
 test "a plans again what x took back" {
-  var state = App.new(samples.example())
-  _ = screen_of(edit state, "a")
+  var state = state_after("a")
   expect press_on(edit state, "queue-1", "xa").lines().has("Planned 1 move.")
   planned = listed_moves(state)
-  expect planned.last() == "queue-1 to oak (2)"
+  expect planned.last() == "queue-1 from ash to oak (2)"
   for (key, size) in [("u", 8), ("u", 9), ("u", 0), ("U", 9), ("U", 8), ("U", 9)] {
-    _ = screen_of(edit state, key)
+    press(edit state, key)
     expect state.plan.moves.size == size
   }
 
@@ -663,9 +605,9 @@ test "a plans again what x took back" {
 
 test "only an x that takes a move back leaves nothing to redo" {
   var state = example_after([("web-1", "fir"), ("queue-1", "oak")])
-  _ = screen_of(edit state, "u")
+  press(edit state, "u")
   expect press_on(edit state, "db-1", "xU").contains("Redid queue-1 from ash to oak")
-  _ = screen_of(edit state, "u")
+  press(edit state, "u")
   expect press_on(edit state, "web-1", "xU").lines().has("There's nothing to redo.")
 
   // Undoing the x doesn't bring back what could be redone before it.
@@ -674,12 +616,12 @@ test "only an x that takes a move back leaves nothing to redo" {
 }
 
 test "q asks about a move that was taken back, unless it has been restored" {
-  var state = App.new(samples.example()), session = ui.Session.new((80, 24))
-  _ = screen_of(edit state, "aw")
+  var state = open_example(), session = ui.Session.new((80, 24))
+  press(edit state, "aw")
   expect press_on(edit state, "queue-2", "x").contains("not written")
   is_restored = each(false, true)
-  session.send_keys(if is_restored { "uq" } else { "q" })
-  expect draw(edit session, edit state).text().contains("Quit without writing?") == not is_restored
+  frame = draw(edit session, edit state, if is_restored { "uq" } else { "q" })
+  expect frame.text().contains("Quit without writing?") == not is_restored
   expect session.has_quit() == is_restored
 }
 
@@ -690,8 +632,7 @@ test "x does nothing with a workload in hand, during a replay, in an empty lane 
 }
 
 test "x is refused if a later move needs the room, and that changes nothing" {
-  var state = App.new(samples.example())
-  _ = screen_of(edit state, "axuw")
+  var state = state_after("axuw")
   expect not press_on(edit state, "web-2", "x").contains("not written")
   expect status_text(state)
     == "Refused: without web-2's move, moving db-1 from ash to birch would leave birch over "
