@@ -77,6 +77,12 @@ pub fn listed_moves(state: App) -> List<Text> {
   state.plan.moves.map(move => "{wording.move(state.plan.cluster.value, move)} ({move.wave + 1})")
 }
 
+// Reads the status line, which is just above the list of keys, on a screen too wide to wrap it.
+pub fn shown_status(state: App) -> Text {
+  var drawn = copy state
+  screen_of(edit drawn, "", (200, 24)).lines()[22]
+}
+
 // Says where the cursor is, as in "web-1 in ash".
 pub fn cursor(state: App) -> Text {
   id = state.selected() else panic("the lane is empty")
