@@ -41,6 +41,14 @@ test "the terminal is put back after SIGTERM" {
   expect Terminal.mode is :normal and Signals.exit_signal == :term
 }
 
+test "a command line needs just a snapshot and a runbook" {
+  arguments: List<Text> = ["cluster.json", "runbook.txt", "extra.txt"]
+  Env.arguments = arguments[..each(0, 1, 3)]
+  before = copy Fs.files
+  expect main() == 2 and Fs.files == before
+  expect Log.lines.any(line => line.contains("SNAPSHOT RUNBOOK"))
+}
+
 test "it says so if there's no terminal" {
   Terminal.attached = false
   expect main() == 1 and Log.lines.any(line => line.contains("can't use the terminal"))

@@ -12,6 +12,7 @@ import ./wording
 pub const escape = "\x1b"
 pub const home = "\x1b[H"
 pub const end = "\x1b[F"
+pub const page_up = "\x1b[5~"
 pub const page_down = "\x1b[6~"
 
 // These keys move the example's cache-1 to fir.

@@ -3,7 +3,9 @@ import system { FakeDisk }
 import ./cluster { Amounts }
 import ./keyboard
 import ./samples
-import ./screens { end, home, open_cluster, page_down, screen_after, screen_of }
+import ./screens {
+  cursor, end, home, open_cluster, page_down, page_up, press, screen_after, screen_of,
+}
 
 with Fs, Disk, FileInfo = FakeDisk.new(), keyboard.Keyboard = samples.Undisturbed {}
 
@@ -20,6 +22,20 @@ test "a long lane scrolls too" {
   var state = open_cluster(cluster)
   screen = screen_of(edit state, page_down.repeat(4))
   expect screen.contains("›w39") and screen.contains("-40/40") and not screen.contains("w0")
+}
+
+test "Page Down and Page Up go ten workloads, and stop at the lane's ends" {
+  nothing = Amounts { memory_mib: 0, cpu_millis: 0 }
+  var state = open_cluster(samples.one_service(List.filled(25, 0), needs: nothing))
+  for (key, presses, name) in [
+    (page_down, 1, "w10"),
+    (page_down, 2, "w24"),
+    (page_up, 1, "w14"),
+    (page_up, 2, "w0"),
+  ] {
+    press(edit state, key.repeat(presses))
+    expect cursor(state) == "{name} in m0"
+  }
 }
 
 test "with nothing in hand, Tab finds a machine that has to be emptied" {

@@ -2,7 +2,10 @@
 import system { FakeDisk }
 import ./keyboard
 import ./samples
-import ./screens { escape, listed_moves, screen_after, state_after }
+import ./screens {
+  cache_to_fir, cursor, escape, home, listed_moves, press, screen_after, screen_of, shown_status,
+  state_after,
+}
 
 with Fs, Disk, FileInfo = FakeDisk.new(), keyboard.Keyboard = samples.Undisturbed {}
 
@@ -42,6 +45,17 @@ test "moves can be undone and redone, until another is made" {
     and listed_moves(state_after(two_moves)).size == 2
   expect screen_after("{two_moves}uuu").contains("There's nothing to undo.")
   expect screen_after("jj l u lll U").contains("There's nothing to redo.")
+}
+
+test "the status line follows a move from its lift to its undo" {
+  var state = state_after("{cache_to_fir}{home}kkj ")
+  expect shown_status(state) == "Carry it left or right."
+  press(edit state, "lll")
+  expect shown_status(state) == "Safe: it would join wave 1."
+  press(edit state, " u")
+  expect shown_status(state) == "Undid web-1 from ash to elm, in wave 1."
+  expect cursor(state) == "web-1 in ash"
+  expect screen_of(edit state, "q").contains("Your latest changes aren't in the runbook.")
 }
 
 test "the example can be drained, beginning as README.md says" {

@@ -3,8 +3,8 @@ import system { FakeDisk }
 import ./keyboard
 import ./samples
 import ./screens {
-  cache_to_fir, home, listed_moves, open_cluster, open_example, open_snapshot, planned_example,
-  press, screen_after, screen_of, state_after, three_moves,
+  cache_to_fir, cursor, home, listed_moves, open_cluster, open_example, open_snapshot,
+  planned_example, press, screen_after, screen_of, state_after, three_moves,
 }
 
 with Fs, Disk, FileInfo = FakeDisk.new(), keyboard.Keyboard = samples.Undisturbed {}
@@ -54,6 +54,14 @@ test "a goes on from her moves, and is undone and redone whole" {
   redone = screen_of(edit state, "UU")
   expect redone.contains("8 moves in 2 waves") and redone.lines().has("Redid 7 moves.")
   expect redone.contains("›queue-2") and listed_moves(state) == planned
+}
+
+test "a press is redone as it was, even onto a machine that has been marked since" {
+  var state = state_after("au")
+  expect cursor(state) == "web-2 in birch"
+  screen = screen_of(edit state, "dU")
+  expect screen.lines().has("Redid 9 moves.") and screen.lines()[0].contains("2 of 3 drained")
+  expect screen.contains("Wave 2 (3 moves): db-1 → birch, web-3 → birch,")
 }
 
 test "room is made by a workload that starts first, even if another is smaller" {

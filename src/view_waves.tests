@@ -2,7 +2,7 @@
 import system { FakeDisk }
 import ./keyboard
 import ./samples
-import ./screens { escape, listed_moves, screen_after, state_after, three_moves }
+import ./screens { cursor, escape, listed_moves, press, screen_after, state_after, three_moves }
 
 with Fs, Disk, FileInfo = FakeDisk.new(), keyboard.Keyboard = samples.Undisturbed {}
 
@@ -26,6 +26,17 @@ test "a wave can be replayed, with its old and new copies on the lanes" {
   expect second.contains("-queue-2")
     and second.contains("+queue-2")
     and not second.contains("+web-1")
+}
+
+test "during a replay, Tab goes round the wave's moves" {
+  var state = state_after("a]")
+  expect cursor(state) == "web-2 in elm"
+  for place in [
+    "cache-2 in oak", "web-1 in fir", "cache-1 in fir", "queue-1 in oak", "web-2 in elm",
+  ] {
+    press(edit state, "\t")
+    expect cursor(state) == place
+  }
 }
 
 test "replaying changes nothing, and ends at Esc or past either end" {
