@@ -3,7 +3,8 @@
 import contextlib
 import itertools
 import resource
-from driver import CTRL_L, Rehearsal, large_cluster
+from clusters import large_cluster
+from driver import CTRL_L, Rehearsal
 
 
 def with_agents(snapshot, machines=range(5000), apart="machine"):

@@ -1,4 +1,5 @@
 """Helps the other scripts to run the built program, $PROGRAM, on a terminal of its own."""
+import contextlib
 import fcntl
 import json
 import os
@@ -14,24 +15,10 @@ import termios
 import time
 
 CTRL_C, CTRL_L, CTRL_Z = b"\x03", b"\x0c", b"\x1a"
+ESC, HOME, RIGHT = b"\x1b", b"\x1b[H", b"\x1b[C"
 SIGNALS = (signal.SIGHUP, signal.SIGINT, signal.SIGTERM, signal.SIGQUIT)
 INTERRUPTIONS = ("Ctrl-C", "close", *SIGNALS)
 UNWRITTEN = "drain-unwritten-1.txt"
-EXAMPLE = json.loads((pathlib.Path(__file__).parent / "../examples/cluster.json").read_text())
-
-
-def large_cluster(marked=50, per_machine=30):
-    """5,000 machines, whose workloads are from services of ten copies."""
-    services = 500 * per_machine
-    return {
-        "machines": [{"name": f"m{i}", "memory_mib": 65536, "cpu_millis": 16000, "drain": i < marked}
-                     for i in range(5000)],
-        "services": [{"name": f"s{i}", "required": 1, "handover": "start_first"}
-                     for i in range(services)],
-        "workloads": [{"name": f"w{i}", "service": f"s{i % services}",
-                       "machine": f"m{i // per_machine}", "memory_mib": 1024, "cpu_millis": 250}
-                      for i in range(10 * services)],
-    }
 
 
 def prepare_child():
@@ -44,12 +31,13 @@ def prepare_child():
 class Rehearsal:
     """Runs in a folder of its own, until the end of a `with`."""
 
-    def __init__(self, snapshot):
+    def __init__(self, snapshot, rows=30, columns=120):
         self.folder = pathlib.Path(tempfile.mkdtemp(dir="."))
         self.runbook = self.folder / "runbook.txt"
         (self.folder / "cluster.json").write_text(json.dumps(snapshot))
         self.keyboard, self.terminal = pty.openpty()
-        self.resize(rows=30, columns=120)
+        os.set_blocking(self.keyboard, False)
+        self.resize(rows, columns)
         self.first_modes = termios.tcgetattr(self.terminal)
         self.program = subprocess.Popen(
             [os.path.abspath(os.environ["PROGRAM"]), "cluster.json", self.runbook.name],
@@ -78,8 +66,15 @@ class Rehearsal:
 
     def type(self, keys, until=""):
         """Only the cells that change are sent, so to wait for a whole line, end with Ctrl-L."""
-        self.output = b""
-        os.write(self.keyboard, keys)
+        self.output, unsent = bytearray(), bytearray(keys)
+
+        # The terminal may not take a long run of keys until some of its output has been read.
+        def has_sent_all():
+            with contextlib.suppress(BlockingIOError):
+                del unsent[:os.write(self.keyboard, unsent)]
+            return not unsent
+
+        self.wait_until(has_sent_all)
         self.wait_until(lambda: until.encode() in self.output)
 
     def resize(self, rows, columns):

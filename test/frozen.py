@@ -4,7 +4,8 @@ has to be saved within five seconds, while the terminal is still frozen."""
 import signal
 import termios
 import time
-from driver import CTRL_L, CTRL_Z, EXAMPLE, INTERRUPTIONS, UNWRITTEN, Rehearsal
+from clusters import EXAMPLE
+from driver import CTRL_L, CTRL_Z, INTERRUPTIONS, UNWRITTEN, Rehearsal
 
 
 def idle(_):

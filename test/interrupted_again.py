@@ -3,7 +3,8 @@
 ended, so that one lands in every part of the save. It has to leave just the file that `w` writes."""
 import itertools
 import time
-from driver import INTERRUPTIONS, UNWRITTEN, Rehearsal, large_cluster
+from clusters import large_cluster
+from driver import INTERRUPTIONS, UNWRITTEN, Rehearsal
 
 # Listing what's left on so many marked machines makes the save slow, with no wait for a plan.
 SNAPSHOT = large_cluster(marked=5000, per_machine=20)

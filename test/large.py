@@ -2,17 +2,10 @@
 """Drains part of a large, rather full cluster in the built program, $PROGRAM, and then follows the
 runbook that it wrote, using nothing but the file's words and the snapshot."""
 import collections
-import fcntl
-import json
-import os
-import pty
 import re
-import struct
-import subprocess
 import sys
-import termios
-import threading
 import time
+from driver import HOME, Rehearsal
 
 MACHINES = int(sys.argv[1]) if len(sys.argv) > 1 else 1000
 DRAINED = int(sys.argv[2]) if len(sys.argv) > 2 else 10
@@ -41,28 +34,14 @@ def make_snapshot():
     return {"machines": machines, "services": services, "workloads": workloads}
 
 
-def type_into_program(keys):
-    keyboard, terminal = pty.openpty()
-    fcntl.ioctl(terminal, termios.TIOCSWINSZ, struct.pack("4H", 40, 120, 0, 0))
-    command = [os.environ["PROGRAM"], "large.json", "runbook.txt"]
-    program = subprocess.Popen(command, stdin=terminal, stdout=terminal)
-    os.close(terminal)
-    deadline = threading.Timer(240, program.kill)
-    deadline.daemon = True
-    deadline.start()
-
-    screen = b""
-    while b"drained" not in screen:
-        screen += os.read(keyboard, 65536)
-
-    threading.Thread(target=os.write, args=(keyboard, keys), daemon=True).start()
-    try:
-        while os.read(keyboard, 65536):
-            pass
-    except OSError:
-        pass  # On Linux, this is how a read says that the program has closed the terminal.
-
-    assert program.wait() == 0
+def runbook_after(keys, snapshot, way):
+    """Types these keys, and then writes and quits."""
+    started = time.monotonic()
+    with Rehearsal(snapshot, rows=40) as rehearsal:
+        rehearsal.type(keys + b"wq")
+        assert rehearsal.exit_code() == 0
+        print(f"{len(snapshot['workloads'])} workloads, {way}: {time.monotonic() - started:.1f} s")
+        return rehearsal.runbook.read_text()
 
 
 def follow(runbook, snapshot):
@@ -111,32 +90,17 @@ def follow(runbook, snapshot):
 
 
 snapshot = make_snapshot()
-with open("large.json", "w") as file:
-    json.dump(snapshot, file)
 
-# By hand, pick a workload up, find room, drop it, and find the next one. Then write and quit.
+# By hand, pick a workload up, find room, drop it, and find the next one.
 moves = DRAINED * PER_MACHINE
 for way, keys in (("by hand", b" \t \t" * moves), ("planned", b"a")):
-    started = time.monotonic()
-    type_into_program(keys + b"wq")
-    seconds = time.monotonic() - started
-    print(f"{moves} moves among {MACHINES * PER_MACHINE} workloads, {way}: {seconds:.1f} s")
-
-    with open("runbook.txt") as file:
-        runbook = file.read()
-
-    os.remove("runbook.txt")
+    runbook = runbook_after(keys, snapshot, way)
     assert runbook.startswith(f"DRAIN RUNBOOK: {moves:,} moves in "), runbook[:80]
     assert runbook.count(" is empty.") == DRAINED
     assert not {f"m{i}" for i in range(DRAINED)} & set(follow(runbook, snapshot).values())
 
 # Take back the first move that `a` made. That's w0's, to the first machine that isn't marked.
-started = time.monotonic()
-type_into_program(b"a\x1b[H" + b"l" * DRAINED + b"xuUwq")
-print(f"planned, and the first taken back: {time.monotonic() - started:.1f} s")
-with open("runbook.txt") as file:
-    shorter = file.read()
-
+shorter = runbook_after(b"a" + HOME + b"l" * DRAINED + b"xuU", snapshot, "planned, less one move")
 before, after = (set(re.findall(r"Move .*:", text)) for text in (runbook, shorter))
 assert before - after == {f"Move w0 from m0 to m{DRAINED}:"} and after < before
 assert "m0: NOT EMPTIED, and still has w0\n" in shorter

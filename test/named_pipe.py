@@ -2,7 +2,8 @@
 """Replaces a written runbook with a named pipe, which the built program mustn't wait for."""
 import os
 import time
-from driver import CTRL_L, EXAMPLE, UNWRITTEN, Rehearsal
+from clusters import EXAMPLE
+from driver import CTRL_L, UNWRITTEN, Rehearsal
 
 
 def press(rehearsal, keys, shows):

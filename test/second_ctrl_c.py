@@ -2,7 +2,8 @@
 """Plans 1,500 moves, and interrupts the built program again while it's saving them."""
 import signal
 import time
-from driver import CTRL_L, UNWRITTEN, Rehearsal, large_cluster
+from clusters import large_cluster
+from driver import CTRL_L, UNWRITTEN, Rehearsal
 
 
 def files_after(interruptions, gap=0.2):

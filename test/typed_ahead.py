@@ -2,9 +2,8 @@
 """Types keys into the built program while `a` is planning a large cluster."""
 import re
 import time
-from driver import CTRL_L, Rehearsal, large_cluster
-
-ESC, RIGHT = b"\x1b", b"\x1b[C"
+from clusters import large_cluster
+from driver import CTRL_L, ESC, RIGHT, Rehearsal
 
 
 def screen_after(keys, waits_for_plan=False):
