@@ -5,6 +5,7 @@ import json
 import os
 import pathlib
 import pty
+import re
 import resource
 import select
 import signal
@@ -50,8 +51,8 @@ class Rehearsal:
         return self
 
     def __exit__(self, *_):
-        self.program.kill()
-        self.program.wait()
+        if self.program.poll() is None:
+            self.kill()
         os.close(self.terminal)
         if self.keyboard is not None:
             os.close(self.keyboard)
@@ -77,6 +78,12 @@ class Rehearsal:
         self.wait_until(has_sent_all)
         self.wait_until(lambda: until.encode() in self.output)
 
+    def redrawn(self, showing):
+        """Waits for the whole screen that follows a Ctrl-L to have this pattern, and returns it."""
+        screen = re.compile(rf"\[2J.*({showing}).*quit".encode(), re.DOTALL)
+        self.wait_until(lambda: screen.search(self.output))
+        return screen.search(self.output)[0].decode()
+
     def resize(self, rows, columns):
         fcntl.ioctl(self.terminal, termios.TIOCSWINSZ, struct.pack("4H", rows, columns, 0, 0))
 
@@ -94,6 +101,13 @@ class Rehearsal:
         self.wait_until(lambda: self.program.poll() is not None)
         assert self.keyboard is None or termios.tcgetattr(self.terminal) == self.first_modes
         return self.program.returncode
+
+    def kill(self):
+        """Returns the seconds of processor time that the program used."""
+        os.kill(self.program.pid, signal.SIGKILL)
+        _, status, usage = os.wait4(self.program.pid, 0)
+        self.program.returncode = os.waitstatus_to_exitcode(status)
+        return usage.ru_utime + usage.ru_stime
 
     def files(self):
         return {path.name: path.read_text() for path in self.folder.iterdir() if path.is_file()}

@@ -1,21 +1,42 @@
 #!/usr/bin/env python3
-"""Times the key `a` in the built program, $PROGRAM, with 200 machines, 20 of them marked, and 3,000
-workloads. Each cluster is hard in its own way, and each press has to take under two seconds."""
-import fcntl
-import json
-import os
-import pty
+"""Times the key `a` in the built program: in clusters of 200 machines and 3,000 workloads, each
+hard in its own way, and then in clusters of 5,000 machines that run agents."""
+import collections
+import contextlib
+import itertools
 import random
 import re
-import signal
-import struct
-import termios
+from clusters import large_cluster
+from driver import CTRL_L, Rehearsal
 
 MACHINES, MARKED, WORKLOADS = 200, 20, 3000
 UNMARKED = range(MARKED, MACHINES)
 
+# These count the program's own processor time, since other tests share the machine.
+Seconds = collections.namedtuple("Seconds", "to_load to_plan")
+
+
+def time_presses(*cases):
+    """Each case is a snapshot, and a pattern for its screen after `a`. They run side by side, to
+    meet the same load."""
+    with contextlib.ExitStack() as stack:
+        loading = [stack.enter_context(Rehearsal(snapshot)).kill() for snapshot, _ in cases]
+        rehearsals = [stack.enter_context(Rehearsal(snapshot)) for snapshot, _ in cases]
+        for rehearsal in rehearsals:
+            rehearsal.type(b"a" + CTRL_L)
+
+        times = []
+        for rehearsal, to_load, (_, expected) in zip(rehearsals, loading, cases):
+            screen = rehearsal.redrawn(showing="Planned|stuck")
+            assert re.search(expected, screen, re.DOTALL), screen[-500:]
+            times.append(Seconds(to_load, rehearsal.kill() - to_load))
+            print(f"{times[-1].to_plan:.2f} s: {expected}", flush=True)
+        return times
+
 
 class Cluster:
+    """Starts with 200 machines that have no room, for the functions below to fill."""
+
     def __init__(self):
         self.services, self.workloads = {}, []
         self.machines = [
@@ -33,6 +54,10 @@ class Cluster:
         self.workloads.append({"name": f"w{len(self.workloads)}", "service": service,
                                "machine": f"m{machine}", "memory_mib": memory, "cpu_millis": cpu})
         self.grow(machine, memory, cpu)
+
+    def snapshot(self):
+        return {"machines": self.machines, "services": list(self.services.values()),
+                "workloads": self.workloads}
 
 
 def rather_full(cluster):
@@ -91,37 +116,52 @@ def a_round_for_each_move(cluster):
     return r"Planned 358 moves, 179 of them to make room\. 260 stuck"
 
 
-def seconds_for_press(cluster, expected):
-    """Counts the program's own processor time, since other tests share the machine."""
-    with open("cluster.json", "w") as file:
-        json.dump({"machines": cluster.machines, "services": list(cluster.services.values()),
-                   "workloads": cluster.workloads}, file)
-
-    pid, keyboard = pty.fork()
-    if pid == 0:
-        fcntl.ioctl(0, termios.TIOCSWINSZ, struct.pack("4H", 24, 100, 0, 0))
-        os.execv(os.environ["PROGRAM"], ["drain", "cluster.json", "runbook.txt"])
-
-    # Ctrl-L has the whole screen sent, and not just the cells that have changed.
-    screen = b""
-    for keys, until in ((b"", "drained"), (b"a\x0c", "(Planned|stuck).*quit")):
-        os.write(keyboard, keys)
-        while not re.search(until.encode(), screen, re.DOTALL):
-            screen += os.read(keyboard, 65536)
-
-    os.kill(pid, signal.SIGKILL)
-    _, _, usage = os.wait4(pid, 0)
-    os.close(keyboard)
-    assert re.search(expected.encode(), screen, re.DOTALL), screen[-500:].decode(errors="replace")
-    return usage.ru_utime + usage.ru_stime
+def with_agents(snapshot, machines=range(5000), apart="machine"):
+    for name in ("agent0", "agent1", "agent2", "agent3"):
+        snapshot["services"].append(
+            {"name": name, "required": 1, "handover": "start_first", "apart": apart})
+        snapshot["workloads"] += [{"name": f"{name}-{i}", "service": name, "machine": f"m{i}",
+                                   "memory_mib": 256, "cpu_millis": 100} for i in machines]
+    return snapshot
 
 
-signal.alarm(240)
+def crowded(zone_size, covered, room_moves):
+    """The agents are in each zone of the first `covered` machines, and the others have no room.
+    `room_moves` workloads on marked machines need room to be made, and any agent would free enough."""
+    snapshot = large_cluster(marked=500, per_machine=0)
+    for i, machine in enumerate(snapshot["machines"]):
+        room = 1200 + (1024 if i % zone_size == 0 else 0)
+        machine.update(zone=f"z{i // zone_size}", memory_mib=room if i < covered else 0)
+
+    sizes = {i: 1024 for i in range(room_moves)} | {i: 300 for i in range(500, covered)}
+    snapshot["services"] = [{"name": "web", "required": 1, "handover": "start_first"}]
+    snapshot["workloads"] = [{"name": f"w{i}", "service": "web", "machine": f"m{i}",
+                              "memory_mib": size, "cpu_millis": 1} for i, size in sizes.items()]
+    return with_agents(snapshot, range(0, covered, zone_size), "zone" if zone_size > 1 else "machine")
+
+
 for fill in (rather_full, no_helper_can_move, room_for_each_move, a_wave_for_each_move,
              a_round_for_each_move):
     cluster = Cluster()
     expected = fill(cluster)
     assert len(cluster.workloads) == WORKLOADS
-    seconds = seconds_for_press(cluster, expected)
-    print(f"{fill.__name__}: {seconds:.2f} s", flush=True)
-    assert seconds < 2
+    [seconds] = time_presses((cluster.snapshot(), expected))
+    assert seconds.to_load + seconds.to_plan < 2, fill.__name__
+
+only_agents = with_agents(large_cluster(marked=500, per_machine=0))
+[seconds] = time_presses((only_agents, r"2,000 stuck, first agent0-0: clash\."))
+assert seconds.to_plan < 5
+
+without, seconds = time_presses(
+    (large_cluster(), r"Planned 1,500 moves\."),
+    (with_agents(large_cluster()), r"Planned 1,500 moves\. 200 stuck, first agent0-0: clash\."))
+assert seconds.to_plan <= 2 * without.to_plan
+
+# It's as quick whatever keeps the agents where they are, and while room is made around them.
+for zone_size, covered, room_moves in itertools.product((1, 2), (5000, 3000), (0, 200)):
+    reason = "clash" if covered == 5000 else "full"
+    status = rf"{2000 // zone_size:,} stuck, first agent0-0: {reason}\."
+    if room_moves:
+        status = rf"Planned {2 * room_moves} moves, {room_moves} of them to make room\. {status}"
+    [seconds] = time_presses((crowded(zone_size, covered, room_moves), status))
+    assert seconds.to_plan < 5

@@ -1,6 +1,5 @@
 #!/usr/bin/env python3
 """Types keys into the built program while `a` is planning a large cluster."""
-import re
 import time
 from clusters import large_cluster
 from driver import CTRL_L, ESC, RIGHT, Rehearsal
@@ -16,9 +15,7 @@ def screen_after(keys, waits_for_plan=False):
         rehearsal.wait_until(rehearsal.runbook.exists, seconds=60)
         assert rehearsal.runbook.read_text().count("  Move ") == 1500
         rehearsal.type(CTRL_L)
-        redrawn = re.compile(rb"\[2J.*Wrote.*quit", re.DOTALL)
-        rehearsal.wait_until(lambda: redrawn.search(rehearsal.output))
-        return redrawn.search(rehearsal.output)[0].decode()
+        return rehearsal.redrawn(showing="Wrote")
 
 
 assert "next move" in screen_after([b"]", ESC, b"["])
