@@ -32,9 +32,11 @@ def prepare_child():
 class Rehearsal:
     """Runs in a folder of its own, until the end of a `with`."""
 
-    def __init__(self, snapshot, rows=30, columns=120):
+    def __init__(self, snapshot, rows=30, columns=120, older_runbook=None):
         self.folder = pathlib.Path(tempfile.mkdtemp(dir="."))
         self.runbook = self.folder / "runbook.txt"
+        if older_runbook is not None:
+            self.runbook.write_text(older_runbook)
         (self.folder / "cluster.json").write_text(json.dumps(snapshot))
         self.keyboard, self.terminal = pty.openpty()
         os.set_blocking(self.keyboard, False)
@@ -111,3 +113,15 @@ class Rehearsal:
 
     def files(self):
         return {path.name: path.read_text() for path in self.folder.iterdir() if path.is_file()}
+
+
+@contextlib.contextmanager
+def after_one_move(snapshot):
+    """Begins a rehearsal of `clusters.web_and_db` by moving web-1, with an older runbook in place.
+    The caller interrupts it, which has to set that move aside and leave the older runbook alone."""
+    with Rehearsal(snapshot, rows=24, columns=80, older_runbook="last week's") as rehearsal:
+        rehearsal.type(b" l ", until="Moved")
+        yield rehearsal
+        assert rehearsal.exit_code() != 0
+        assert rehearsal.runbook.read_text() == "last week's"
+        assert "Start web-1 on m1" in rehearsal.files()[UNWRITTEN], "the move was lost"

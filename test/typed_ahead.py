@@ -1,8 +1,9 @@
 #!/usr/bin/env python3
-"""Types keys into the built program while `a` is planning a large cluster."""
+"""Types keys into the built program while `a` is planning a large cluster. They have to do
+just what they would afterwards."""
 import time
-from clusters import large_cluster
-from driver import CTRL_L, ESC, RIGHT, Rehearsal
+from clusters import half_marked, large_cluster
+from driver import CTRL_L, ESC, RIGHT, UNWRITTEN, Rehearsal, after_one_move
 
 
 def screen_after(keys, waits_for_plan=False):
@@ -20,3 +21,13 @@ def screen_after(keys, waits_for_plan=False):
 
 assert "next move" in screen_after([b"]", ESC, b"["])
 assert screen_after([RIGHT]) == screen_after([b"l"], waits_for_plan=True)
+
+# This press takes a second or two, and no key that's typed meanwhile is lost.
+with after_one_move(half_marked(600)) as rehearsal:
+    for key in b"auuU":
+        rehearsal.type(bytes([key]))
+        time.sleep(0.4)
+    rehearsal.type(b"w", until="Replace the runbook?")
+    rehearsal.interrupt("close")
+
+assert rehearsal.files()[UNWRITTEN].startswith("DRAIN RUNBOOK: 1 move in")
