@@ -3,7 +3,7 @@
 // In a full-screen program Ctrl-C is only a key, and term_ui reads no keys while it's handling one.
 // So this reads ahead, and keeps the other keys for term_ui.
 //
-// Only a pause tells Esc from the start of an arrow, and a backlog has no pauses. So each key is
+// Only a pause tells Esc from the start of an arrow, and a buffer has no pauses. So each key is
 // worked out as it's typed, and kept in a spelling that can't run into the next.
 import cores
 import screen_io { ScreenIo }
@@ -23,18 +23,19 @@ pub port Keyboard {
 }
 
 // Returns none if Ctrl-C, the end of the input or a signal comes before the work is done.
-pub fn unless_interrupted<R: Copy + Owned>(work: pure fn() -> R) -> R? {
-  until_interrupted(() => cores.compute(work))
+pub fn compute_or_abandon<R: Copy + Owned>(work: pure fn() -> R) -> R? {
+  cancel_at_ctrl_c(() => cores.compute(work))
 }
 
 // Cancels the work's waits at Ctrl-C or the end of the input.
-pub fn until_interrupted<R>(work: fn() -> R) -> R {
+pub fn cancel_at_ctrl_c<R>(work: fn() -> R) -> R {
   tasks.cancel_when(work, () => {
     _ = tasks.all(() => Keyboard.wait_for_interruption(), () => tasks.sleep(patience))
   })
 }
 
-pub shared port TypedAhead = Backlog {
+// Holds the keys that have been read from the terminal, until term_ui asks for them.
+pub shared port KeyBuffer = UnreadKeys {
   keep,
   note_pause,
   next_timeout,
@@ -43,28 +44,28 @@ pub shared port TypedAhead = Backlog {
   is_empty,
 }
 
-pub data Backlog {
+pub data UnreadKeys {
   parser: InputParser = InputParser.new(system.no_limit),
   waiting: List<u8> = [],
   // What term_ui read last. It may be busy with the first of these keys.
   handed_over: List<u8> = [],
 }
 
-fn Backlog.keep(edit self, bytes: [u8]) {
+fn UnreadKeys.keep(edit self, bytes: [u8]) {
   @parser.push(bytes)
   @spell_keys()
 }
 
-fn Backlog.note_pause(edit self) {
+fn UnreadKeys.note_pause(edit self) {
   @parser.flush()
   @spell_keys()
 }
 
 // Returns how long a pause would end the key that has begun, or none if none has.
-fn Backlog.next_timeout(self) -> Duration? { @parser.next_timeout() }
+fn UnreadKeys.next_timeout(self) -> Duration? { @parser.next_timeout() }
 
 // Keys that could begin a longer one are spelled as in kitty's protocol, which term_ui also reads.
-fn Backlog.spell_keys(edit self) {
+fn UnreadKeys.spell_keys(edit self) {
   while @parser.next_without_alt() is some(event) {
     match event {
       :key(:escape, :plain) => @waiting.extend("\x1b[27u")
@@ -75,36 +76,40 @@ fn Backlog.spell_keys(edit self) {
   }
 }
 
-fn Backlog.hand_over(edit self, max_bytes: Size) -> List<u8> {
+fn UnreadKeys.hand_over(edit self, max_bytes: Size) -> List<u8> {
   @handed_over = @waiting.first_items(max_bytes)
   @waiting.remove_range(0, @handed_over.size)
   @handed_over
 }
 
-fn Backlog.has_ctrl_c(self) -> Bool { @handed_over.has(ctrl_c) or @waiting.has(ctrl_c) }
+fn UnreadKeys.has_ctrl_c(self) -> Bool { @handed_over.has(ctrl_c) or @waiting.has(ctrl_c) }
 
-fn Backlog.is_empty(self) -> Bool { @waiting.is_empty() }
+fn UnreadKeys.is_empty(self) -> Bool { @waiting.is_empty() }
 
-// Provide this as the Keyboard first and then as the ScreenIo, so that both read from the real one.
-pub data ReadAhead {}
+// Gives term_ui its keys through the buffer, so that those which were read ahead come first.
+pub data BufferedInput {}
 
-pub ReadAhead is ScreenIo {
+pub BufferedInput is ScreenIo {
   forward size, palette, is_full_screen, hold, release, draw, write, wait_for_resize, suspend
 
   fn read(self, max_bytes: Size) -> ScreenIo.read {
-    while TypedAhead.is_empty() {
+    while KeyBuffer.is_empty() {
       answer = ScreenIo.read(max_bytes)
       :bytes(bytes) = answer else return answer
       keep_whole_keys(bytes)
     }
 
-    :bytes(TypedAhead.hand_over(max_bytes))
+    :bytes(KeyBuffer.hand_over(max_bytes))
   }
 }
 
-pub ReadAhead is Keyboard {
+// Reads ahead into the buffer. It needs the real ScreenIo, since BufferedInput would take the keys
+// out again.
+pub data CtrlCWatcher {}
+
+pub CtrlCWatcher is Keyboard {
   fn wait_for_interruption(self) -> Keyboard.wait_for_interruption {
-    while not TypedAhead.has_ctrl_c() {
+    while not KeyBuffer.has_ctrl_c() {
       match ScreenIo.read(read_size) {
         :bytes(bytes) => keep_whole_keys(bytes)
         :closed | :malformed => break
@@ -119,12 +124,12 @@ pub ReadAhead is Keyboard {
 // If the bytes stop partway through a key, this waits for the rest or for a pause, even after a
 // cancel. Nobody may be reading again in time to tell which came first.
 fn keep_whole_keys(bytes: [u8]) {
-  TypedAhead.keep(bytes)
-  while TypedAhead.next_timeout() is some(timeout) {
+  KeyBuffer.keep(bytes)
+  while KeyBuffer.next_timeout() is some(timeout) {
     if tasks.uncanceled(timeout, () => ScreenIo.read(read_size)) is :bytes(more) {
-      TypedAhead.keep(more)
+      KeyBuffer.keep(more)
     } else {
-      TypedAhead.note_pause()
+      KeyBuffer.note_pause()
     }
   }
 }

@@ -17,9 +17,9 @@ fn watch() -> (Bool, Text) {
   var keys = List<u8>()
   (is_interrupted, _) = terminal.full_screen(1s, screen => {
     with ScreenIo = screen.io(),
-        TypedAhead = Backlog {},
-        Keyboard = ReadAhead {},
-        ScreenIo = ReadAhead {} {
+        KeyBuffer = UnreadKeys {},
+        Keyboard = CtrlCWatcher {},
+        ScreenIo = BufferedInput {} {
       if ScreenIo.read(2) is :bytes(first) { keys.extend(first) }
       answer = tasks.limit_waits(5s, () => Keyboard.wait_for_interruption())
       while tasks.limit_waits(5s, () => ScreenIo.read(2)) is :bytes(more) { keys.extend(more) }
@@ -93,7 +93,7 @@ fn keys_seen(typed: [(Pause, Piece)], work_time: Duration) -> List<tui.Event> {
         ui.intercept_keys(event => {
           if event is :key(_, _) { draft.push(event) }
           if event is :key(:char('a'), _) and work_time > 0s {
-            _ = until_interrupted(() => tasks.sleep(work_time))
+            _ = cancel_at_ctrl_c(() => tasks.sleep(work_time))
           }
 
           event is not :key(:char('c'), :ctrl)  // Ctrl-C ends the run, as it does a rehearsal.
@@ -107,10 +107,10 @@ fn keys_seen(typed: [(Pause, Piece)], work_time: Duration) -> List<tui.Event> {
 
 fn check_keys(typed: [(Pause, Piece)], work_time: Duration) {
   _ = terminal.full_screen(1s, screen => {
-    with ScreenIo = screen.io(), TypedAhead = Backlog {}, Keyboard = ReadAhead {} {
+    with ScreenIo = screen.io(), KeyBuffer = UnreadKeys {}, Keyboard = CtrlCWatcher {} {
       expected = keys_seen(typed, 0s)
       expect not expected.is_empty()
-      with ScreenIo = ReadAhead {} { expect keys_seen(typed, work_time) == expected }
+      with ScreenIo = BufferedInput {} { expect keys_seen(typed, work_time) == expected }
     }
   })
 }

@@ -10,8 +10,8 @@ import tasks
 import terminal
 import extra/term_ui as ui
 import ./app { App }
-import ./display { Display, Postponed, Unsent }
-import ./keyboard { Backlog, Keyboard, ReadAhead, TypedAhead }
+import ./display { CancelableOutput, OutputBuffer, UnsentBytes }
+import ./keyboard { BufferedInput, CtrlCWatcher, KeyBuffer, Keyboard, UnreadKeys }
 import ./runbook
 import ./saving
 import ./snapshot
@@ -42,21 +42,24 @@ fn load(path: Path) -> App {
 // comes first, since putting it back can wait forever, and signals aren't caught afterwards.
 fn run_on_screen(edit app: App, runbook_path: Path) -> ui.Ending {
   var rescued: Rescued? = none, had_sigint = false
-  (ending, received) = terminal.full_screen(time_to_stop, screen => with Postponed = Unsent {} {
-    // full_screen would end the program at once if it saw a SIGINT after another signal. This hides
-    // them from it, but not from until_sigint.
-    ended = sockets.ignore_signals([:int], () => {
-      why = until_sigint(edit had_sigint, () => run_view(edit app, runbook_path, screen))
-      if why is :interrupted {
-        rescued = tasks.uncanceled(forever, () => rescue(edit app, runbook_path))
-      }
+  (ending, received) = terminal.full_screen(
+    time_to_stop,
+    screen => with OutputBuffer = UnsentBytes {} {
+      // full_screen would end the program at once if it saw a SIGINT after another signal. This
+      // hides them from it, but not from until_sigint.
+      ended = sockets.ignore_signals([:int], () => {
+        why = until_sigint(edit had_sigint, () => run_view(edit app, runbook_path, screen))
+        if why is :interrupted {
+          rescued = tasks.uncanceled(forever, () => rescue(edit app, runbook_path))
+        }
 
-      why
-    })
+        why
+      })
 
-    Stdout.write(Postponed.hand_over())
-    ended
-  }) catch e {
+      Stdout.write(OutputBuffer.hand_over())
+      ended
+    },
+  ) catch e {
     report(rescued)
     fail Failure { message: "can't use the terminal: {e}" }
   }
@@ -81,10 +84,10 @@ fn run_view(edit app: App, runbook_path: Path, screen: terminal.Screen) -> ui.En
   // keys.
   options = ui.Options { uses_mouse: false, uses_alt: false }
   ending = with ScreenIo = screen.io(),
-      TypedAhead = Backlog {},
-      Keyboard = ReadAhead {},
-      ScreenIo = ReadAhead {},
-      ScreenIo = Display { screen } {
+      KeyBuffer = UnreadKeys {},
+      Keyboard = CtrlCWatcher {},
+      ScreenIo = BufferedInput {},
+      ScreenIo = CancelableOutput { screen } {
     ui.run(edit app, options, (edit draft, edit provider) => with ui.View = edit provider {
       view.show(edit draft, runbook_path)
     })

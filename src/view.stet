@@ -187,7 +187,7 @@ fn browsing_keys(edit state: App) {
 }
 
 fn plan_rest(edit state: App) {
-  outcome = keyboard.unless_interrupted(() => planner.drain(state.plan, state.draining))
+  outcome = keyboard.compute_or_abandon(() => planner.drain(state.plan, state.draining))
     else return abandon(edit state)
   state.adopt(outcome)
 }
@@ -195,7 +195,7 @@ fn plan_rest(edit state: App) {
 // This adds every later move again, so it can take as long as planning them did.
 fn take_back(edit state: App) {
   workload = state.selected() else return
-  outcome = keyboard.unless_interrupted(() => state.plan.without_last_move(workload))
+  outcome = keyboard.compute_or_abandon(() => state.plan.without_last_move(workload))
     else return abandon(edit state)
   state.take_back(workload, outcome)
 }
