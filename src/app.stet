@@ -38,8 +38,8 @@ pub data App {
   kept: Work? = Work {},
   // What the last successful write put in the file.
   last_written: Frozen<List<u8>>? = none,
-  // Whether the view has quit because `a` or `x` was interrupted, and not because she asked to.
-  is_interrupted: Bool = false,
+  // Whether the view gave up on a press of `a` or `x`. It has then quit without being asked to.
+  has_abandoned_press: Bool = false,
 }
 
 // What the lanes show: where each workload is coming from, and where it's going.

@@ -202,7 +202,7 @@ fn take_back(edit state: App) {
 
 // Quitting drops any keys that were typed ahead. A `u` among them would undo her own work.
 fn abandon(edit state: App) {
-  state.is_interrupted = true
+  state.has_abandoned_press = true
   ui.quit()
 }
 
