@@ -300,3 +300,13 @@ pub fn App.mark_written(edit self, bytes: [u8]) {
 }
 
 pub fn App.distrust_file(edit self) { @kept = none }
+
+pub fn App.ask_to_replace(edit self) { (@dialog, @notice) = (:confirm_replace, none) }
+
+pub fn App.report_write(edit self, file_name: Str) {
+  (@dialog, @notice) = (none, :done(wording.wrote(@plan, file_name, @unfinished().size)))
+}
+
+pub fn App.report_failed_write(edit self, reason: Str) {
+  (@dialog, @notice) = (none, :refused("The write failed, so don't rely on the runbook: {reason}"))
+}

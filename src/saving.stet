@@ -1,9 +1,8 @@
 // Saves the runbook. Nothing else in the program changes a file.
-import file_changes { Snapshot }
+import file_changes
 import io
 import ./app { App }
 import ./runbook
-import ./wording
 
 type OnlyTrying {}
 
@@ -63,7 +62,7 @@ fn save(edit state: App, path: Path, has_agreed: Bool) {
     bytes == runbook.text(old state.plan, old state.draining).bytes
   }
 
-  claim before Snapshot.replace_if_unchanged(replaced, _, bytes, _) {
+  claim before file_changes.Snapshot.replace_if_unchanged(replaced, _, bytes, _) {
     (old state.last_written) is some(ours)
       and replaced.bytes == ours.value
       and bytes == runbook.text(old state.plan, old state.draining).bytes
@@ -76,7 +75,7 @@ fn save(edit state: App, path: Path, has_agreed: Bool) {
     io.remove,
     io.save,
     io.save_new,
-    Snapshot.replace_if_unchanged,
+    file_changes.Snapshot.replace_if_unchanged,
   ]
   claim identical(state.plan, old state.plan) and identical(state.draining, old state.draining)
 
@@ -86,40 +85,43 @@ fn save(edit state: App, path: Path, has_agreed: Bool) {
   }
 
   claim before App.mark_written(_, _) {
-    io.save returned _ or io.save_new returned _ or Snapshot.replace_if_unchanged returned _
+    io.save returned _
+      or io.save_new returned _
+      or file_changes.Snapshot.replace_if_unchanged returned _
   }
 
-  (state.dialog, state.notice) = (none, none)
   text = runbook.text(state.plan, state.draining)
   {
     if has_agreed {
-      // A save only replaces an ordinary file.
-      if io.stat(path) is some(found) and found.kind is not :file | :folder { io.remove(path) }
-      io.save(path, text)
-    } else if state.last_written is some(ours) and holds(path, ours.value) {
-      Snapshot { bytes: ours.value }.replace_if_unchanged(path, text)
+      overwrite(path, text)
     } else {
-      io.save_new(path, text)
+      create_or_update(path, text, state.last_written)
     }
   } catch e {
-    if e.reason is :exists | :changed and not has_agreed {
-      state.dialog = :confirm_replace
-    } else {
-      // A save can fail after it has replaced the file.
-      state.distrust_file()
-      state.notice = :refused("The write failed, so don't rely on the runbook: {e}")
-    }
+    is_in_the_way = e.reason is :exists | :changed
+    if is_in_the_way and not has_agreed { return state.ask_to_replace() }
 
-    return
+    // A save can fail after it has replaced the file.
+    state.distrust_file()
+    return state.report_failed_write("{e}")
   }
 
   state.mark_written(text)
-  left = state.unfinished().size
-  warning = if left == 0 {
-    ""
-  } else {
-    " {left.with_noun("marked machine isn't", "marked machines aren't")} empty."
-  }
+  state.report_write("{path.display()}")
+}
 
-  state.notice = :done("Wrote {wording.plan_size(state.plan)} to {path.display()}.{warning}")
+// Replaces anything but a folder. `io.save` only replaces an ordinary file, so a pipe has to go
+// first.
+fn overwrite(path: Path, bytes: [u8]) {
+  if io.stat(path) is some(found) and found.kind is not :file | :folder { io.remove(path) }
+  io.save(path, bytes)
+}
+
+// Fails with `:exists` or `:changed` if anything but this rehearsal's last write is there.
+fn create_or_update(path: Path, bytes: [u8], last_written: Frozen<List<u8>>?) {
+  if last_written is some(ours) and holds(path, ours.value) {
+    file_changes.Snapshot { bytes: ours.value }.replace_if_unchanged(path, bytes)
+  } else {
+    io.save_new(path, bytes)
+  }
 }

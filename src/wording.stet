@@ -50,6 +50,13 @@ pub fn plan_size(plan: Plan) -> Text {
   "{plan.moves.size.with_noun("move", "moves")} in {plan.wave_count().with_noun("wave", "waves")}"
 }
 
+// `unfinished` counts the marked machines that the plan doesn't empty.
+pub fn wrote(plan: Plan, file_name: Str, unfinished: Size) -> Text {
+  written = "Wrote {plan_size(plan)} to {file_name}."
+  if unfinished == 0 { return written }
+  "{written} {unfinished.with_noun("marked machine isn't", "marked machines aren't")} empty."
+}
+
 pub fn planned(moves: Size, room_moves: Size) -> Text {
   room = if room_moves > 0 { ", {room_moves.with_commas()} of them to make room" } else { "" }
   "Planned {moves.with_noun("move", "moves")}{room}."
