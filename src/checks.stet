@@ -85,8 +85,6 @@ fn shortfall(
   running = fewest_running(cluster, before, after, service)
   if running >= cluster.services[service].required { return none }
 
-  // It's short, but no shorter than it was.
-
   // A service that was short to begin with is no worse off while all of its copies run.
   if running == cluster.copy_count(service) { return none }
   :below_strength(service, running)

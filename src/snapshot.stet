@@ -52,8 +52,8 @@ pub fn parse(source: [u8]) -> Snapshot {
 
 fn to_cluster(document: Document) -> Cluster {
   if document.machines.is_empty() { fail Invalid { reason: "it has no machines" } }
-  check_listed_zones(document)
-  check_zones(document)
+  check_zones_are_listed(document)
+  check_no_zone_is_missing(document)
   check_names("zones", Set.of(document.machines.filter_map(entry => entry.zone)).keys())
   machine_ids = ids_by_name("machines", document.machines.map(entry => entry.name))
   service_ids = ids_by_name("services", document.services.map(entry => entry.name))
@@ -83,7 +83,7 @@ fn to_cluster(document: Document) -> Cluster {
 }
 
 // Without a list, a mistyped zone is a zone of its own.
-fn check_listed_zones(document: Document) {
+fn check_zones_are_listed(document: Document) {
   zones = document.zones else return
   check_names("zones", zones)
   listed = Set.of(zones)
@@ -95,7 +95,7 @@ fn check_listed_zones(document: Document) {
 }
 
 // A machine with no zone might be in any of them.
-fn check_zones(document: Document) {
+fn check_no_zone_is_missing(document: Document) {
   service = document.services.first_where(entry => entry.apart == :zone) else return
   machine = document.machines.first_where(entry => entry.zone is none) else return
   fail Invalid { reason: "{service.name} is kept apart by zone, but {machine.name} has no zone" }
@@ -128,6 +128,7 @@ fn appearance(name: Str) -> Text {
   unicode.name_key(unicode.words(visible).join(" "))
 }
 
-fn unknown(workload: Str, kind: Str, name: Str) -> Invalid {
-  Invalid { reason: "{workload} names the {kind} {name}, which isn't listed" }
+// `referrer` is the workload or the machine that gives the name.
+fn unknown(referrer: Str, kind: Str, name: Str) -> Invalid {
+  Invalid { reason: "{referrer} names the {kind} {name}, which isn't listed" }
 }
