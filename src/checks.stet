@@ -6,6 +6,7 @@
 import ./cluster { Cluster, MachineId, Resource, ServiceId, WorkloadId }
 import ./reasons { is_true_at_worst, is_true_of_snapshot }
 import ./safety { homes, is_placement, may_not_be_on }
+import ./spots { Spot, is_same_spot, spot_on }
 import ./worst_case {
   has_room, has_strength, is_harmless, is_safe_at_worst, least_running, may_meet, most_used,
 }
@@ -106,28 +107,15 @@ fn clash(
   service = cluster.workloads[workload].service
   for other in 0..cluster.workloads.size {
     if other == workload or cluster.workloads[other].service != service { continue }
-    if are_too_close(cluster, service, before[workload], before[other])
-        or are_too_close(cluster, service, before[workload], after[other])
-        or are_too_close(cluster, service, after[workload], before[other])
-        or are_too_close(cluster, service, after[workload], after[other]) {
+    if is_same_spot(cluster, service, before[workload], before[other])
+        or is_same_spot(cluster, service, before[workload], after[other])
+        or is_same_spot(cluster, service, after[workload], before[other])
+        or is_same_spot(cluster, service, after[workload], after[other]) {
       return :too_close(workload, other)
     }
   }
 
   none
-}
-
-pub fn are_too_close(
-  cluster: Cluster,
-  service: ServiceId,
-  one: MachineId,
-  other: MachineId,
-) -> Bool {
-  match cluster.services[service].apart {
-    none => false
-    some(:machine) => one == other
-    some(:zone) => cluster.machines[one].zone == cluster.machines[other].zone
-  }
 }
 
 fn overload(
@@ -196,16 +184,6 @@ pub fn loads(cluster: Cluster, places: [MachineId], resource: Resource) -> List<
   used
 }
 
-// A place that only one of a service's workloads may be in.
-type Spot = machine(ServiceId, MachineId) | zone(ServiceId, Text?)
-
-fn spot_on(cluster: Cluster, service: ServiceId, machine: MachineId) -> Spot? {
-  match try cluster.services[service].apart {
-    :machine => :machine(service, machine)
-    :zone => :zone(service, cluster.machines[machine].zone)
-  }
-}
-
 fn home_spot(cluster: Cluster, id: WorkloadId) -> Spot? {
   spot_on(cluster, cluster.workloads[id].service, cluster.workloads[id].home)
 }
@@ -248,7 +226,7 @@ pub fn destinations(cluster: Cluster, places: [MachineId], workload: WorkloadId)
   can_leave = cluster.services[service].handover is :start_first
     or fewest_running(cluster, places, places, service) > cluster.services[service].required
   (memory, cpu) = (loads(cluster, places, :memory), loads(cluster, places, :cpu))
-  taken = spots_of_others(cluster, places, workload)
+  held = spots_of_rivals(cluster, places, workload)
   var found = Set<MachineId>()
   for to, machine in cluster.machines {
     invariant every tried in 0..cluster.machines.size {
@@ -260,23 +238,23 @@ pub fn destinations(cluster: Cluster, places: [MachineId], workload: WorkloadId)
 
     fits = memory[to] + needs.memory_mib <= machine.capacity.memory_mib
       and cpu[to] + needs.cpu_millis <= machine.capacity.cpu_millis
-    is_taken = spot_on(cluster, service, to) is some(spot) and taken.has(spot)
+    is_held = spot_on(cluster, service, to) is some(spot) and held.has(spot)
     if to == places[workload] { continue }
     proof worst_case.lone_move_decides(cluster, places, workload, to)
-    prove is_taken == any other in 0..cluster.workloads.size {
+    prove is_held == any other in 0..cluster.workloads.size {
       may_not_be_on(cluster, workload, to, other, places[other])
     }
 
-    prove (can_leave and fits and not is_taken)
+    prove (can_leave and fits and not is_held)
       == is_harmless(cluster, places, places.with_item_at(workload, to), workload)
-    if can_leave and fits and not is_taken { found.add(to) }
+    if can_leave and fits and not is_held { found.add(to) }
   }
 
   found
 }
 
-// Returns the spots that the rest of a workload's service has.
-fn spots_of_others(cluster: Cluster, places: [MachineId], workload: WorkloadId) -> Set<Spot> {
+// Returns the spots that a workload's rivals hold.
+fn spots_of_rivals(cluster: Cluster, places: [MachineId], workload: WorkloadId) -> Set<Spot> {
   proved require is_placement(cluster, places) and workload < cluster.workloads.size
   spec own = cluster.workloads[workload].service
   claim every spot: Spot {
@@ -288,11 +266,11 @@ fn spots_of_others(cluster: Cluster, places: [MachineId], workload: WorkloadId) 
   }
 
   service = cluster.workloads[workload].service
-  var spots = Set<Spot>()
+  var held = Set<Spot>()
   for other in 0..cluster.workloads.size {
     if other == workload or cluster.workloads[other].service != service { continue }
-    if spot_on(cluster, service, places[other]) is some(spot) { spots.add(spot) }
+    if spot_on(cluster, service, places[other]) is some(spot) { held.add(spot) }
   }
 
-  spots
+  held
 }

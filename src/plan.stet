@@ -9,6 +9,7 @@ import ./reasons { is_true_at_worst, is_true_of_move, is_true_of_snapshot }
 import ./safety {
   Progress, can_happen, copies, homes, is_placement, is_safe_in_any_order, may_not_be_on, need,
 }
+import ./spots { is_same_spot }
 import ./worst_case { is_safe_at_worst, least_running, most_used }
 
 pub data Move { workload: WorkloadId, from: MachineId, to: MachineId, wave: Size }

@@ -66,5 +66,5 @@ fn holds_up(cluster: Cluster, move: Move, workload: WorkloadId, to: MachineId) -
   service = cluster.workloads[workload].service
   move.workload == workload
     or (cluster.workloads[move.workload].service == service
-      and checks.are_too_close(cluster, service, to, move.from))
+      and is_same_spot(cluster, service, to, move.from))
 }

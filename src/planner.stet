@@ -2,7 +2,7 @@
 import ./cluster { MachineId, WorkloadId }
 import ./drain_rules { are_purposeful, has_nowhere, is_confined, is_no_help, is_stuck, may_help }
 import ./plan { Move, Plan, ends_with_its_last_move, ends_within_its_moves }
-import ./survey { Obstacle, Survey }
+import ./survey { Holders, Obstacle, Survey }
 
 pub data Stuck { workload: WorkloadId, obstacle: Obstacle }
 
@@ -15,8 +15,9 @@ pub data Outcome {
   stuck: List<Stuck>,
 }
 
-// How far a workload is known to be able to go, at most.
-type Reach = unknown | own_zone | nowhere
+// How far a workload is known to be able to go, at most. If its spot is a machine, and not a zone,
+// then `own_spot` leaves it nowhere too.
+type Reach = unknown | own_spot | nowhere
 
 type Planner {
   plan: Plan,
@@ -51,7 +52,7 @@ spec fn are_reaches(survey: Survey, reaches: [Reach]) -> Bool {
 spec fn is_reach(survey: Survey, places: [MachineId], id: Int, reach: Reach) -> Bool {
   match reach {
     :unknown => true
-    :own_zone => is_confined(survey.cluster.value, places, survey.draining, id)
+    :own_spot => is_confined(survey.cluster.value, places, survey.draining, id)
     :nowhere => has_nowhere(survey.cluster.value, places, survey.draining, id)
   }
 }
@@ -236,14 +237,14 @@ fn find_helper(
 
     proof drain_rules.cannot_help(cluster, survey.places, survey.draining, helper, id)
     if reaches[helper] is :nowhere or not survey.could_replace(id, helper) { continue }
-    rival = rivals[survey.spot(apart, survey.places[helper])]
+    rival = rivals.by_spot[survey.spot_number(apart, survey.places[helper])]
     if rival is none {
       if survey.roomiest(helper) is some(refuge) { return (helper, refuge) }
       reaches[helper] = :nowhere
     } else if rival == helper and reaches[helper] is :unknown {
-      // Another machine in the same zone would accept it, but it would still be in the way.
+      // The helper holds the spot, so it would still be in the way anywhere else in that spot.
       if survey.roomiest(helper, leaves_spot: true) is some(refuge) { return (helper, refuge) }
-      reaches[helper] = :own_zone
+      reaches[helper] = :own_spot
     }
   }
 
@@ -282,7 +283,7 @@ fn reconsider(edit reaches: [Reach], survey: Survey, move: Move) {
 
   prove survey.places == places.with_item_at(move.workload, move.to)
   frees_room = not survey.draining.has(move.from)
-  holders: List<WorkloadId?> = if frees_room { survey.holders(move.from) } else { [] }
+  holders = if frees_room { survey.holders(move.from) } else { Holders { by_service: [] } }
   reaches[move.workload] = :unknown
   for id in 0..reaches.size {
     invariant reaches[move.workload] is :unknown
@@ -293,7 +294,8 @@ fn reconsider(edit reaches: [Reach], survey: Survey, move: Move) {
     if reaches[id] is :unknown { continue }
     can_use_room = frees_room
       and survey.fits(id, move.from)
-      and not (holders[survey.cluster.workloads[id].service] is some(holder) and holder != id)
+      and not (holders.by_service[survey.cluster.workloads[id].service] is some(holder)
+        and holder != id)
     if can_use_room or survey.are_kept_apart(move.workload, id) {
       reaches[id] = :unknown
     } else {

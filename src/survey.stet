@@ -7,8 +7,19 @@ import ./cluster { Apart, Cluster, MachineId, WorkloadId }
 import ./drain_rules { can_go, free_on, has_nowhere, is_confined, is_movable, stays_in_zone }
 import ./plan { Plan }
 import ./safety { is_placement, may_not_be_on }
+import ./spots { is_same_spot }
 
 data Room { memory_mib: Int, cpu_millis: Int }
+
+// Stands for one of a service's spots, so that a search can index a list by it. It's the id of the
+// spot's machine, or of the first machine in its zone.
+pub type SpotNumber = MachineId
+
+// For one workload, the rival that holds each spot, if any does.
+pub data Rivals { by_spot: List<WorkloadId?> }
+
+// For one machine, the copy of each service that holds the spot there, if any does.
+pub data Holders { by_service: List<WorkloadId?> }
 
 pub type Survey {
   pub readonly cluster: Frozen<Cluster>,
@@ -16,8 +27,8 @@ pub type Survey {
   pub readonly draining: Set<MachineId>,
   unmarked: List<MachineId>,
   free: List<Room>,
-  // For each machine, the first that's in the same zone. That's quicker to compare than a name.
-  zones: List<MachineId>,
+  // Each machine's zone.
+  zones: List<SpotNumber>,
   // Each service's workloads.
   copies: List<List<WorkloadId>>,
 }
@@ -86,10 +97,10 @@ fn free_room(cluster: Cluster, places: [MachineId]) -> List<Room> {
   })
 }
 
-fn zones_of(cluster: Cluster) -> List<MachineId> {
+fn zones_of(cluster: Cluster) -> List<SpotNumber> {
   claim are_zones(cluster, result)
 
-  var firsts = Map<Text?, MachineId>(), zones = List<MachineId>()
+  var firsts = Map<Text?, MachineId>(), zones = List<SpotNumber>()
   for id, machine in cluster.machines {
     invariant every zone, first in firsts { first < id and cluster.machines[first].zone == zone }
 
@@ -157,20 +168,19 @@ pub fn Survey.could_replace(self, id: WorkloadId, other: WorkloadId) -> Bool {
     and needs.cpu_millis <= free.cpu_millis + freed.cpu_millis
 }
 
-// Machines that are too close for two copies of a service have the same *spot*.
-pub fn Survey.spot(self, apart: Apart?, machine: MachineId) -> MachineId {
+// A service that isn't kept apart has no spots, but it has no rivals either, so any number will do.
+pub fn Survey.spot_number(self, apart: Apart?, machine: MachineId) -> SpotNumber {
   if apart == :zone { @zones[machine] } else { machine }
 }
 
-// Returns the other copy, if there is one, that keeps a workload out of each spot.
-pub fn Survey.rivals(self, id: WorkloadId) -> List<WorkloadId?> {
-  claim result.size == @cluster.machines.size
-  claim @are_rivals(id, result)
+pub fn Survey.rivals(self, id: WorkloadId) -> Rivals {
+  claim result.by_spot.size == @cluster.machines.size
+  claim @are_rivals(id, result.by_spot)
 
-  var rivals: List<WorkloadId?> = List.filled(@cluster.machines.size, none)
+  var rivals = Rivals { by_spot: List.filled(@cluster.machines.size, none) }
   apart = @cluster.service_of(id).apart else return rivals
   for other in @copies[@cluster.workloads[id].service] {
-    if other != id { rivals[@spot(apart, @places[other])] = other }
+    if other != id { rivals.by_spot[@spot_number(apart, @places[other])] = other }
   }
 
   rivals
@@ -184,23 +194,23 @@ spec fn Survey.are_rivals(self, id: Int, rivals: [WorkloadId?]) -> Bool {
   }
 }
 
-// Returns the workload, if there is one, that has a machine's spot in each service that's kept
-// apart.
-pub fn Survey.holders(self, machine: MachineId) -> List<WorkloadId?> {
+pub fn Survey.holders(self, machine: MachineId) -> Holders {
   require machine < @cluster.machines.size
-  claim result.size == @cluster.services.size
-  claim every service, holder in result {
+  claim result.by_service.size == @cluster.services.size
+  claim every service, holder in result.by_service {
     if holder is some(id) {
       id < @places.size
         and @cluster.workloads[id].service == service
-        and checks.are_too_close(@cluster.value, service, machine, @places[id])
+        and is_same_spot(@cluster.value, service, machine, @places[id])
     }
   }
 
-  var holders: List<WorkloadId?> = List.filled(@cluster.services.size, none)
+  var holders = Holders { by_service: List.filled(@cluster.services.size, none) }
   for id, place in @places {
     apart = @cluster.service_of(id).apart else continue
-    if @spot(apart, place) == @spot(apart, machine) { holders[@cluster.workloads[id].service] = id }
+    if @spot_number(apart, place) == @spot_number(apart, machine) {
+      holders.by_service[@cluster.workloads[id].service] = id
+    }
   }
 
   holders
@@ -219,13 +229,15 @@ pub fn Survey.roomiest(self, id: WorkloadId, leaves_spot: Bool = false) -> Machi
   if not @can_leave(id) { return none }
   (from, needs) = (@places[id], @cluster.workloads[id].needs)
   apart = @cluster.service_of(id).apart
-  var rivals = @rivals(id), best: MachineId? = none, most_free = Int(needs.memory_mib) - 1
-  if leaves_spot { rivals[@spot(apart, from)] = id }
+  (rivals, own_spot) = (@rivals(id), @spot_number(apart, from))
+
+  // A machine has to have room for the workload, and then more free memory than the best so far.
+  var best: MachineId? = none, least_memory = Int(needs.memory_mib)
   for at, to in @unmarked {
     invariant if best is some(found) {
       not @draining.has(found)
     } else {
-      most_free == Int(needs.memory_mib) - 1
+      least_memory == needs.memory_mib
     }
 
     invariant if best is none {
@@ -236,8 +248,11 @@ pub fn Survey.roomiest(self, id: WorkloadId, leaves_spot: Bool = false) -> Machi
     }
 
     free = @free[to]
-    if free.memory_mib <= most_free or free.cpu_millis < needs.cpu_millis { continue }
-    if rivals[@spot(apart, to)] is none and to != from { (best, most_free) = (to, free.memory_mib) }
+    if free.memory_mib < least_memory or free.cpu_millis < needs.cpu_millis { continue }
+    spot = @spot_number(apart, to)
+    if rivals.by_spot[spot] is not none { continue }
+    if to == from or (leaves_spot and spot == own_spot) { continue }
+    (best, least_memory) = (to, free.memory_mib + 1)
   }
 
   best
@@ -248,6 +263,7 @@ pub fn Survey.obstacle(self, id: WorkloadId) -> Obstacle {
   if @cluster.workloads[id].is_pinned { return :pinned }
   if not @can_leave(id) { return :needed }
   rivals = @rivals(id)
-  is_shut_out = @unmarked.all(to => rivals[@spot(@cluster.service_of(id).apart, to)] is not none)
+  is_shut_out =
+    @unmarked.all(to => rivals.by_spot[@spot_number(@cluster.service_of(id).apart, to)] is not none)
   if is_shut_out and not @unmarked.is_empty() { :clash } else { :full }
 }
