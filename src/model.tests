@@ -136,7 +136,10 @@ test "each move joins the first wave that the model allows, or is refused if the
     expect is_safe_plan(cluster, [])
     var moves = List<Move>()
     for _ in 0..16 {
-      if rng.below(8) == 0 { expect plan.undo() == moves.pop() }
+      if rng.below(8) == 0 and moves.pop() is not none {
+        plan = plan.first_moves(moves.size)
+        expect plan.moves == moves
+      }
 
       (workload, to) = (rng.below(6), rng.below(4))
       from = moves.last_where(move => move.workload == workload)?.to

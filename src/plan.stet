@@ -18,16 +18,14 @@ pub type Plan {
   pub readonly cluster: Frozen<Cluster>,
   // In the order that they were made, which isn't the order of their waves.
   pub readonly moves: List<Move>,
-  // The moves that can be redone, with the next one last.
-  pub readonly undone: List<Move> = [],
 }
   claim is_sound(@cluster.value, @moves)
   claim skips_no_wave(@moves)
   claim every at, move in @moves { move.wave <= at }
 
-  // Undoing or redoing any number of moves keeps all of that true.
-  claim is_sound_throughout(@cluster.value, @moves + @undone.reversed())
-  claim respects_pins(@cluster.value, @moves) and respects_pins(@cluster.value, @undone)
+  // Undoing any number of moves keeps all of that true.
+  claim is_sound_throughout(@cluster.value, @moves)
+  claim respects_pins(@cluster.value, @moves)
 
 // Where the workloads are once all of the waves before `stage` have run.
 pub spec fn places_at(cluster: Cluster, moves: [Move], stage: Int) -> [MachineId] {
@@ -158,7 +156,7 @@ pub fn Plan.new(take cluster: Cluster) -> Plan {
   claim fails == not is_safe_in_any_order(old cluster, homes(old cluster), homes(old cluster))
   claim if fails Breach(breach) { is_true_of_snapshot(old cluster, breach) }
   claim if succeeds {
-    result.cluster.value == old cluster and result.moves.is_empty() and result.undone.is_empty()
+    result.cluster.value == old cluster and result.moves.is_empty()
   }
 
   proof worst_case.worst_case_decides(cluster, homes(cluster), homes(cluster))
@@ -343,8 +341,6 @@ pub fn Plan.add(edit self, workload: WorkloadId, to: MachineId) -> Move {
     result.workload == workload and result.to == to and @moves == old @moves + [result]
   }
 
-  claim if succeeds { @undone.is_empty() }
-
   // It joins the earliest wave that it can.
   claim if succeeds {
     every wave in 0..result.wave { (old self).is_too_soon(Move { ..result, wave }) }
@@ -354,49 +350,18 @@ pub fn Plan.add(edit self, workload: WorkloadId, to: MachineId) -> Move {
   if @refusal(workload, to) is some(breach) { fail breach }
   move = Move { workload, from: @final_placement()[workload], to, wave: @wave_for(workload, to) }
   proof adding_keeps_it_sound(self, move, @wave_count())
-  proof history_is_cut(@cluster.value, @moves, @undone.reversed())
   proof history_grows(@cluster.value, @moves, move)
   @moves.push(move)
-  @undone.clear()
   move
 }
 
-// Takes back the move that was made last.
-pub fn Plan.undo(edit self) -> Move? {
-  claim result == (old @moves).last() and identical(@cluster, old @cluster)
-  claim @moves == (old @moves)[..max((old @moves).size - 1, 0)]
-  claim @undone == if result is some(move) { old @undone + [move] } else { old @undone }
+// Returns the plan as it was when it had only this many moves.
+pub fn Plan.first_moves(self, count: Size) -> Plan {
+  require count <= @moves.size
+  claim identical(result.cluster, @cluster) and result.moves == @moves[..count]
 
-  move = try @moves.pop()
-  @undone.push(move)
-  proof history_is_cut(@cluster.value, @moves, @undone.reversed())
-  move
-}
-
-// Puts the move that was undone last back in the wave that it had. It needs no check, since the
-// plan is as it was when that move was made.
-pub fn Plan.redo(edit self) -> Move? {
-  claim result == (old @undone).last() and identical(@cluster, old @cluster)
-  claim @undone == (old @undone)[..max((old @undone).size - 1, 0)]
-  claim @moves == if result is some(move) { old @moves + [move] } else { old @moves }
-
-  move = try @undone.pop()
-  @moves.push(move)
-
-  // The moves are still a beginning of the same history, all of which is sound.
-  proof history_is_cut(@cluster.value, @moves, @undone.reversed())
-  move
-}
-
-// A move that's undone can always be redone, which leaves the plan exactly as it was.
-pub fn redo_reverses_undo(plan: Plan) -> ProofOnly<Bool> {
-  require not plan.moves.is_empty()
-  claim result
-
-  var changed = copy plan
-  _ = changed.undo()
-  _ = changed.redo()
-  proof_only(identical(changed, plan))
+  proof history_is_cut(@cluster.value, @moves[..count], @moves[count..])
+  Plan { cluster: @cluster, moves: @moves[..count] }
 }
 
 // Checks a wave as it would be if `workload` went from one machine to another in it, or stayed

@@ -39,8 +39,9 @@ test "a refused move changes nothing, and neither does one that's undone" {
   expect plan.moves.is_empty()
 
   move = plan.add(0, 2)
-  expect plan.final_placement() == [2, 1] and plan.undo() == move
-  expect plan.final_placement() == [0, 1] and plan.wave_count() == 0 and plan.undo() is none
+  expect plan.final_placement() == [2, 1] and plan.moves == [move]
+  undone = plan.first_moves(0)
+  expect undone.final_placement() == [0, 1] and undone.wave_count() == 0
 }
 
 test "a workload that stops first can't move if its service has none to spare" {
@@ -65,19 +66,6 @@ test "a machine is empty from the end of the last wave that something leaves it 
   for (workload, to) in [(0, 2), (1, 2), (0, 1), (0, 2)] { _ = plan.add(workload, to) }
   expect [0, 1, 2, 3].map(machine => plan.empty_from(machine)) == [1, 3, none, 0]
   expect [0, 1, 2, 3].map(wave => plan.moves_in(wave).size) == [2, 1, 1, 0]
-}
-
-test "moves are redone in their own waves, even after a refusal, until another is made" {
-  var plan = Plan.new(one_service([0, 1], needs: large))
-  (first, second) = (plan.add(1, 2), plan.add(0, 1))
-  expect plan.redo() is none and plan.undo() == second and plan.undo() == first
-  expect plan.add(0, 1) fails _
-  expect plan.redo() == first and plan.redo() == second
-  expect plan.moves.map(move => move.wave) == [0, 1]
-
-  _ = plan.undo()
-  _ = plan.add(0, 3)
-  expect plan.redo() is none
 }
 
 test "only a workload's last move is taken back, and what waited for it comes earlier" {

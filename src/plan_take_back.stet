@@ -113,14 +113,6 @@ fn Plan.without(self, at: Size) -> TakeBack {
   :taken(@moves[at], Frozen.of(rest))
 }
 
-fn Plan.first_moves(self, count: Size) -> Plan {
-  proved require count <= @moves.size
-  claim identical(result.cluster, @cluster) and result.moves == @moves[..count]
-
-  proof history_is_cut(@cluster.value, @moves, @undone.reversed())
-  Plan { cluster: @cluster, moves: @moves[..count] }
-}
-
 proof fn waves_do_not_matter(cluster: Cluster, moves: [Move], others: [Move], end: Int) {
   require are_alike(moves, others), every move in moves { move.wave < end }
   claim places_at(cluster, moves, end) == places_after(cluster, others)
@@ -154,7 +146,6 @@ proof fn starts_where_it_was(plan: Plan, at: Size, next: Size) {
     == move.from
 
   earlier = plan.moves[..next + 1]
-  history_is_cut(cluster, plan.moves, plan.undone.reversed())
   prove is_carried_out(cluster, plan.moves[..next + 2], move)
   stays_put(cluster, earlier, move.workload, move.wave, plan.moves.size)
   waves_do_not_matter(cluster, earlier, earlier, plan.moves.size)
