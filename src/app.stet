@@ -1,6 +1,6 @@
 // The state of the interface, and what the operator can do to it. It knows nothing of the screen.
 import ./cluster { MachineId, WorkloadId }
-import ./history { History, Press }
+import ./history { Change, History, Press }
 import ./plan { Move, Plan, TakeBack }
 import ./planner { Outcome }
 import ./shortages
@@ -153,7 +153,7 @@ pub fn App.drop(edit self, workload: WorkloadId) {
 
   @history.record(:moved(move))
   @mode = :browsing
-  @announce("Moved", move)
+  @announce("Moved", :moved(move), workload)
 }
 
 // Takes on what the planner has made of the plan and the marks as they stand.
@@ -191,28 +191,37 @@ pub fn App.take_back(edit self, workload: WorkloadId, outcome: TakeBack) {
     :refused(later, breach) =>
       @notice = :refused(wording.cannot_take_back(cluster, workload, later, breach))
     :taken(move, rest) => {
-      @history.record(:took_back(move, Frozen.of(@plan)))
+      change = Change.took_back(move, Frozen.of(@plan))
+      @history.record(change)
       @plan = rest.value
-      @announce_take_back("Took back", move)
+      @announce("Took back", change, move.workload)
     }
   }
 }
 
 pub fn App.undo(edit self) {
-  match @history.undo(edit @plan) {
-    none => @notice = :refused("There's nothing to undo.")
-    some(:moved(move)) => @announce("Undid", move)
-    some(:planned(press)) => @announce_press("Undid", press, press.first)
-    some(:took_back(move, _)) => @announce_take_back("Restored", move)
+  change = @history.undo(edit @plan) else {
+    @notice = :refused("There's nothing to undo.")
+    return
+  }
+
+  match change {
+    :moved(move) => @announce("Undid", change, move.workload)
+    :planned(press) => @announce("Undid", change, press.first)
+    :took_back(move, _) => @announce("Restored", change, move.workload)
   }
 }
 
 pub fn App.redo(edit self) {
-  match @history.redo(edit @plan) {
-    none => @notice = :refused("There's nothing to redo.")
-    some(:moved(move)) => @announce("Redid", move)
-    some(:planned(press)) => @announce_press("Redid", press, press.last)
-    some(:took_back(move, _)) => @announce_take_back("Took back", move)
+  change = @history.redo(edit @plan) else {
+    @notice = :refused("There's nothing to redo.")
+    return
+  }
+
+  match change {
+    :moved(move) => @announce("Redid", change, move.workload)
+    :planned(press) => @announce("Redid", change, press.last)
+    :took_back(move, _) => @announce("Took back", change, move.workload)
   }
 }
 
@@ -234,19 +243,10 @@ pub fn undo_reverses_take_back(
   proof_only(identical(restored, state.plan) and identical(changed.plan, taken))
 }
 
-fn App.announce(edit self, verb: Str, move: Move) {
-  @point_at(move.workload)
-  @notice = :done("{verb} {wording.move(@plan.cluster.value, move)}, in wave {move.wave + 1}.")
-}
-
-fn App.announce_press(edit self, verb: Str, press: Press, workload: WorkloadId) {
+// Says what has happened to a change, and puts the cursor on one of its workloads.
+fn App.announce(edit self, verb: Str, change: Change, workload: WorkloadId) {
   @point_at(workload)
-  @notice = :done("{verb} {press.count.with_noun("move", "moves")}.")
-}
-
-fn App.announce_take_back(edit self, verb: Str, move: Move) {
-  @point_at(move.workload)
-  @notice = :done("{verb} {wording.move(@plan.cluster.value, move)}.")
+  @notice = :done("{verb} {wording.change(@plan.cluster.value, change)}.")
 }
 
 // Shows a wave, or goes back to browsing if it's past either end.

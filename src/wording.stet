@@ -2,6 +2,7 @@
 // could look as if it fits when it doesn't.
 import ./checks { Breach }
 import ./cluster { Cluster, Resource, WorkloadId }
+import ./history { Change }
 import ./plan { Move, Plan }
 import ./planner { Stuck }
 
@@ -44,6 +45,15 @@ pub fn move(cluster: Cluster, made: Move) -> Text {
 
 pub fn short_move(cluster: Cluster, made: Move) -> Text {
   "{cluster.workloads[made.workload].name} → {cluster.machines[made.to].name}"
+}
+
+// Returns a phrase to follow a verb such as "Undid".
+pub fn change(cluster: Cluster, done: Change) -> Text {
+  match done {
+    :moved(made) => "{move(cluster, made)}, in wave {made.wave + 1}"
+    :planned(press) => press.count.with_noun("move", "moves")
+    :took_back(taken, _) => move(cluster, taken)
+  }
 }
 
 pub fn plan_size(plan: Plan) -> Text {
