@@ -1,7 +1,7 @@
 import file_details
 import system { FakeDisk }
 import ./app { Dialog }
-import ./screens { open_example, press }
+import ./screens { cache_to_fir, open_example, press }
 
 with Fs, Disk, FileInfo, FileControl = FakeDisk.new()
 
@@ -13,13 +13,14 @@ fn is_on_disk(state: App) -> Bool {
 test "wherever a write fails, the file holds any work that counts as written" {
   var state = open_example()
   write(edit state, "runbook.txt")
-  _ = state.plan.add(10, 1)
+  press(edit state, cache_to_fir)
   Fs.failing_changes = [each(0..10)]
   write(edit state, "runbook.txt")
   expect state.has_unwritten_work() == (state.notice is some(:refused(_)))
   expect state.has_unwritten_work() or is_on_disk(state)
 
   state.undo()
+  expect state.plan.moves.is_empty()
   expect state.has_unwritten_work() or is_on_disk(state)
 }
 
@@ -97,7 +98,7 @@ test "nor after any three things that follow a write" {
 test "wherever a write fails, the notice doesn't deny that the file has changed" {
   var state = open_example()
   if each(true, false) { write(edit state, "runbook.txt") }
-  _ = state.plan.add(10, 1)
+  press(edit state, cache_to_fir)
   Fs.failing_changes = [each(0..12)]
   write(edit state, "runbook.txt")
   expect match state.notice {
