@@ -1,16 +1,47 @@
 # Cluster drain rehearsal
 
-Rehearse emptying machines before you do it for real. Each machine is a lane in your terminal, and you carry workloads between the lanes, one move at a time. A move that would overfill a machine, weaken a service or bring two copies too close is refused, with the reason. The others are packed into waves that can safely run together, and written out as a runbook. The program never touches a real cluster.
+This program lets you rehearse emptying some of a cluster's machines before you do it for real. Each machine is a lane in your terminal, and you carry workloads between the lanes, one move at a time. A move that would overfill a machine, leave a service with too few running copies or bring two copies too close is refused, with the reason.
+
+The other moves are packed into *waves*. A wave is a group of moves that are safe to run together, in any order, and it has to be over before the next wave begins. The result is a *runbook*, which is a checklist of each wave's steps. The program never touches a real cluster.
+
+## A first rehearsal
+
+Build the program, and give it a snapshot of the cluster and a name for the runbook:
 
     stet build
     tmp/main examples/cluster.json runbook.txt
 
-The example has to empty ash and cedar. To begin:
+In this example, the machines ash and cedar are *marked*, which means that they have to be emptied.
 
-1. Press Space to pick up db-1, and → to carry it to birch, which is 1Gi short. Esc puts it back.
-2. Make room. → ↓ ↓ selects cache-1, and Space, Tab, Space moves it to a lane where it fits.
-3. Tab goes back to ash, and now Space, Tab, Space moves db-1 to birch. It has to wait for that room, so it's in wave 2.
-4. `a` plans the rest.
+1. Press Space to pick up db-1, and → to carry it to birch. The status line says that birch would be over capacity by 1Gi. Press Esc to put it back.
+2. Make room on birch. Press → ↓ ↓ to select cache-1, and then Space, Tab, Space to move it to fir, where it fits.
+3. Press Tab to go back to ash, and then Space, Tab, Space to move db-1 to birch. It has to wait until cache-1 has left, so it's in wave 2.
+4. Press `a` to plan the rest. The status line says "Planned 6 moves, 1 of them to make room."
+5. Press `w` to write the runbook. The line says "Wrote 8 moves in 2 waves to runbook.txt."
+6. Press `q` to quit.
+
+runbook.txt now begins like this:
+
+```text
+DRAIN RUNBOOK: 8 moves in 2 waves
+
+Machines to empty:
+  ash: empty after wave 2
+  cedar: empty after wave 2
+
+This holds only while the cluster matches the snapshot that it was rehearsed on.
+Run the waves in order, and finish every step of one before you begin the next.
+The moves in a wave may run together or in any order, but each move's own two
+steps have to be taken in order. If a step fails, don't go on to the next wave.
+
+WAVE 1 OF 2
+
+  Move cache-1 from birch to fir:
+    [ ] Start cache-1 on fir, and wait until it's running.
+    [ ] Stop cache-1 on birch, and wait until it's gone.
+```
+
+## The keys
 
 | Key | What it does |
 |-|-|
@@ -28,7 +59,7 @@ The example has to empty ash and cedar. To begin:
 
 In a short terminal, the list of waves is the first thing to go. Below 20 columns or 7 rows, or more rows if the status line wraps, the screen says that it's too small. The keys work at any size.
 
-After Ctrl-C, a lost connection, SIGHUP, SIGINT, SIGTERM or SIGQUIT, a runbook that you haven't written is printed, and saved in the working folder as drain-unwritten-1.txt, or under the next free number. It's saved even if the terminal is frozen, or you interrupt again.
+The screen stands still while `a` or `x` is working, and the keys that you type wait their turn.
 
 ## Planning the rest
 
@@ -48,15 +79,25 @@ The status line counts the moves and what's stuck. The cursor goes to the larges
 | `clash` | There are unmarked machines, and each is too close to another copy |
 | `full` | Anything else |
 
-The screen stands still while `a` is planning, and other keys wait their turn. Ctrl-C, SIGHUP, SIGINT, SIGTERM or SIGQUIT abandons a long press, and saves your earlier work as above.
-
 ## Taking back one move
 
 With nothing in hand and no replay showing, `x` takes back the last move of the workload under the cursor, whether you made it or `a` did. The other moves keep their order and their machines, and the waves are as if that move had never been made. `u` restores it, with every wave as it was.
 
 **`x` is refused if a later move couldn't have been made without that one,** because it uses the room that was freed, or would be too close to the workload. The status line names the first such move, and nothing changes. If you press `a` on the untouched example, web-2 leaves birch to make room for db-1, and web-3 goes there later. Take back those two, and then you can take back web-2's move.
 
-`x` can take as long as `a` would to plan the moves that came after that one. Other keys wait, and Ctrl-C, SIGHUP, SIGINT, SIGTERM or SIGQUIT abandons it, in the same way.
+`x` can take as long as `a` would to plan the moves that came after that one.
+
+## If you're interrupted
+
+Ctrl-C, a closed terminal or lost connection, SIGHUP, SIGINT, SIGTERM or SIGQUIT ends the rehearsal. If you have work that you haven't written, its runbook is saved in the working folder as drain-unwritten-1.txt, or under the next free number, and then printed. Interrupting again doesn't stop the save. Nor does a frozen terminal, though the program then waits for the terminal before it prints.
+
+An interruption abandons a press of `a` or `x` that's still working, along with the keys that you typed after it, and saves your earlier work. A signal does that at once, and Ctrl-C or the end of input does it once the press has had a second.
+
+There are three limits:
+
+- **A save that's still running a minute after SIGHUP, SIGTERM or SIGQUIT is lost,** since the program then ends whatever it's doing. Closing the terminal sends SIGHUP.
+- If the working folder can't be written, the work is only printed.
+- Any other signal that ends the program loses the work.
 
 ## The snapshot
 
@@ -88,52 +129,29 @@ A service is *short* if the snapshot has fewer of its workloads than `required`,
 
 ## What's proved
 
-The proofs are about the plan and the runbook. They take the snapshot as it was read, and suppose that nothing else changes the cluster. That each key asks for the right change, and that the screen shows it truly, is only tested.
+The proofs hold for any cluster, and for any moves that are made, taken back, undone or redone. They take the snapshot as it was read, and suppose that nothing else changes the cluster.
 
-For any cluster, and any moves that are made, taken back, undone or redone:
+- **Every wave is safe,** in whatever order its moves start and finish. No machine is over capacity, and copies that have to be apart don't meet. A workload is only ever down while its service has its required number running without it.
+- **A refusal is right.** An unpinned workload's move is refused exactly when making it by itself, after the last wave, could break one of those rules, and then nothing changes. The reason that's found is true, as it is when a snapshot breaks a rule. Tab's search finds exactly the other machines that would accept the workload.
+- **An accepted move joins the earliest wave that it can,** and changes no other move. The plan may still have more waves than it needs.
+- **`a` keeps your moves and their waves.** Each move that it adds goes to an unmarked machine, and either leaves a marked one or makes room for the next move to do so. Nothing that it leaves behind could go to an unmarked machine, directly or by rule 3 of "Planning the rest".
+- **`x` takes away just the workload's last move.** The others keep their order and their machines, and each later one joins the earliest wave that it can. It's refused exactly when a later move could then break a rule, and then the plan doesn't change. Undoing it straight away restores every move and wave.
+- **Undoing a change and then redoing it** leaves the plan exactly as it was.
+- **The runbook's outline is true.** It has each rehearsed move once, under its own wave, and no other move. It says rightly whether and when each marked machine is empty, and lists exactly the short services. The text has each move's two steps, in the order that its service asks for.
+- **What `w` saves is the runbook for the moves and marks as they stand,** and they count as written only once the save has succeeded. Unless you agree, it replaces only a file that it finds just as it last wrote it.
 
-- At every moment of every wave, in whatever order its moves start and finish, no machine is over its memory or processor capacity, no service has fewer running copies than it requires (or, if it's short, than it began with), and copies that have to be apart don't meet.
-- A workload is only ever down while its own service has its required number running without it.
-- A pinned workload is on its own machine throughout. That's checked as each move is added. That Space and `a` never try to move one is only tested.
-- Any other move is refused exactly when making it by itself, after the last wave, could break a rule of room, strength or keeping apart. A refused move changes nothing. An accepted one adds just that move to the plan.
-- A short service is never the reason for refusing a snapshot.
-- When a move or a snapshot is refused for breaking a rule, the reason is true: which machine would be over capacity and by how much, how many copies would be running, or which copy is too close. Putting it into words is only tested.
-- A move joins the earliest wave that it can. In any earlier one, it would make some wave unsafe, or wouldn't come after its workload's last move. Every wave has a move, but the plan may have more waves than it needs.
-- For a workload in hand, Tab's search finds exactly the other machines that would accept it. That Tab then goes to the next of those, skipping the marked ones, is only tested.
-- Undoing the plan's last move and then redoing it leaves every move in the wave that it had. Which moves `u` and `U` act on, and that a new move leaves nothing to redo, are only tested.
-
-For any plan and any marks, when the planner behind `a` has finished:
-
-- The earlier moves and their waves are as they were, and no new move goes to a marked machine.
-- Each new move either takes a workload off a marked machine, or makes room. If it makes room, the very next move brings a workload there from a marked machine.
-- Nothing that's left on a marked machine could go to an unmarked one, either directly or by making room as in rule 3 of "Planning the rest".
-
-For any plan and any workload, when `x` has finished:
-
-- If the workload has a move, `x` takes away just its last one, or is refused. If it has none, `x` finds none. The other moves keep their order and their machines, and none is added.
-- The moves before that one keep their waves, and each later one is in the earliest wave that those before it allow.
-- It's refused exactly when a later move, made by itself after the remaining ones before it, could break a rule. It finds the first such move, and a true reason.
-- Unless it takes a move back, it changes neither the plan nor what can be undone and redone. If it does, it leaves nothing to redo.
-- Undoing it straight away restores every move and wave exactly, and redoing it then gives the same plan as `x` did.
-
-The runbook is laid out as a list of sections, and then put into words. For any plan and any marks:
-
-- The sections have each rehearsed move once, under its own wave's heading, and no other move. The waves are in order.
-- Every marked machine is in the summary. A machine that's called empty after a wave loses its last workload in that wave, and stays empty. One that's listed as not emptied does have something left.
-- There's a list of short services exactly when some service is short. It has all of them and no other, in the snapshot's order, each with the number of workloads that it has.
-- The text has every move's two steps, with the right workload and machines, in the order that its service asks for. If you finish each move's first step before its second, and each wave before the next, you keep the rules above, however a wave's moves overlap.
-- Whatever `w` saves is the text for the moves and marks as they stand, and it marks them as written only after the save has succeeded. Unless you agree, it replaces only a file that it finds just as it last wrote it.
-- `w` and `q` read the runbook only if they've just found it to be an ordinary file.
+That a pinned workload never moves is checked as each move is added.
 
 ## What's only tested
 
-- The rest of the runbook's text: that joining its sections adds and reorders nothing, the words for empty machines, the words for short services and where they stand, and the "At worst" lines.
-- That the keys make the moves, take-backs, undos and marks that you meant, including any run of `u` and `U`. Drawn keys are typed at drawn clusters, and each refusal's words, each lane's drain badge and each written runbook are compared with a slow model that plays every order of starts and stops. Another test drains ten machines of a thousand in the built program, by hand and with `a`, and then follows the runbook's text to check every wave again. It does that after an `x` too.
-- Which moves `a` chooses, that it makes room only when it has to, its counts and reasons, that it finishes, and that a second press adds nothing. It's compared on drawn clusters with a slow model that tries every move and pair of moves. That a press is undone and redone whole is only tested too.
-- Reading the snapshot, its pins and its list of zones, and trying the runbook's path.
-- The screen, including its gauges, its badges and the count of drained machines. At drawn sizes, and after drawn keys, it has to show the gauges, the workload under the cursor and the status line, or else say that it's too small.
-- That `w` does save, that you're asked before a file is replaced or work is lost, and that an interrupted rehearsal is saved. The tests include failed writes, other people's changes to the file, a pipe in its place, closing or freezing a real terminal, each interruption followed by each other, and Ctrl-C and signals during a long press of `a` or `x`.
-- That keys which wait for `a` or `x` are the keys that you typed. Drawn keys and pauses are compared with what's read when nothing is running.
-- That the program doesn't panic. Indexes and sums are checked as it runs.
+- The keys are tested to make the changes that you meant, including any run of `u` and `U`, and never to try to move a pinned workload. Random keys are typed at random clusters, and the refusals and runbooks are compared with a slow model that plays every order of starts and stops.
+- Which moves `a` chooses, its counts and reasons, and that it finishes are tested against a slow model that tries every move and pair of moves.
+- The rest of the runbook's text is tested, including the "At worst" lines and that it follows the outline. One test drains ten machines of a thousand, and checks every wave again from the file's words alone.
+- Reading the snapshot, trying the runbook's path and all that the screen shows are tested, the screen at many sizes.
+- That `w` does save, and that you're asked before a file is replaced or work is lost, are tested with failed writes, other people's changes to the file and a pipe in its place.
+- Interruptions are tested on a real terminal, as are keys that wait for `a`. The limit of a minute isn't tested.
+- That the program doesn't panic is tested with random keys. Indexes and sums are checked as it runs.
+
+## Speed
 
 With 5,000 machines and 150,000 workloads, a key takes about 25 ms, and Tab about 60 ms. Planning there takes about 5 ms for each move, as does `x` for each move after the one taken back. If 5,000 machines run just four agents, each kept apart by machine, finding that 2,000 copies are stuck takes about 0.3 s. With 200 machines, 20 of them marked, and 3,000 workloads, `a` takes about 30 ms, or 0.3 s if all 3,000 have to move, each in a wave of its own. `x` takes 0.2 s on that plan.

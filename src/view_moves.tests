@@ -1,10 +1,12 @@
 // Carrying workloads by hand, and undoing and redoing those moves.
+import io
 import system { FakeDisk }
+import extra/term_ui as ui
 import ./keyboard
 import ./samples
 import ./screens {
-  cache_to_fir, cursor, escape, home, listed_moves, press, screen_after, screen_of, shown_status,
-  state_after,
+  cache_to_fir, cursor, draw, escape, home, listed_moves, open_example, press, screen_after,
+  screen_of, shown_status, state_after,
 }
 
 with Fs, Disk, FileInfo = FakeDisk.new(), keyboard.Keyboard = samples.Undisturbed {}
@@ -58,11 +60,26 @@ test "the status line follows a move from its lift to its undo" {
   expect screen_of(edit state, "q").contains("Your latest changes aren't in the runbook.")
 }
 
-test "the example can be drained, beginning as README.md says" {
-  in_readme = " l{escape}ljj \t \t \t "
-  expect screen_after(in_readme).contains("Moved db-1 from ash to birch, in wave 2.")
-  expect screen_after("{in_readme}a").contains("2 of 2 drained")
+const readme: [u8] = embed "../README.md"
 
+// These are the first three steps of its rehearsal.
+const in_readme = " l\x1bljj \t \t \t "
+
+test "the first rehearsal in README.md goes as it says" {
+  var state = open_example(), session = ui.Session.new((80, 24))
+  by_hand = draw(edit session, edit state, in_readme).text()
+  expect by_hand.contains("Moved db-1 from ash to birch, in wave 2.")
+  for key in ["a", "w"] {
+    expect draw(edit session, edit state, key).text().contains("2 of 2 drained")
+    expect readme.contains("\"{shown_status(state)}\"")
+  }
+
+  _ = draw(edit session, edit state, "q")
+  beginning = io.read_text("runbook.txt").lines()[..16].join("\n")
+  expect session.has_quit() and readme.contains("```text\n{beginning}\n```")
+}
+
+test "the rest of the example can be drained by hand too" {
   // The other workloads fit once cache-2 has left elm. db-2 has to wait for that, and then for
   // db-1.
   rest = "llkkj ll " + "\t \t ".repeat(5)
