@@ -137,7 +137,9 @@ pub proof fn no_way_is_left(
   prove every to in 0..cluster.machines.size {
     marked.has(to) or not is_accepted(cluster, places, id, to)
   } by {
-    if is_accepted(cluster, places, id, to) { accepted_moves_can_go(cluster, places, id, to) }
+    if is_accepted(cluster, places, id, to) {
+      accepted_moves_can_go(cluster, places, id, to)  // the direct move
+    }
   }
 
   // Nor can room be made, since the same goes for each of those two moves.

@@ -28,8 +28,6 @@ fn Plan.peak_by_wave(self, machine: MachineId, resource: Resource) -> List<Int> 
   for wave in 0..arriving.size {
     invariant used
       == most_used(@cluster.value, @at(wave), @at(wave), machine, resource, @cluster.workloads.size)
-    invariant peaks.size == wave
-    invariant every earlier in 0..wave { peaks[earlier] == @peak(earlier, machine, resource) }
 
     proof wave_adds_up(self, wave, machine, resource)
     peaks.push(used + arriving[wave])

@@ -89,5 +89,7 @@ pub proof fn following_is_safe(
   before = places_at(cluster, rehearsed.moves, wave)
   after = places_at(cluster, rehearsed.moves, wave + 1)
   plan.every_wave_is_safe(rehearsed, wave)
+
+  // Whoever follows the steps only passes through moments that the wave was proved safe for.
   prove can_happen(cluster, before, after, moment)
 }
