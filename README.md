@@ -134,7 +134,7 @@ The proofs hold for any cluster, and for any moves that are made, taken back, un
 - **Every wave is safe,** in whatever order its moves start and finish. No machine is over capacity, and copies that have to be apart don't meet. A workload is only ever down while its service has its required number running without it.
 - **A refusal is right.** An unpinned workload's move is refused exactly when making it by itself, after the last wave, could break one of those rules, and then nothing changes. The reason that's found is true, as it is when a snapshot breaks a rule. Tab's search finds exactly the other machines that would accept the workload.
 - **An accepted move joins the earliest wave that it can,** and changes no other move. The plan may still have more waves than it needs.
-- **`a` keeps your moves and their waves.** Each move that it adds goes to an unmarked machine, and either leaves a marked one or makes room for the next move to do so. Nothing that it leaves behind could go to an unmarked machine, directly or by rule 3 of "Planning the rest".
+- **`a` keeps your moves and their waves.** Each move that it adds goes to an unmarked machine, and either leaves a marked one or makes room for the next move to do so. Nothing that it leaves on a marked machine could go to an unmarked one, directly or by rule 3 of "Planning the rest".
 - **`x` takes away just the workload's last move.** The others keep their order and their machines, and each later one joins the earliest wave that it can. It's refused exactly when a later move could then break a rule, and then the plan doesn't change. Undoing it straight away restores every move and wave.
 - **Undoing a change and then redoing it** leaves the plan exactly as it was.
 - **The runbook's outline is true.** It has each rehearsed move once, under its own wave, and no other move. It says rightly whether and when each marked machine is empty, and lists exactly the short services. The text has each move's two steps, in the order that its service asks for.
